@@ -1,0 +1,72 @@
+// Whole numbers that move by a repeating pattern of steps. A constant step is a pattern of one.
+import big { Integer }
+
+// A lap is one pass through the pattern. `starts` are the values of the first lap, and each later
+// lap's are `gain` more than the last's.
+pub type Steps { starts: List<Integer>, gain: Integer } where starts.size > 0
+
+pub fn Steps.constant(first: Integer, step: Integer) -> Steps {
+  Steps { starts: [first], gain: step }
+}
+
+// Returns the shortest pattern that the values follow. One of several steps has to have begun
+// again, since any values at all follow a pattern that hasn't.
+pub fn Steps.infer(values: [Integer]) -> Steps? {
+  require values.size >= 2
+
+  steps = List.filled_by(values.size - 1, at => values[at + 1].sub(values[at]))
+  period = shortest_period(steps)
+  if period > 1 and period == steps.size { return none }
+  Steps { starts: copy values[..period], gain: values[period].sub(values[0]) }
+}
+
+// This is Knuth, Morris and Pratt's table. `borders[at]` is the size of the longest proper prefix
+// of `steps[..=at]` that's also its suffix.
+fn shortest_period(steps: [Integer]) -> Size {
+  require steps.size > 0
+
+  var borders = List.filled(steps.size, 0), border = 0
+  for at in 1..steps.size {
+    while border > 0 and steps[at] != steps[border] { border = borders[border - 1] }
+    if steps[at] == steps[border] { border += 1 }
+    borders[at] = border
+  }
+
+  steps.size - border
+}
+
+pub fn Steps.period(self) -> Size { @starts.size }
+
+// Returns the step that's taken from a position in the lap.
+pub fn Steps.step(self, phase: Size) -> Integer {
+  require phase < @starts.size
+
+  next = if phase + 1 < @starts.size { @starts[phase + 1] } else { @starts[0].add(@gain) }
+  next.sub(@starts[phase])
+}
+
+pub fn Steps.at(self, index: Integer) -> Integer {
+  laps = index.div_rem_floor(Integer.from_int(@starts.size)) else never
+  phase = laps.remainder.to_int() else never
+  @starts[phase].add(@gain.mul(laps.quotient))
+}
+
+// Whether every lap has the same values.
+pub fn Steps.is_stationary(self) -> Bool { @gain.is_zero() }
+
+// Returns every index at which the value is `target`, in order. A pattern that goes both up and
+// down can have several.
+pub fn Steps.indexes_of(self, target: Integer) -> List<Integer> {
+  require not @is_stationary()
+
+  var indexes = List<Integer>()
+  for phase, start in @starts {
+    laps = target.sub(start).div_rem_floor(@gain) else never
+    if laps.remainder.is_zero() and not laps.quotient.negative {
+      indexes.push(laps.quotient.mul_int(@starts.size).add_int(phase))
+    }
+  }
+
+  indexes.sort_with((a, b) => a.compare(b) < 0)
+  indexes
+}

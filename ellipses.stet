@@ -5,10 +5,14 @@ pub module
 
 import big { Integer }
 import ./core/error
+import ./core/fit { Fit }
+import ./core/infer { infer }
 import ./core/number { Numeral }
+import ./core/wording { describe }
 import ./core/written { Written }
 
 pub type Error = error.Error
+pub type Interpretation = error.Interpretation
 pub type TooLong = error.TooLong
 pub type Number = number.Number
 
@@ -20,13 +24,14 @@ pub Term is Shown {
 }
 
 // A list's terms. Each is worked out when it's asked for.
-pub type Sequence { written: Written, pub readonly size: Size }
+pub type Sequence { written: Written, fit: Fit?, pub readonly size: Size }
 
 // Parses terms that are separated by commas, with at most one ellipsis among them.
 pub fn parse(text: Str, max_length: Size) -> Sequence fails Error {
   list = Written.parse(text)
-  if list.has_ellipsis() { fail :no_rule }
-  Sequence { size: size_within(Integer.from_int(list.size()), max_length), written: list }
+  fit: Fit? = if list.has_ellipsis() { infer(list, max_length) } else { none }
+  size = size_within(fit?.length else Integer.from_int(list.size()), max_length)
+  Sequence { written: list, fit, size }
 }
 
 fn size_within(length: Integer, max_length: Size) -> Size fails Error {
@@ -36,12 +41,23 @@ fn size_within(length: Integer, max_length: Size) -> Size fails Error {
 
 // Returns the term at an index, which counts from 0. A written term keeps its spelling.
 pub fn Sequence.get(self, index: Int) -> Term? {
-  text = try @written.head.get(index)
-  Term { text, number: Numeral.parse(text)?.number }
+  if not 0 <= index < @size { return none }
+  text = @text_at(index)
+  Term { number: Numeral.parse(text)?.number, text }
+}
+
+fn Sequence.text_at(self, index: Size) -> Text {
+  tail_start = @size - @written.tail.size
+  if index < @written.head.size { return @written.head[index] }
+  if index >= tail_start { return @written.tail[index - tail_start] }
+  fit = @fit else panic("only an ellipsis leaves terms unwritten")
+  fit.text(index)
 }
 
 // Says in plain words how each term follows from the one before, as in "add 2 each time".
-pub fn Sequence.description(self) -> Text { "the terms as written" }
+pub fn Sequence.description(self) -> Text {
+  if @fit is some(fit) { describe(fit.rule, fit.scale) } else { "the terms as written" }
+}
 
 // Returns an iterator over the terms.
 pub fn Sequence.terms(self) -> Terms { Terms { sequence: self, index: 0 } }

@@ -8,8 +8,23 @@ pub type Error =
   | several_ellipses
   | no_start
   | no_end
+  // A term isn't of any kind that can be continued.
+  | unknown_term(Text)
+  | mixed_terms
+  // Only the two ends are written, and they aren't of a kind that counts by one.
+  | no_step
   | no_rule
+  // These rules fit the terms before the ellipsis, but don't lead to those after it.
+  | misses_end(List<Text>)
+  | ambiguous(List<Interpretation>)
   | too_long(TooLong)
+
+// One way to continue an ambiguous list. Its preview is the list with a few more terms written out.
+pub data Interpretation { description: Text, length: Integer, preview: Text }
+
+pub Interpretation is Shown {
+  fn text(self) -> Text { "{@preview} ({@description}: {@length} terms)" }
+}
 
 pub data TooLong { length: Integer, max_length: Size }
 
@@ -21,7 +36,12 @@ pub Error is Shown {
       :several_ellipses => "the list has more than one ellipsis"
       :no_start => "the list needs a term before its ellipsis"
       :no_end => "the list needs a term after its ellipsis"
-      :no_rule => "no rule fits the terms"
+      :unknown_term(term) => "\"{term}\" isn't a number"
+      :mixed_terms => "the terms aren't all of one kind"
+      :no_step => "the list needs a second term before its ellipsis, to show the step"
+      :no_rule => "the terms before the ellipsis follow no rule"
+      :misses_end(rules) => "the list doesn't land on its end (tried: {rules.join("; ")})"
+      :ambiguous(ways) => "the list could be {ways.map(way => "{way}").join(" or ")}"
       :too_long(it) => "the list has {it.length} terms, and the limit is {it.max_length}"
     }
   }

@@ -83,6 +83,11 @@ pub fn Numeral.parse(text: Str) -> Numeral? {
   }
 }
 
+// Whether it's written with no point and no exponent.
+pub fn Numeral.is_whole(self) -> Bool {
+  @notation.places == 0 and @notation.exponent_letter is none
+}
+
 // Returns the notation for more numbers like these. It pads no further than all of them do.
 pub fn Notation.like(numerals: [Numeral]) -> Notation {
   require not numerals.is_empty()

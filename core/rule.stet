@@ -1,0 +1,48 @@
+// The rules that a list may follow. They work on whole numbers, which a Scale turns into terms.
+import big { Integer }
+import ./steps { Steps }
+
+pub type Rule = steps(Steps)
+
+// How many numbers it takes to state the rule. The fewer, the simpler.
+pub fn Rule.complexity(self) -> Size {
+  match self {
+    :steps(steps) => steps.period()
+  }
+}
+
+pub fn Rule.at(self, index: Integer) -> Integer {
+  match self {
+    :steps(steps) => steps.at(index)
+  }
+}
+
+// Whether the rule gives these values, one after another, from the index `start`.
+pub fn Rule.gives(self, start: Integer, values: [Integer]) -> Bool {
+  for offset, value in values {
+    if @at(start.add_int(offset)) != value { return false }
+  }
+
+  true
+}
+
+// Returns the indexes from `start` on at which the rule gives `target`, in order. If it does so
+// forever, they cover two of its rounds, which is enough to show that.
+pub fn Rule.landings(self, target: Integer, start: Size) -> List<Integer> {
+  indexes = match self {
+    :steps(steps) if steps.is_stationary() => @search(target, start, 2 * steps.period())
+    :steps(steps) => steps.indexes_of(target)
+  }
+
+  indexes.filter(index => index.compare(Integer.from_int(start)) >= 0)
+}
+
+fn Rule.search(self, target: Integer, start: Size, count: Int) -> List<Integer> {
+  var indexes = List<Integer>()
+  for at in start..start + count {
+    index = Integer.from_int(at)
+    if @gives(index, [target]) { indexes.push(index) }
+  }
+
+  indexes
+}

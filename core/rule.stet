@@ -1,19 +1,23 @@
 // The rules that a list may follow. They work on whole numbers, which a Scale turns into terms.
 import big { Integer }
+import ./ratio { Ratio }
 import ./steps { Steps }
 
-pub type Rule = steps(Steps)
+pub type Rule = steps(Steps) | ratio(Ratio)
 
 // How many numbers it takes to state the rule. The fewer, the simpler.
 pub fn Rule.complexity(self) -> Size {
   match self {
     :steps(steps) => steps.period()
+    :ratio(_) => 1
   }
 }
 
-pub fn Rule.at(self, index: Integer) -> Integer {
+// Returns none where the value isn't a whole number, or is too large for any memory.
+pub fn Rule.at(self, index: Integer) -> Integer? {
   match self {
     :steps(steps) => steps.at(index)
+    :ratio(ratio) => ratio.at(try Size.of(try index.to_int()))
   }
 }
 
@@ -29,9 +33,11 @@ pub fn Rule.gives(self, start: Integer, values: [Integer]) -> Bool {
 // Returns the indexes from `start` on at which the rule gives `target`, in order. If it does so
 // forever, they cover two of its rounds, which is enough to show that.
 pub fn Rule.landings(self, target: Integer, start: Size) -> List<Integer> {
-  indexes = match self {
+  indexes: List<Integer> = match self {
     :steps(steps) if steps.is_stationary() => @search(target, start, 2 * steps.period())
     :steps(steps) => steps.indexes_of(target)
+    :ratio(ratio) if ratio.alternates() => @search(target, start, 4)
+    :ratio(ratio) => if ratio.index_of(target) is some(at) { [Integer.from_int(at)] } else { [] }
   }
 
   indexes.filter(index => index.compare(Integer.from_int(start)) >= 0)

@@ -1,6 +1,7 @@
 // Describes a rule in plain words.
 import big { Integer }
-import ./number { Number }
+import ./number { Number, power_of_ten }
+import ./ratio { Ratio }
 import ./rule { Rule }
 import ./scale { Scale }
 import ./steps { Steps }
@@ -8,6 +9,7 @@ import ./steps { Steps }
 pub fn describe(rule: Rule, scale: Scale) -> Text {
   match rule {
     :steps(steps) => describe_steps(steps, scale)
+    :ratio(ratio) => "{describe_ratio(ratio)} each time"
   }
 }
 
@@ -21,4 +23,18 @@ fn describe_step(step: Integer, scale: Scale) -> Text {
     :numbers(numbering) =>
       "{if step.negative { "subtract" } else { "add" }} {Number(step.abs(), numbering.places)}"
   }
+}
+
+fn describe_ratio(ratio: Ratio) -> Text {
+  one = Integer.from_int(1)
+  if ratio.numerator.abs() == one and ratio.denominator != one {
+    return "divide by {ratio.denominator.mul(ratio.numerator)}"
+  }
+
+  // If a decimal can express the ratio, it needs no more places than the denominator has bits.
+  places = ratio.denominator.magnitude.bit_length()
+  division = ratio.numerator.mul(power_of_ten(places)).div_rem_floor(ratio.denominator)
+    else panic("a denominator isn't zero")
+  if division.remainder.is_zero() { return "multiply by {Number(division.quotient, places)}" }
+  "multiply by {ratio.numerator}/{ratio.denominator}"
 }

@@ -51,7 +51,8 @@ test "a pattern of steps is continued, and may end partway through" {
 }
 
 test "a list that misses its end is refused" {
-  expect refusal("1, 3, ..., 10") == "the list doesn't land on its end (tried: add 2 each time)"
+  expect refusal("1, 3, ..., 10")
+    == "the list doesn't land on its end (tried: add 2 each time; multiply by 3 each time)"
   expect parse(each("1, 3, ..., -5", "0, 0.3, ..., 1", "7, 7, ..., 8"), 99) fails :misses_end(_)
 
   // The steps 1, 1, 2, 1 would land, but the written terms show a shorter pattern.

@@ -36,7 +36,7 @@ pub Error is Shown {
       :several_ellipses => "the list has more than one ellipsis"
       :no_start => "the list needs a term before its ellipsis"
       :no_end => "the list needs a term after its ellipsis"
-      :unknown_term(term) => "\"{term}\" isn't a number"
+      :unknown_term(term) => "\"{term}\" isn't a number or a letter"
       :mixed_terms => "the terms aren't all of one kind"
       :no_step => "the list needs a second term before its ellipsis, to show the step"
       :no_rule => "the terms before the ellipsis follow no rule"

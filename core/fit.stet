@@ -9,17 +9,29 @@ import ./steps { Steps }
 pub data Fit { scale: Scale, rule: Rule, length: Integer }
 
 pub fn Fit.text(self, index: Size) -> Text {
-  value = @rule.at(Integer.from_int(index)) else panic("a value between two whole ones is whole")
-  @scale.text(value)
+  @term_at(Integer.from_int(index)) else panic("a fit has a term at every index")
+}
+
+fn Fit.term_at(self, index: Integer) -> Text? { @scale.text(try @rule.at(index)) }
+
+// A pattern that goes up and down can leave the scale and come back. Each lap is further along than
+// the one before, and the first is written, so only the last needs a look.
+fn Fit.stays_on_scale(self) -> Bool {
+  :steps(steps) = @rule else return true
+  for back in 1..=steps.period() {
+    if @term_at(@length.sub_int(back)) is none { return false }
+  }
+
+  true
 }
 
 // Returns the rules that the terms before the ellipsis follow.
-pub fn rules_for(head: [Integer], tail: [Integer]) -> List<Rule> {
+pub fn rules_for(scale: Scale, head: [Integer], tail: [Integer]) -> List<Rule> {
   require head.size > 0 and tail.size > 0
 
   var rules = List<Rule>()
   if propose_steps(head, tail) is some(steps) { rules.push(:steps(steps)) }
-  if propose_ratio(head, tail) is some(ratio) { rules.push(:ratio(ratio)) }
+  if scale.has_ratios() and propose_ratio(head, tail) is some(ratio) { rules.push(:ratio(ratio)) }
   rules.filter(rule => rule.gives(Integer.from_int(0), head))
 }
 
@@ -45,10 +57,8 @@ pub fn fits_of(scale: Scale, rule: Rule, head: [Integer], tail: [Integer]) -> Li
 
   var fits = List<Fit>()
   for index in rule.landings(tail[0], head.size) {
-    if rule.gives(index, tail) {
-      fits.push(Fit { scale, rule, length: index.add_int(tail.size) })
-    }
-
+    fit = Fit { scale, rule, length: index.add_int(tail.size) }
+    if rule.gives(index, tail) and fit.stays_on_scale() { fits.push(fit) }
     if fits.size == 2 { break }
   }
 

@@ -41,7 +41,7 @@ fn all_fits(list: Written) -> List<Fit> fails Error {
   for reading in ways {
     head = reading.values[..list.head.size]
     tail = reading.values[list.head.size..]
-    for rule in rules_for(head, tail) {
+    for rule in rules_for(reading.scale, head, tail) {
       tried.push_unique(describe(rule, reading.scale))
       fits.append(fits_of(reading.scale, rule, head, tail))
     }

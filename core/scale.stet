@@ -2,15 +2,23 @@
 import big { Integer }
 import ./number { Notation, Number }
 
-pub type Scale = numbers(Numbering)
+pub type Scale = numbers(Numbering) | letters(Case)
+
+// A letter's value is its place in the alphabet, from 0.
+pub table Case | alphabet: Str {
+  lower        | "abcdefghijklmnopqrstuvwxyz"
+  upper        | "ABCDEFGHIJKLMNOPQRSTUVWXYZ"
+}
 
 // Counts in units of `1 / 10^places`, which is the finest that a written term uses. No rule needs
 // finer ones between two written terms, so nothing is ever rounded.
 pub data Numbering { places: Size, notation: Notation, is_whole: Bool }
 
-pub fn Scale.text(self, value: Integer) -> Text {
+// Returns none if the value is off the scale, as one after z is.
+pub fn Scale.text(self, value: Integer) -> Text? {
   match self {
     :numbers(numbering) => numbering.notation.write(Number(value, numbering.places))
+    :letters(case) => "{Char(try case.alphabet.get(try value.to_int()))}"
   }
 }
 
@@ -19,5 +27,9 @@ pub fn Scale.text(self, value: Integer) -> Text {
 pub fn Scale.counts_by_one(self) -> Bool {
   match self {
     :numbers(numbering) => numbering.is_whole
+    :letters(_) => true
   }
 }
+
+// Whether the terms are amounts, which can be multiplied, and not just places in an order.
+pub fn Scale.has_ratios(self) -> Bool { self is :numbers(_) }

@@ -7,9 +7,14 @@ import ./scale { Scale }
 import ./steps { Steps }
 
 pub fn describe(rule: Rule, scale: Scale) -> Text {
-  match rule {
+  action = match rule {
     :steps(steps) => describe_steps(steps, scale)
     :ratio(ratio) => "{describe_ratio(ratio)} each time"
+  }
+
+  match scale {
+    :numbers(_) => action
+    :letters(_) => "in the alphabet, {action}"
   }
 }
 
@@ -22,6 +27,7 @@ fn describe_step(step: Integer, scale: Scale) -> Text {
   match scale {
     :numbers(numbering) =>
       "{if step.negative { "subtract" } else { "add" }} {Number(step.abs(), numbering.places)}"
+    :letters(_) => "go {if step.negative { "back" } else { "forward" }} {step.abs()}"
   }
 }
 

@@ -36,8 +36,8 @@ pub Error is Shown {
       :several_ellipses => "the list has more than one ellipsis"
       :no_start => "the list needs a term before its ellipsis"
       :no_end => "the list needs a term after its ellipsis"
-      :unknown_term(term) => "\"{term}\" isn't a number or a letter"
-      :mixed_terms => "the terms aren't all of one kind"
+      :unknown_term(term) => "\"{term}\" isn't a number, a letter or a numbered label"
+      :mixed_terms => "the terms aren't all of one kind, or differ in more than one number"
       :no_step => "the list needs a second term before its ellipsis, to show the step"
       :no_rule => "the terms before the ellipsis follow no rule"
       :misses_end(rules) => "the list doesn't land on its end (tried: {rules.join("; ")})"

@@ -1,5 +1,6 @@
 // Turns a list's written terms into whole numbers, in each way that they can be read.
 import big { Integer }
+import ./label { Frame, find_labels }
 import ./number { Notation, Numeral }
 import ./scale { Case, Numbering, Scale }
 
@@ -9,8 +10,13 @@ pub data Reading { scale: Scale, values: List<Integer> }
 pub fn readings(terms: [Text]) -> List<Reading> {
   require not terms.is_empty()
 
-  var found = List<Reading>()
-  if as_numbers(terms) is some(reading) { found.push(reading) }
+  numerals = terms.filter_map(term => Numeral.parse(term))
+  var found: List<Reading> = if numerals.size == terms.size {
+    [as_numbers(numerals, Frame {})]
+  } else {
+    find_labels(terms).map(labels => as_numbers(labels.numerals, labels.frame))
+  }
+
   for case in Case.all {
     if as_letters(terms, case) is some(reading) { found.push(reading) }
   }
@@ -18,14 +24,21 @@ pub fn readings(terms: [Text]) -> List<Reading> {
   found
 }
 
-fn as_numbers(terms: [Text]) -> Reading? {
-  var numerals = List<Numeral>()
-  for term in terms { numerals.push(try Numeral.parse(term)) }
+fn as_numbers(numerals: [Numeral], frame: Frame) -> Reading {
+  require not numerals.is_empty()
 
-  places = try numerals.map(numeral => numeral.number.places).max()
-  is_whole = numerals.all(numeral => numeral.is_whole())
+  places = numerals.map(numeral => numeral.number.places).max() else never
+  numbering = Numbering {
+    places,
+    notation: Notation.like(numerals),
+    is_whole: numerals.all(numeral => numeral.is_whole()),
+    // A label only gets a minus sign if a written one has it, so "row-1" never leads to "row--1".
+    has_negatives: frame.is_empty() or numerals.any(numeral => numeral.number.units.negative),
+    frame,
+  }
+
   Reading {
-    scale: :numbers(Numbering { places, notation: Notation.like(numerals), is_whole }),
+    scale: :numbers(numbering),
     values: numerals.map(numeral => numeral.number.units_at(places)),
   }
 }

@@ -1,5 +1,6 @@
 // A Scale says which term each whole number stands for.
 import big { Integer }
+import ./label { Frame }
 import ./number { Notation, Number }
 
 pub type Scale = numbers(Numbering) | letters(Case)
@@ -11,13 +12,23 @@ pub table Case | alphabet: Str {
 }
 
 // Counts in units of `1 / 10^places`, which is the finest that a written term uses. No rule needs
-// finer ones between two written terms, so nothing is ever rounded.
-pub data Numbering { places: Size, notation: Notation, is_whole: Bool }
+// finer ones between two written terms, so nothing is ever rounded. A plain number's frame is
+// empty.
+pub data Numbering {
+  places: Size,
+  notation: Notation,
+  is_whole: Bool,
+  has_negatives: Bool,
+  frame: Frame,
+}
 
 // Returns none if the value is off the scale, as one after z is.
 pub fn Scale.text(self, value: Integer) -> Text? {
   match self {
-    :numbers(numbering) => numbering.notation.write(Number(value, numbering.places))
+    :numbers(numbering) => {
+      if value.negative and not numbering.has_negatives { return none }
+      numbering.frame.around(numbering.notation.write(Number(value, numbering.places)))
+    }
     :letters(case) => "{Char(try case.alphabet.get(try value.to_int()))}"
   }
 }

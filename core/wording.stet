@@ -13,7 +13,8 @@ pub fn describe(rule: Rule, scale: Scale) -> Text {
   }
 
   match scale {
-    :numbers(_) => action
+    :numbers(numbering) if numbering.frame.is_empty() => action
+    :numbers(numbering) => "in \"{numbering.frame.around("#")}\", {action}"
     :letters(_) => "in the alphabet, {action}"
   }
 }

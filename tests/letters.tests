@@ -22,6 +22,7 @@ test "a pattern can't pass through what isn't a letter" {
 }
 
 test "the terms have to be of one kind" {
-  expect refusal(each("a, b, ..., Z", "a, b, ..., 9")) == "the terms aren't all of one kind"
+  expect refusal(each("a, b, ..., Z", "a, b, ..., 9"))
+    == "the terms aren't all of one kind, or differ in more than one number"
   expect parse("a, b, ..., zz", 99) fails :unknown_term("zz")
 }

@@ -1,0 +1,112 @@
+// Finds the number that changes among labels such as "img007.png" and "0.5 mm".
+import ./number { Notation, Numeral }
+
+const digits = ascii_set("0123456789")
+const digits_and_points = ascii_set("0123456789.")
+
+// The text that all of the labels have on each side of their number.
+pub data Frame { prefix: Text = "", suffix: Text = "" }
+
+pub data Labels { frame: Frame, numerals: List<Numeral> }
+
+data Span { start: Size, end: Size }
+
+pub fn Frame.around(self, number: Str) -> Text { "{@prefix}{number}{@suffix}" }
+
+pub fn Frame.is_empty(self) -> Bool { @prefix.is_empty() and @suffix.is_empty() }
+
+// Returns each way to read the terms as labels. There can be two, since "v1.8" may be a decimal
+// that leads to "v2.0", or a counter that leads to "v1.10".
+pub fn find_labels(terms: [Text]) -> List<Labels> {
+  require not terms.is_empty()
+
+  counter = as_counter(terms)
+  decimal = first_match(terms, decimal_spans(terms[0]))
+    else return if counter is some(labels) { [labels] } else { [] }
+
+  if counter is some(labels) and may_be_version(decimal) { [decimal, labels] } else { [decimal] }
+}
+
+// A version or a section has a name before it, and only differs from a decimal once its second part
+// changes width.
+fn may_be_version(decimal: Labels) -> Bool {
+  places = decimal.numerals[0].notation.places
+  decimal.frame.prefix.bytes.any(byte => is_in_word(byte))
+    and decimal.numerals.any(numeral => numeral.notation.places != places)
+}
+
+fn is_in_word(byte: u8) -> Bool { byte.is_letter() or byte.is_digit() or byte >= 0x80 }
+
+// A counter has only digits, and is padded to one width or not at all.
+fn as_counter(terms: [Text]) -> Labels? {
+  labels = try first_match(terms, runs(terms[0], digits))
+  padding = Notation { whole_digits: Notation.like(labels.numerals).whole_digits }
+  for at, numeral in labels.numerals {
+    rewritten = labels.frame.around(padding.write(numeral.number))
+    if not numeral.is_whole() or numeral.number.units.negative or rewritten != terms[at] {
+      return none
+    }
+  }
+
+  labels
+}
+
+// Tries each span of the first term as the only part that changes.
+fn first_match(terms: [Text], spans: [Span]) -> Labels? {
+  for span in spans {
+    prefix = terms[0][..span.start]
+    suffix = terms[0][span.end..]
+    if numerals_between(prefix, suffix, terms) is some(numerals) {
+      return Labels { frame: Frame { prefix, suffix }, numerals }
+    }
+  }
+
+  none
+}
+
+fn numerals_between(prefix: Str, suffix: Str, terms: [Text]) -> List<Numeral>? {
+  var numerals = List<Numeral>()
+  for term in terms {
+    numeral = try Numeral.parse(try (try term.strip_prefix(prefix)).strip_suffix(suffix))
+
+    // The E in "S1E2" is no exponent.
+    if numeral.notation.exponent_letter is not none { return none }
+    numerals.push(numeral)
+  }
+
+  numerals
+}
+
+// Returns the span of each number in a label, both with its sign and without.
+fn decimal_spans(label: Str) -> List<Span> {
+  var spans = List<Span>()
+  for run in runs(label, digits_and_points) {
+    start = run.start
+    unsigned = Span { start, end: start + label[start..run.end].trim_end_chars(".").size }
+    if start == 0 or label[start - 1] is not '-' | '+' {
+      spans.push(unsigned)
+      continue
+    }
+
+    // A dash that follows a word, as in "row-1", is more likely a hyphen.
+    signed = Span { ..unsigned, start: start - 1 }
+    follows_word = start > 1 and is_in_word(label[start - 2])
+    spans.extend(if follows_word { [unsigned, signed] } else { [signed, unsigned] })
+  }
+
+  spans
+}
+
+// Returns the span of each run of the set's bytes that begins with a digit.
+fn runs(label: Str, set: AsciiSet) -> List<Span> {
+  var spans = List<Span>(), end = 0
+  while label.bytes[end..].find_in(digits) is some(offset) {
+    decreases label.size - end
+
+    start = end + offset
+    end = label.bytes.skip(start + 1, set)
+    spans.push(Span { start, end })
+  }
+
+  spans
+}

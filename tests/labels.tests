@@ -1,0 +1,67 @@
+import ellipses { parse }
+import ./helpers { describe, expand }
+
+test "a label's number is continued, with its padding" {
+  expect expand("Room 8, ..., Room 11") == "Room 8 Room 9 Room 10 Room 11"
+  expect expand("img08.png, img09.png, ..., img12.png")
+    == "img08.png img09.png img10.png img11.png img12.png"
+  expect expand("1., 2., ..., 5.") == "1. 2. 3. 4. 5."
+  expect expand("b8, b16, b32, ..., b256") == "b8 b16 b32 b64 b128 b256"
+  expect expand("第1章, ..., 第3章") == "第1章 第2章 第3章"
+  expect describe("img08.png, ..., img12.png") == "in \"img#.png\", add 1 each time"
+}
+
+test "a label isn't a number" {
+  expect parse("5%, ..., 9%", 5).terms().all(term => term.number is none)
+}
+
+test "the number that changes is found among others" {
+  expect expand("S1E8, ..., S1E10") == "S1E8 S1E9 S1E10"
+  expect expand("S1E8, ..., S3E8") == "S1E8 S2E8 S3E8"
+  expect expand("10.0.8.1, ..., 10.0.10.1") == "10.0.8.1 10.0.9.1 10.0.10.1"
+  expect expand("9:00, 9:15, ..., 9:45") == "9:00 9:15 9:30 9:45"
+}
+
+test "labels may differ in only one number" {
+  text = each(
+    "S1E8, S1E9, ..., S2E1",
+    "2027-01-30, 2027-01-31, ..., 2027-02-03",
+    "1st, 2nd, ..., 9th",
+    "a1, ..., b5",
+    "1, ..., 5x",
+  )
+  expect parse(text, 999) fails :mixed_terms
+}
+
+test "a label may hold a decimal" {
+  expect expand("0.5 mm, 1.0 mm, ..., 2.5 mm") == "0.5 mm 1.0 mm 1.5 mm 2.0 mm 2.5 mm"
+  expect expand("$0.1, $0.15, ..., $0.25") == "$0.1 $0.15 $0.2 $0.25"
+  expect expand("lr=0.1, lr=0.01, lr=0.001, ..., lr=0.00001")
+    == "lr=0.1 lr=0.01 lr=0.001 lr=0.0001 lr=0.00001"
+}
+
+test "a dash is a hyphen or a minus sign, as the terms show" {
+  expect expand("row-1, ..., row-3") == "row-1 row-2 row-3"
+  expect describe("row-1, ..., row-3") == "in \"row-#\", add 1 each time"
+  expect describe("-1°C, ..., -3°C") == "in \"#°C\", subtract 1 each time"
+  expect expand("-10°C, -5°C, ..., 10°C") == "-10°C -5°C 0°C 5°C 10°C"
+  expect expand("UTC-2, ..., UTC+2") == "UTC-2 UTC-1 UTC0 UTC+1 UTC+2"
+}
+
+test "a pattern can't take a label below zero" {
+  expect expand("6, 3, 4, 1, ..., 0") == "6 3 4 1 2 -1 0"
+  expect parse("row-6, row-3, row-4, row-1, ..., row-0", 99) fails :misses_end(_)
+}
+
+test "the part after a point may be a fraction or a counter" {
+  expect expand("v1.7, v1.8, ..., v2.1") == "v1.7 v1.8 v1.9 v2.0 v2.1"
+  expect expand("v1.7, v1.8, ..., v1.11") == "v1.7 v1.8 v1.9 v1.10 v1.11"
+  expect parse("v1.1, v1.2, v1.3, ..., v1.50", 99) fails :ambiguous([decimal, counter])
+    and decimal.preview == "v1.1, v1.2, v1.3, v1.4, v1.50"
+    and counter.preview == "v1.1, v1.2, v1.3, v1.4, v1.5, v1.6, ..., v1.50"
+  expect parse("lr=0.1, ..., lr=0.25", 99) fails :no_step
+}
+
+test "with no name before it, a point is always a decimal point" {
+  expect parse(each("1.7, 1.8, ..., 1.11", "1.7x, 1.8x, ..., 1.11x"), 99) fails :misses_end(_)
+}

@@ -4,6 +4,7 @@
 pub module
 
 import big { Integer }
+import ./core/cycle
 import ./core/error
 import ./core/fit { Fit }
 import ./core/infer { infer }
@@ -11,6 +12,8 @@ import ./core/number { Numeral }
 import ./core/wording { describe }
 import ./core/written { Written }
 
+pub type BadCycle = cycle.BadCycle
+pub type Cycle = cycle.Cycle
 pub type Error = error.Error
 pub type Interpretation = error.Interpretation
 pub type TooLong = error.TooLong
@@ -27,9 +30,9 @@ pub Term is Shown {
 pub type Sequence { written: Written, fit: Fit?, pub readonly size: Size }
 
 // Parses terms that are separated by commas, with at most one ellipsis among them.
-pub fn parse(text: Str, max_length: Size) -> Sequence fails Error {
+pub fn parse(text: Str, max_length: Size, cycles: [Cycle] = []) -> Sequence fails Error {
   list = Written.parse(text)
-  fit: Fit? = if list.has_ellipsis() { infer(list, max_length) } else { none }
+  fit: Fit? = if list.has_ellipsis() { infer(list, cycles, max_length) } else { none }
   size = size_within(fit?.length else Integer.from_int(list.size()), max_length)
   Sequence { written: list, fit, size }
 }

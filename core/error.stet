@@ -36,7 +36,8 @@ pub Error is Shown {
       :several_ellipses => "the list has more than one ellipsis"
       :no_start => "the list needs a term before its ellipsis"
       :no_end => "the list needs a term after its ellipsis"
-      :unknown_term(term) => "\"{term}\" isn't a number, a letter or a numbered label"
+      :unknown_term(term) =>
+        "\"{term}\" isn't a number, a letter, a numbered label or a word of a cycle"
       :mixed_terms => "the terms aren't all of one kind, or differ in more than one number"
       :no_step => "the list needs a second term before its ellipsis, to show the step"
       :no_rule => "the terms before the ellipsis follow no rule"

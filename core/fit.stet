@@ -1,7 +1,7 @@
 // Proposes rules for a list, and finds the lengths at which each gives all of the written terms.
 import big { Integer }
 import ./ratio { Ratio }
-import ./rule { Rule }
+import ./rule { CycleSize, Rule }
 import ./scale { Scale }
 import ./steps { Steps }
 
@@ -30,8 +30,15 @@ pub fn rules_for(scale: Scale, head: [Integer], tail: [Integer]) -> List<Rule> {
   require head.size > 0 and tail.size > 0
 
   var rules = List<Rule>()
-  if propose_steps(head, tail) is some(steps) { rules.push(:steps(steps)) }
-  if scale.has_ratios() and propose_ratio(head, tail) is some(ratio) { rules.push(:ratio(ratio)) }
+  if scale is :words(cycle) {
+    size = cycle.words.size
+    if propose_around(head, tail, size) is some(steps) { rules.push(:around(steps, size)) }
+  } else if propose_steps(head, tail) is some(steps) {
+    rules.push(:steps(steps))
+  }
+
+  // Only amounts can be multiplied.
+  if scale is :numbers(_) and propose_ratio(head, tail) is some(ratio) { rules.push(:ratio(ratio)) }
   rules.filter(rule => rule.gives(Integer.from_int(0), head))
 }
 
@@ -43,6 +50,31 @@ fn propose_steps(head: [Integer], tail: [Integer]) -> Steps? {
   Steps.constant(head[0], Integer.from_int(if tail[0].compare(head[0]) < 0 { -1 } else { 1 }))
 }
 
+// With no step written, a cycle goes forward, as in "Fri, ..., Mon".
+fn propose_around(head: [Integer], tail: [Integer], size: CycleSize) -> Steps? {
+  require head.size > 0 and tail.size > 0
+
+  if head.size == 1 and tail.size == 1 { return Steps.constant(head[0], Integer.from_int(1)) }
+  propose_steps(unwound(head, size), unwound(tail, size))
+}
+
+// Lays places in a cycle out on a line. Either way around reaches the same words, so each step is
+// taken the shorter way, which reads better in a description.
+fn unwound(places: [Integer], size: CycleSize) -> List<Integer> {
+  claim result.size == places.size
+
+  longest_back = (size - 1) / 2
+  var line = List<Integer>()
+  for place in places {
+    previous = line.last() else place
+    step =
+      place.sub(previous).add_int(longest_back).div_rem_floor(Integer.from_int(size)) else never
+    line.push(previous.add(step.remainder).sub_int(longest_back))
+  }
+
+  line
+}
+
 fn propose_ratio(head: [Integer], tail: [Integer]) -> Ratio? {
   require head.size > 0
 
@@ -50,16 +82,17 @@ fn propose_ratio(head: [Integer], tail: [Integer]) -> Ratio? {
   Ratio.between(head[0], earlier, later)
 }
 
-// Returns the shortest two ways in which the rule goes on from the head to end with the tail. A
-// second is all that it takes to make the list ambiguous.
+// Returns the ways in which the rule goes on from the head to end with the tail. It stops at two,
+// which is all that it takes to make the list ambiguous.
 pub fn fits_of(scale: Scale, rule: Rule, head: [Integer], tail: [Integer]) -> List<Fit> {
   require tail.size > 0
 
+  most = if rule.stops_at_first_landing() { 1 } else { 2 }
   var fits = List<Fit>()
   for index in rule.landings(tail[0], head.size) {
     fit = Fit { scale, rule, length: index.add_int(tail.size) }
     if rule.gives(index, tail) and fit.stays_on_scale() { fits.push(fit) }
-    if fits.size == 2 { break }
+    if fits.size == most { break }
   }
 
   fits

@@ -1,5 +1,6 @@
 // Decides what an ellipsis stands for.
 import big { Integer }
+import ./cycle { Cycle }
 import ./error { Error, Interpretation }
 import ./fit { Fit, fits_of, rules_for }
 import ./reading { readings }
@@ -10,8 +11,8 @@ import ./written { Written }
 const preview_size = 3
 
 // Returns the simplest fit, if all that are as simple give the same terms.
-pub fn infer(list: Written, max_length: Size) -> Fit fails Error {
-  fits = all_fits(list)
+pub fn infer(list: Written, cycles: [Cycle], max_length: Size) -> Fit fails Error {
+  fits = all_fits(list, cycles)
   least = fits.map(fit => fit.rule.complexity()).min() else never
 
   var distinct = List<Fit>()
@@ -27,11 +28,11 @@ pub fn infer(list: Written, max_length: Size) -> Fit fails Error {
 
 // Returns the fits of every rule in every reading, and fails if there are none. It knows nothing of
 // the length limit, which would otherwise settle some ambiguous lists.
-fn all_fits(list: Written) -> List<Fit> fails Error {
+fn all_fits(list: Written, cycles: [Cycle]) -> List<Fit> fails Error {
   terms = list.head + list.tail
-  ways = readings(terms)
+  ways = readings(terms, cycles)
   if ways.is_empty() {
-    unknown = terms.first_where(term => readings([term]).is_empty()) else fail :mixed_terms
+    unknown = terms.first_where(term => readings([term], cycles).is_empty()) else fail :mixed_terms
     fail :unknown_term(unknown)
   }
 

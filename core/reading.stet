@@ -1,5 +1,6 @@
 // Turns a list's written terms into whole numbers, in each way that they can be read.
 import big { Integer }
+import ./cycle { Cycle }
 import ./label { Frame, find_labels }
 import ./number { Notation, Numeral }
 import ./scale { Case, Numbering, Scale }
@@ -7,7 +8,7 @@ import ./scale { Case, Numbering, Scale }
 // The value of each term on one scale.
 pub data Reading { scale: Scale, values: List<Integer> }
 
-pub fn readings(terms: [Text]) -> List<Reading> {
+pub fn readings(terms: [Text], cycles: [Cycle]) -> List<Reading> {
   require not terms.is_empty()
 
   numerals = terms.filter_map(term => Numeral.parse(term))
@@ -21,7 +22,7 @@ pub fn readings(terms: [Text]) -> List<Reading> {
     if as_letters(terms, case) is some(reading) { found.push(reading) }
   }
 
-  found
+  found + cycles.filter_map(cycle => as_words(terms, cycle))
 }
 
 fn as_numbers(numerals: [Numeral], frame: Frame) -> Reading {
@@ -51,4 +52,12 @@ fn as_letters(terms: [Text], case: Case) -> Reading? {
   }
 
   Reading { scale: :letters(case), values }
+}
+
+fn as_words(terms: [Text], cycle: Cycle) -> Reading? {
+  spelled = try cycle.spelled_like(terms)
+  values = terms.map(
+    term => Integer.from_int(spelled.place_of(term) else panic("the cycle has every term"))
+  )
+  Reading { scale: :words(spelled), values }
 }

@@ -3,12 +3,15 @@ import big { Integer }
 import ./ratio { Ratio }
 import ./steps { Steps }
 
-pub type Rule = steps(Steps) | ratio(Ratio)
+pub type Rule = steps(Steps) | ratio(Ratio) | around(Steps, CycleSize)
+
+// The steps of `around` wrap, to stay from 0 to one less than this.
+pub type CycleSize = Size where it > 0
 
 // How many numbers it takes to state the rule. The fewer, the simpler.
 pub fn Rule.complexity(self) -> Size {
   match self {
-    :steps(steps) => steps.period()
+    :steps(steps) | :around(steps, _) => steps.period()
     :ratio(_) => 1
   }
 }
@@ -18,6 +21,7 @@ pub fn Rule.at(self, index: Integer) -> Integer? {
   match self {
     :steps(steps) => steps.at(index)
     :ratio(ratio) => ratio.at(try Size.of(try index.to_int()))
+    :around(steps, size) => steps.at(index).div_rem_floor(Integer.from_int(size))?.remainder
   }
 }
 
@@ -38,9 +42,16 @@ pub fn Rule.landings(self, target: Integer, start: Size) -> List<Integer> {
     :steps(steps) => steps.indexes_of(target)
     :ratio(ratio) if ratio.alternates() => @search(target, start, 4)
     :ratio(ratio) => if ratio.index_of(target) is some(at) { [Integer.from_int(at)] } else { [] }
+    :around(steps, size) => @search(target, start, 2 * size * steps.period())
   }
 
   indexes.filter(index => index.compare(Integer.from_int(start)) >= 0)
+}
+
+// Whether the rule stops the first time that it gets to its end. One that goes around a cycle has
+// to, since it gets there again on every lap. But "Mon, Mon, ..., Mon" goes nowhere.
+pub fn Rule.stops_at_first_landing(self) -> Bool {
+  self is :around(steps, _) and (steps.period() > 1 or not steps.is_stationary())
 }
 
 fn Rule.search(self, target: Integer, start: Size, count: Int) -> List<Integer> {

@@ -1,9 +1,10 @@
 // A Scale says which term each whole number stands for.
 import big { Integer }
+import ./cycle { Cycle }
 import ./label { Frame }
 import ./number { Notation, Number }
 
-pub type Scale = numbers(Numbering) | letters(Case)
+pub type Scale = numbers(Numbering) | letters(Case) | words(Cycle)
 
 // A letter's value is its place in the alphabet, from 0.
 pub table Case | alphabet: Str {
@@ -30,6 +31,7 @@ pub fn Scale.text(self, value: Integer) -> Text? {
       numbering.frame.around(numbering.notation.write(Number(value, numbering.places)))
     }
     :letters(case) => "{Char(try case.alphabet.get(try value.to_int()))}"
+    :words(cycle) => try cycle.words.get(try value.to_int())
   }
 }
 
@@ -38,9 +40,6 @@ pub fn Scale.text(self, value: Integer) -> Text? {
 pub fn Scale.counts_by_one(self) -> Bool {
   match self {
     :numbers(numbering) => numbering.is_whole
-    :letters(_) => true
+    :letters(_) | :words(_) => true
   }
 }
-
-// Whether the terms are amounts, which can be multiplied, and not just places in an order.
-pub fn Scale.has_ratios(self) -> Bool { self is :numbers(_) }

@@ -8,7 +8,7 @@ import ./steps { Steps }
 
 pub fn describe(rule: Rule, scale: Scale) -> Text {
   action = match rule {
-    :steps(steps) => describe_steps(steps, scale)
+    :steps(steps) | :around(steps, _) => describe_steps(steps, scale)
     :ratio(ratio) => "{describe_ratio(ratio)} each time"
   }
 
@@ -16,6 +16,7 @@ pub fn describe(rule: Rule, scale: Scale) -> Text {
     :numbers(numbering) if numbering.frame.is_empty() => action
     :numbers(numbering) => "in \"{numbering.frame.around("#")}\", {action}"
     :letters(_) => "in the alphabet, {action}"
+    :words(cycle) => "in {cycle.name}, {action}"
   }
 }
 
@@ -28,7 +29,7 @@ fn describe_step(step: Integer, scale: Scale) -> Text {
   match scale {
     :numbers(numbering) =>
       "{if step.negative { "subtract" } else { "add" }} {Number(step.abs(), numbering.places)}"
-    :letters(_) => "go {if step.negative { "back" } else { "forward" }} {step.abs()}"
+    :letters(_) | :words(_) => "go {if step.negative { "back" } else { "forward" }} {step.abs()}"
   }
 }
 

@@ -1,0 +1,45 @@
+// A caller's own words, which start again after the last, such as the days of the week.
+import unicode
+
+pub type Cycle { pub readonly name: Text, pub readonly words: List<Text>, places: Map<Text, Size> }
+  where words.size > 0
+
+// A word that's repeated wouldn't say where in the cycle a list is.
+pub type BadCycle = no_words | repeated_word(Text)
+
+pub BadCycle is Shown {
+  fn text(self) -> Text {
+    match self {
+      :no_words => "a cycle needs at least one word"
+      :repeated_word(word) => "the cycle has \"{word}\" more than once"
+    }
+  }
+}
+
+// The name is for descriptions, as in "in weekdays, go forward 2 each time".
+pub fn Cycle.new(name: Str, words: [Text]) -> Cycle fails BadCycle {
+  if words.is_empty() { fail :no_words }
+  var places = Map<Text, Size>()
+  for place, word in words {
+    if places.has(word) { fail :repeated_word(word) }
+    places[word] = place
+  }
+
+  Cycle { name, words: copy words, places }
+}
+
+internal fn Cycle.place_of(self, word: Str) -> Size? { @places.get(word) }
+
+// Returns the cycle as the terms spell it, which may be all in lower case or all in upper case.
+internal fn Cycle.spelled_like(self, terms: [Text]) -> Cycle? {
+  if @has_all(terms) { return self }
+  for words in [@words.map(word => unicode.lower(word)), @words.map(word => unicode.upper(word))] {
+    // If two words differ only in case, the terms have to keep it.
+    respelled = Cycle(@name, words) catch _ { continue }
+    if respelled.has_all(terms) { return respelled }
+  }
+
+  none
+}
+
+fn Cycle.has_all(self, terms: [Text]) -> Bool { terms.all(term => @places.has(term)) }

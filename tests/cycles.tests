@@ -1,0 +1,79 @@
+import ellipses { Cycle, Sequence }
+
+fn cycle(name: Str, words: Str) -> Cycle { Cycle(name, words.words().map(word => Text(word))) }
+
+fn parse(text: Str) -> Sequence {
+  ellipses.parse(text, 99, [
+    cycle("weekdays", "Mon Tue Wed Thu Fri Sat Sun"),
+    cycle("workdays", "Mon Tue Wed Thu Fri"),
+    cycle("months", "Jan Feb Mar Apr May Jun Jul Aug Sep Oct Nov Dec"),
+    cycle("notes", "C D E F G A B"),
+    cycle("quarters", "Q1 Q2 Q3 Q4"),
+    cycle("pitches", "c C d D"),
+  ])
+}
+
+fn expand(text: Str) -> Text { parse(text).terms().map(term => term.text).join(" ") }
+
+test "a cycle's words are continued" {
+  expect expand("Mon, Wed, ..., Sun") == "Mon Wed Fri Sun"
+  expect parse("Mon, Wed, ..., Sun").description() == "in weekdays, go forward 2 each time"
+  expect expand("Mar, Feb, ..., Nov") == "Mar Feb Jan Dec Nov"
+  expect parse("Mar, Feb, ..., Nov").description() == "in months, go back 1 each time"
+}
+
+test "a cycle wraps, and stops the first time that it gets to its end" {
+  expect expand("Nov, ..., Feb") == "Nov Dec Jan Feb"
+  expect expand("Sat, ..., Sat") == "Sat Sun Mon Tue Wed Thu Fri Sat"
+  expect expand("Mon, Wed, ..., Sat") == "Mon Wed Fri Sun Tue Thu Sat"
+  expect expand("Jan, Jul, ..., Jul") == "Jan Jul Jan Jul"
+  expect expand("Jul, ..., Jan, Apr") == "Jul Oct Jan Apr"
+}
+
+test "a pattern of steps goes around a cycle too" {
+  expect expand("Sat, Sun, Sat, Sun, ..., Sun") == "Sat Sun Sat Sun Sat Sun"
+  expect expand("Oct, Nov, Jan, Feb, ..., Aug") == "Oct Nov Jan Feb Apr May Jul Aug"
+}
+
+test "a step that never gets to the end is refused" {
+  expect parse("Jan, Apr, ..., Dec") fails :misses_end(["in months, go forward 3 each time"])
+}
+
+test "a step that goes nowhere is ambiguous" {
+  expect parse("Jan, Jan, ..., Jan") fails :ambiguous([_, _])
+}
+
+test "the terms may be all in lower case or all in upper case" {
+  expect expand("nov, ..., feb") == "nov dec jan feb"
+  expect expand("NOV, ..., FEB") == "NOV DEC JAN FEB"
+  expect parse("nov, ..., Feb") fails :mixed_terms
+  expect expand("c, ..., D") == "c C d D"
+}
+
+test "two cycles are only ambiguous where they differ" {
+  expect expand("Tue, ..., Fri") == "Tue Wed Thu Fri"
+  expect parse("Thu, ..., Mon") fails :ambiguous([week, work])
+    and week.preview == "Thu, Fri, Sat, Sun, Mon"
+    and work.preview == "Thu, Fri, Mon"
+
+  // These have the same length, so only their words tell them apart.
+  cycles = [cycle("warm", "black red white"), cycle("cool", "black blue white")]
+  expect ellipses.parse("black, ..., white", 3, cycles) fails :ambiguous([_, _])
+}
+
+test "a cycle competes with letters and labels" {
+  expect expand("E, F, ..., B") == "E F G A B"
+  expect expand("Q3, Q4, ..., Q2") == "Q3 Q4 Q1 Q2"
+  expect expand("Q1, ..., Q4") == "Q1 Q2 Q3 Q4"
+  expect parse(each("G, ..., B", "Q4, ..., Q2")) fails :ambiguous([_, _])
+}
+
+test "a word that's in no cycle is named" {
+  expect parse("Mon, Wde, ..., Sun") fails :unknown_term("Wde")
+  expect ellipses.parse("Mon, Wed, ..., Sun", 99) fails :unknown_term("Mon")
+}
+
+test "a cycle needs words that can be told apart" {
+  expect cycle("none", "") fails :no_words
+  expect cycle("initials", "M T W T F S S") fails :repeated_word("T")
+}

@@ -1,0 +1,48 @@
+import ellipses { Cycle, parse }
+
+table Piece | text: Str {
+  zero      | "0"
+  one       | "1"
+  two       | "2"
+  nine      | "9"
+  point     | "."
+  minus     | "-"
+  plus      | "+"
+  exponent  | "e"
+  letter    | "a"
+  accent    | "é"
+  space     | " "
+}
+
+fn spell(pieces: [Piece]) -> Text { pieces.map(piece => piece.text).join("") }
+
+// Reads the ends of the sequence, if there is one, and its description or else its refusal.
+fn read_some(text: Str, max_length: Size) {
+  sequence = parse(text, max_length, [Cycle("mixed", ["a", "1", "é", "e", "0"])]) catch error {
+    expect not "{error}".is_empty()
+    return
+  }
+
+  expect sequence.size <= max_length and not sequence.description().is_empty()
+  for at in 0..min(sequence.size, 20) {
+    expect sequence.get(at) is not none and sequence.get(sequence.size - 1 - at) is not none
+  }
+}
+
+test "no text crashes the parser" (text: Text, max_length: Size) { read_some(text, max_length) }
+
+test "no terms crash it" (head: List<List<Piece>>, end: List<Piece>, max_length: Size) {
+  read_some("{head.map(term => spell(term)).join(",")},...,{spell(end)}", max_length)
+}
+
+test "no label crashes it" (
+  prefix: List<Piece>,
+  suffix: List<Piece>,
+  first: i8,
+  step: i8,
+  count: u8,
+) {
+  label = "{spell(prefix)}#{spell(suffix)}"
+  terms = [0, 1, Int(count)].map(at => label.replace("#", "{Int(first) + at * step}"))
+  read_some("{terms[0]}, {terms[1]}, ..., {terms[2]}", 1 << 56)
+}

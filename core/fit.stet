@@ -28,6 +28,7 @@ fn Fit.stays_on_scale(self) -> Bool {
 // Returns the rules that the terms before the ellipsis follow.
 pub fn rules_for(scale: Scale, head: [Integer], tail: [Integer]) -> List<Rule> {
   require head.size > 0 and tail.size > 0
+  claim every rule in result { rule.has_values(0, head) }
 
   var rules = List<Rule>()
   if scale is :words(cycle) {
@@ -86,6 +87,9 @@ fn propose_ratio(head: [Integer], tail: [Integer]) -> Ratio? {
 // which is all that it takes to make the list ambiguous.
 pub fn fits_of(scale: Scale, rule: Rule, head: [Integer], tail: [Integer]) -> List<Fit> {
   require tail.size > 0
+  claim if rule.has_values(0, head) {
+    every fit in result { fit.joins(scale, head, tail) }
+  }
 
   most = if rule.stops_at_first_landing() { 1 } else { 2 }
   var fits = List<Fit>()
@@ -96,4 +100,12 @@ pub fn fits_of(scale: Scale, rule: Rule, head: [Integer], tail: [Integer]) -> Li
   }
 
   fits
+}
+
+// Whether the fit's rule starts with the head's values, and later ends with the tail's.
+pub spec fn Fit.joins(self, scale: Scale, head: [Integer], tail: [Integer]) -> Bool {
+  identical(@scale, scale)
+    and @length.value() >= head.size + tail.size
+    and @rule.has_values(0, head)
+    and @rule.has_values(@length.value() - tail.size, tail)
 }

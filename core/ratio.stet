@@ -1,12 +1,12 @@
 // Whole numbers that are multiplied by a constant ratio.
-import big { Integer }
+import big { Integer, power }
 
 // The ratio is `numerator / denominator`, in lowest terms. It's neither 0 nor 1.
 pub type Ratio {
   first: Integer,
   pub readonly numerator: Integer,
   pub readonly denominator: Integer,
-}
+} where denominator.sign() > 0
 
 // Returns the rule that starts at `first`, with the ratio that takes `earlier` to `later`. Equal
 // values have none, since a step of 0 already describes them.
@@ -22,6 +22,8 @@ pub fn Ratio.between(first: Integer, earlier: Integer, later: Integer) -> Ratio?
 
 // Returns none if the value isn't whole. If it's whole at two indexes, it is at all between them.
 pub fn Ratio.at(self, index: Size) -> Integer? {
+  claim if result is some(value) { @has_value(index, value.value()) }
+
   divide_exactly(@first.mul(@numerator.pow(index)), @denominator.pow(index))
 }
 
@@ -52,4 +54,15 @@ pub fn Ratio.index_of(self, target: Integer) -> Size? {
   }
 
   if @at(low) == target { low } else { none }
+}
+
+pub spec fn Ratio.has_value(self, index: Int, value: Int) -> Bool {
+  value * power(@denominator.value(), index) == @first.value() * power(@numerator.value(), index)
+}
+
+// However far along it is, each value is the one before it times exactly the ratio that's
+// described.
+pub proof fn Ratio.never_drifts(self, index: Int, value: Int, next: Int) {
+  require index >= 0, @has_value(index, value), @has_value(index + 1, next)
+  claim next * @denominator.value() == value * @numerator.value()
 }

@@ -18,6 +18,8 @@ pub fn Rule.complexity(self) -> Size {
 
 // Returns none where the value isn't a whole number, or is too large for any memory.
 pub fn Rule.at(self, index: Integer) -> Integer? {
+  claim if index.value() >= 0 and result is some(value) { @has_value(index.value(), value.value()) }
+
   match self {
     :steps(steps) => steps.at(index)
     :ratio(ratio) => ratio.at(try Size.of(try index.to_int()))
@@ -27,6 +29,8 @@ pub fn Rule.at(self, index: Integer) -> Integer? {
 
 // Whether the rule gives these values, one after another, from the index `start`.
 pub fn Rule.gives(self, start: Integer, values: [Integer]) -> Bool {
+  claim if result and start.value() >= 0 { @has_values(start.value(), values) }
+
   for offset, value in values {
     if @at(start.add_int(offset)) != value { return false }
   }
@@ -37,6 +41,8 @@ pub fn Rule.gives(self, start: Integer, values: [Integer]) -> Bool {
 // Returns the indexes from `start` on at which the rule gives `target`, in order. If it does so
 // forever, they cover two of its rounds, which is enough to show that.
 pub fn Rule.landings(self, target: Integer, start: Size) -> List<Integer> {
+  claim every index in result { index.value() >= start }
+
   indexes: List<Integer> = match self {
     :steps(steps) if steps.is_stationary() => @search(target, start, 2 * steps.period())
     :steps(steps) => steps.indexes_of(target)
@@ -58,8 +64,20 @@ fn Rule.search(self, target: Integer, start: Size, count: Int) -> List<Integer> 
   var indexes = List<Integer>()
   for at in start..start + count {
     index = Integer.from_int(at)
-    if @gives(index, [target]) { indexes.push(index) }
+    if @at(index) == target { indexes.push(index) }
   }
 
   indexes
+}
+
+pub spec fn Rule.has_value(self, index: Int, value: Int) -> Bool {
+  index >= 0 and match self {
+    :steps(steps) => value == steps.value_at(index)
+    :ratio(ratio) => ratio.has_value(index, value)
+    :around(steps, size) => value == steps.value_at(index).floor_mod(size)
+  }
+}
+
+pub spec fn Rule.has_values(self, start: Int, values: [Integer]) -> Bool {
+  every offset, value in values { @has_value(start + offset, value.value()) }
 }

@@ -46,6 +46,8 @@ pub fn Steps.step(self, phase: Size) -> Integer {
 }
 
 pub fn Steps.at(self, index: Integer) -> Integer {
+  claim if index.value() >= 0 { result.value() == @value_at(index.value()) }
+
   laps = index.div_rem_floor(Integer.from_int(@starts.size)) else never
   phase = laps.remainder.to_int() else never
   @starts[phase].add(@gain.mul(laps.quotient))
@@ -69,4 +71,16 @@ pub fn Steps.indexes_of(self, target: Integer) -> List<Integer> {
 
   indexes.sort_with((a, b) => a.compare(b) < 0)
   indexes
+}
+
+pub spec fn Steps.value_at(self, index: Int) -> Int {
+  require index >= 0
+
+  @starts[index % @starts.size].value() + @gain.value() * (index / @starts.size)
+}
+
+// However far along it is, each value is the one before it plus exactly the step that's described.
+pub proof fn Steps.never_drifts(self, index: Int) {
+  require index >= 0
+  claim @value_at(index + 1) == @value_at(index) + @step(index % @period()).value()
 }

@@ -7,7 +7,7 @@ import big { Integer }
 import ./core/cycle
 import ./core/error
 import ./core/fit { Fit }
-import ./core/infer { infer }
+import ./core/infer { all_fits, choose }
 import ./core/number { Numeral }
 import ./core/wording { describe }
 import ./core/written { Written }
@@ -31,8 +31,15 @@ pub type Sequence { written: Written, fit: Fit?, pub readonly size: Size }
 
 // Parses terms that are separated by commas, with at most one ellipsis among them.
 pub fn parse(text: Str, max_length: Size, cycles: [Cycle] = []) -> Sequence fails Error {
+  claim if succeeds { result.size <= max_length }
+
   list = Written.parse(text)
-  fit: Fit? = if list.has_ellipsis() { infer(list, cycles, max_length) } else { none }
+  fit: Fit? = if list.has_ellipsis() {
+    choose(list, all_fits(list, cycles), max_length)
+  } else {
+    none
+  }
+
   size = size_within(fit?.length else Integer.from_int(list.size()), max_length)
   Sequence { written: list, fit, size }
 }

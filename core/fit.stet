@@ -9,6 +9,10 @@ import ./steps { Steps }
 pub data Fit { scale: Scale, rule: Rule, length: Integer }
 
 pub fn Fit.text(self, index: Size) -> Text {
+  claim @rule.at(Integer.from_int(index)) is some(value)
+    and @rule.has_value(index, value.value())
+    and @scale.text(value) == result
+
   @term_at(Integer.from_int(index)) else panic("a fit has a term at every index")
 }
 

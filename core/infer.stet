@@ -3,7 +3,7 @@ import big { Integer }
 import ./cycle { Cycle }
 import ./error { Error, Interpretation }
 import ./fit { Fit, fits_of, rules_for }
-import ./reading { readings }
+import ./reading { Reading, readings }
 import ./wording { describe }
 import ./written { Written }
 
@@ -11,25 +11,47 @@ import ./written { Written }
 const preview_size = 3
 
 // Returns the simplest fit, if all that are as simple give the same terms.
-pub fn infer(list: Written, cycles: [Cycle], max_length: Size) -> Fit fails Error {
-  fits = all_fits(list, cycles)
-  least = fits.map(fit => fit.rule.complexity()).min() else never
-
-  var distinct = List<Fit>()
-  for fit in fits {
-    is_new = fit.rule.complexity() == least
-      and not distinct.any(other => agree(list, other, fit, max_length))
-    if is_new { distinct.push(fit) }
+pub fn choose(list: Written, fits: [Fit], max_length: Size) -> Fit fails Error {
+  require not fits.is_empty()
+  claim if succeeds {
+    is_simplest(result, fits) and any fit in fits { identical(fit, result) }
   }
 
-  [only] = distinct else fail :ambiguous(distinct.map(fit => interpretation(list, fit)))
-  only
+  claim if succeeds {
+    every fit in fits {
+      if is_simplest(fit, fits) { same_terms(list, result, fit, max_length) }
+    }
+  }
+
+  // A list isn't called ambiguous without cause.
+  claim if fails {
+    any a in fits {
+      any b in fits {
+        is_simplest(a, fits) and is_simplest(b, fits) and not same_terms(list, a, b, max_length)
+      }
+    }
+  }
+
+  least = fits.map(fit => fit.rule.complexity()).min() else never
+  simplest = fits.filter(fit => fit.rule.complexity() == least)
+  first = simplest[0]
+
+  // Comparing the first with itself would work out every term of a list that has one meaning.
+  others = simplest[1..]
+  rival = others.find_where(fit => not agree(list, first, fit, max_length)) else return first
+  prove is_simplest(first, fits) and is_simplest(others[rival], fits)
+  fail :ambiguous(interpretations(list, simplest, max_length))
 }
 
 // Returns the fits of every rule in every reading, and fails if there are none. It knows nothing of
 // the length limit, which would otherwise settle some ambiguous lists.
-fn all_fits(list: Written, cycles: [Cycle]) -> List<Fit> fails Error {
-  terms = list.head + list.tail
+pub fn all_fits(list: Written, cycles: [Cycle]) -> List<Fit> fails Error {
+  claim if succeeds { not result.is_empty() }
+  claim if succeeds {
+    every fit in result { completes(fit, list, readings(list.terms(), cycles)) }
+  }
+
+  terms = list.terms()
   ways = readings(terms, cycles)
   if ways.is_empty() {
     unknown = terms.first_where(term => readings([term], cycles).is_empty()) else fail :mixed_terms
@@ -56,6 +78,9 @@ fn all_fits(list: Written, cycles: [Cycle]) -> List<Fit> fails Error {
 // Whether two fits give the same terms. Fits that go on past the limit are refused whether or not
 // they do, so they're only compared that far.
 fn agree(list: Written, a: Fit, b: Fit, max_length: Size) -> Bool {
+  claim result == same_terms(list, a, b, max_length)
+
+  proof a.length.equals_by_value(b.length)
   if a.length != b.length { return false }
   for index in list.head.size..gap_end(list, a, max_length) {
     if a.text(index) != b.text(index) { return false }
@@ -66,7 +91,18 @@ fn agree(list: Written, a: Fit, b: Fit, max_length: Size) -> Bool {
 
 // Returns the index of the first term after the ellipsis, or `most` if that's less.
 fn gap_end(list: Written, fit: Fit, most: Size) -> Int {
-  if fit.length.sub_int(list.tail.size).to_int() is some(end) and end < most { end } else { most }
+  end = fit.length.sub_int(list.tail.size)
+  if end.compare(Integer.from_int(most)) < 0 { end.to_int() else never } else { most }
+}
+
+// Fits that agree are shown once.
+fn interpretations(list: Written, fits: [Fit], max_length: Size) -> List<Interpretation> {
+  var distinct = List<Fit>()
+  for fit in fits {
+    if not distinct.any(other => agree(list, other, fit, max_length)) { distinct.push(fit) }
+  }
+
+  distinct.map(fit => interpretation(list, fit))
 }
 
 fn interpretation(list: Written, fit: Fit) -> Interpretation {
@@ -81,4 +117,23 @@ fn interpretation(list: Written, fit: Fit) -> Interpretation {
     length: fit.length,
     preview: (shown + list.tail).join(", "),
   }
+}
+
+// Whether the fit passes through the written terms' values, in one of the ways to read them.
+pub spec fn completes(fit: Fit, list: Written, ways: [Reading]) -> Bool {
+  any way in ways {
+    way.values.size == list.head.size + list.tail.size
+      and fit.joins(way.scale, way.values[..list.head.size], way.values[list.head.size..])
+  }
+}
+
+pub spec fn is_simplest(fit: Fit, fits: [Fit]) -> Bool {
+  every other in fits { fit.rule.complexity() <= other.rule.complexity() }
+}
+
+pub spec fn same_terms(list: Written, a: Fit, b: Fit, max_length: Size) -> Bool {
+  a.length.value() == b.length.value()
+    and every index in list.head.size..min(a.length.value() - list.tail.size, max_length) {
+      a.text(index) == b.text(index)
+    }
 }

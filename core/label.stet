@@ -19,6 +19,7 @@ pub fn Frame.is_empty(self) -> Bool { @prefix.is_empty() and @suffix.is_empty() 
 // that leads to "v2.0", or a counter that leads to "v1.10".
 pub fn find_labels(terms: [Text]) -> List<Labels> {
   require not terms.is_empty()
+  claim every labels in result { labels.numerals.size == terms.size }
 
   counter = as_counter(terms)
   decimal = first_match(terms, decimal_spans(terms[0]))

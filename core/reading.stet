@@ -10,6 +10,7 @@ pub data Reading { scale: Scale, values: List<Integer> }
 
 pub fn readings(terms: [Text], cycles: [Cycle]) -> List<Reading> {
   require not terms.is_empty()
+  claim every reading in result { reading.values.size == terms.size }
 
   numerals = terms.filter_map(term => Numeral.parse(term))
   var found: List<Reading> = if numerals.size == terms.size {
@@ -45,6 +46,8 @@ fn as_numbers(numerals: [Numeral], frame: Frame) -> Reading {
 }
 
 fn as_letters(terms: [Text], case: Case) -> Reading? {
+  claim if result is some(reading) { reading.values.size == terms.size }
+
   var values = List<Integer>()
   for term in terms {
     [letter] = term.bytes else return none
@@ -55,6 +58,8 @@ fn as_letters(terms: [Text], case: Case) -> Reading? {
 }
 
 fn as_words(terms: [Text], cycle: Cycle) -> Reading? {
+  claim if result is some(reading) { reading.values.size == terms.size }
+
   spelled = try cycle.spelled_like(terms)
   values = terms.map(
     term => Integer.from_int(spelled.place_of(term) else panic("the cycle has every term"))

@@ -33,6 +33,8 @@ pub fn Written.parse(text: Str) -> Written fails Error {
 
 pub fn Written.has_ellipsis(self) -> Bool { not @tail.is_empty() }
 
+pub fn Written.terms(self) -> List<Text> { @head + @tail }
+
 pub fn Written.size(self) -> Int { @head.size + @tail.size }
 
 fn terms_of(text: Str) -> List<Text> fails Error {

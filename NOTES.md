@@ -16,3 +16,30 @@
 4. I never get more terms than my limit, and my limit never decides what a list means.
 5. If one simplest rule fits my list within my limit, I get its sequence.
 6. A long sequence costs nothing until I read it, and no text crashes the parser.
+
+## Other rules
+- An ellipsis is `...`, `…` or `⋯`, and the commas beside it are optional. A list has at most one.
+- A comma always separates terms, so `1,000` is two of them. Spaces around a term are dropped.
+- A list with no ellipsis is taken as written, within the limit, and a blank one has no terms. If it
+  has what looks like a mistyped ellipsis (`..` or `. .`, but not a path's `../`), it's refused.
+- Written terms keep their spelling. Inferred numbers get the padding and the decimal places that all
+  of the written ones have, a plus sign if any has one, and an exponent if the first has one.
+- An exponent runs from -9999 to 9999, since a few bytes could otherwise ask for any amount of memory.
+  A term with a larger one counts as a label. A number that's written out in full has no limit.
+- The rule comes from the terms before the ellipsis. If there's only one, the first two after it give
+  the step or the ratio.
+- Only the shortest pattern that those terms show is tried, so that a longer one can't hide a mistyped
+  endpoint.
+- Outside a cycle, a rule that lands on the endpoint twice is ambiguous, as in `1, 1, 2, 2, ..., 3`, and
+  its two shortest sequences are shown. So is a step of 0 in a cycle.
+- Letters are a to z or A to Z, all in one case.
+- Labels differ in exactly one number. The rest is copied, so `4th, ..., 24th` has a `21th`. A label
+  only gets a negative number if a written one has one.
+- After a name, the digits that follow a point may be a fraction or a counter, so `v1.8, v1.9` can lead
+  to `v2.0` or to `v1.10`. The endpoint decides, or else the list is ambiguous.
+- A cycle has no priority over other cycles, letters, labels or numbers. Readings that give the same
+  terms count as one.
+- A cycle's words may be written as given, all in lower case or all in upper case. With no step shown,
+  it goes forward. A cycle that's empty or repeats a word is refused when it's made.
+- If equally simple rules give the same length and only differ past the limit, the list is refused as
+  too long and not as ambiguous.

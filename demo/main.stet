@@ -33,7 +33,7 @@ fn show(text: Str, cycles: [Cycle]) {
 }
 
 fn main() {
-  weekdays = Cycle("weekdays", ["Mon", "Tue", "Wed", "Thu", "Fri", "Sat", "Sun"])
+  cycles = [Cycle("weekdays", ["Mon", "Tue", "Wed", "Thu", "Fri", "Sat", "Sun"])]
   arguments = Env.args().map(argument => "{argument}")
-  for text in if arguments.is_empty() { samples } else { arguments } { show(text, [weekdays]) }
+  for text in if arguments.is_empty() { samples } else { arguments } { show(text, cycles) }
 }

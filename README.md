@@ -58,7 +58,8 @@ with the square of the text's size (a contrived 38 KB took 10 s), so limit text 
 These hold for every call that returns.
 - A sequence begins with the terms before the ellipsis and ends with those after it, in order.
 - Its rule gives exactly the written terms' values at their positions, the endpoint included.
-- Each inferred value is exactly the one before plus the rule's step, or times its ratio.
+- Each inferred value is exactly the one before plus the rule's step, or times its ratio. In a
+  cycle, that value then wraps around.
 - If the simplest of the rules that were found give different terms, the list is refused. It's only
   called ambiguous if they do.
 - A sequence never has more than `max_length` terms. Once a rule is chosen, the list is refused only

@@ -46,6 +46,7 @@ pub fn choose(list: Written, fits: [Fit], max_length: Size) -> Fit fails Error {
 // Returns the fits of every rule in every reading, and fails if there are none. It knows nothing of
 // the length limit, which would otherwise settle some ambiguous lists.
 pub fn all_fits(list: Written, cycles: [Cycle]) -> List<Fit> fails Error {
+  claim never fails :ambiguous(_)
   claim if succeeds { not result.is_empty() }
   claim if succeeds {
     every fit in result { completes(fit, list, readings(list.terms(), cycles)) }

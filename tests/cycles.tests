@@ -59,6 +59,7 @@ test "two cycles are only ambiguous where they differ" {
   // These have the same length, so only their words tell them apart.
   cycles = [cycle("warm", "black red white"), cycle("cool", "black blue white")]
   expect ellipses.parse("black, ..., white", 3, cycles) fails :ambiguous([_, _])
+  expect ellipses.parse("black, ..., white", 1, cycles) fails :too_long(_)
 }
 
 test "a cycle competes with letters and labels" {

@@ -5,10 +5,12 @@ import ./core/fit { Fit }
 import ./core/written { Written }
 import ./ellipses { Cycle, parse }
 
-// The sequence begins with the terms before the ellipsis, and ends with those after it.
+// The sequence begins with the text's terms before the ellipsis, and ends with those after it.
 pub proof fn keeps_written_terms(text: Str, max_length: Size, cycles: [Cycle], at: Size) {
-  claim if Written.parse(text) returns list and parse(text, max_length, cycles) returns sequence {
-    sequence.size >= list.head.size + list.tail.size
+  claim if parse(text, max_length, cycles) returns sequence {
+    Written.parse(text) returns list
+      and list.is_split_of(text)
+      and sequence.size >= list.head.size + list.tail.size
       and (if at < list.head.size and sequence.get(at) returns term { term?.text == list.head[at] })
       and if at < list.tail.size
           and sequence.get(sequence.size - list.tail.size + at) returns term {

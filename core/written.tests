@@ -29,3 +29,35 @@ test "a malformed list is refused" {
   expect Written.parse("1, 2, . . ., 9") fails :bad_ellipsis(". . .")
   expect Written.parse("1..9") fails :bad_ellipsis("1..9")
 }
+
+test "a term keeps a point that touches a one-character ellipsis" {
+  expect Written.parse(each("2., 3.…6.", "2., 3.⋯6."))
+    == Written { head: ["2.", "3."], tail: ["6."] }
+  expect Written.parse(".1….6") == Written { head: [".1"], tail: [".6"] }
+}
+
+test "a second ellipsis is noticed on either side, in any spelling" {
+  text = "1, {each("...", "…", "⋯")}, 5, {each("...", "…", "⋯")}, 9"
+  expect Written.parse(text) fails :several_ellipses
+}
+
+table Sample | text: Str {
+  digit      | "7"
+  ordinal    | "3."
+  fraction   | ".5"
+  spaced     | "Row 1"
+  path       | "../a"
+  wide       | "第1章"
+}
+
+type Samples = List<Sample> where it.size > 0
+
+// The proof says that an accepted list is split rightly, and this that a good list is accepted.
+test "terms that are joined come apart again" (before: Samples, after: Samples) {
+  head = before.map(sample => Text(sample.text))
+  tail = after.map(sample => Text(sample.text))
+  comma = each(",", " ,\u{a0}\n")
+  gap = each(", ..., ", ",...,", " ... ", "…", ",⋯", "\t⋯ , ")
+  expect Written.parse(" {head.join(comma)}{gap}{tail.join(comma)} ") == Written { head, tail }
+  expect Written.parse(head.join(comma)) == Written { head, tail: [] }
+}

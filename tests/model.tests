@@ -1,14 +1,60 @@
-// Compares the parser with a slow model, which walks each rule one term at a time and shares no
-// code with it.
+// A slow model of the parser, which walks each rule one term at a time and shares no code with it.
+import decimal
 import ellipses { Cycle, parse }
 
 // No list in these tests takes longer than this to end.
 const horizon = 200
 
+// One way to read terms. A test lists every one that its terms might have.
+pub type Kind = amount(Amount) | letter(Text) | word(Cycle)
+
+// A number in a label, or by itself, counted in units of `1 / 10^places`.
+pub data Amount { prefix: Text = "", suffix: Text = "", places: decimal.Places = 0 }
+
+// A whole sequence, and how many numbers its rule needs.
+data Meaning { terms: List<Text>, complexity: Int }
+
+fn Amount.digits_of(self, term: Str) -> Text? {
+  try (try term.strip_prefix(@prefix)).strip_suffix(@suffix)
+}
+
+fn Amount.places_of(self, term: Str) -> Int { @digits_of(term)?.cut('.').1?.size else 0 }
+
+fn Kind.value_of(self, term: Str) -> Int? {
+  match self {
+    :amount(amount) => {
+      if amount.places_of(term) > amount.places { return none }
+      decimal.read(try amount.digits_of(term), amount.places)
+    }
+    :letter(alphabet) => if term.size == 1 { try alphabet.bytes.find(term[0]) } else { none }
+    :word(cycle) => try cycle.words.find(term)
+  }
+}
+
+// Writes a value to look like the written terms. Returns none if no term has that value.
+fn Kind.term_for(self, value: Int, written: [Text]) -> Text? {
+  match self {
+    :amount(amount) => {
+      is_label = amount.prefix != "" or amount.suffix != ""
+      if value < 0 and is_label and written.all(term => (@value_of(term) else 0) >= 0) {
+        return none
+      }
+
+      places = written.map(term => amount.places_of(term)).min() else never
+      shortest = decimal.text(value, amount.places).without_trailing_zeros()
+      (whole, fraction) = shortest.cut('.')
+      padded = (fraction else "").pad_end(places, '0')
+      "{amount.prefix}{whole}{if padded == "" { "" } else { "." }}{padded}{amount.suffix}"
+    }
+    :letter(alphabet) => "{Char(try alphabet.get(value))}"
+    :word(cycle) => cycle.words[value]
+  }
+}
+
 // Returns the steps that the written terms show. A pattern of several has to have begun again.
-fn shown_steps(head: [Int], tail: [Int], circle: Int?) -> List<Int>? {
+fn shown_steps(head: [Int], tail: [Int], circle: Int?, one: Int) -> List<Int>? {
   if head.size == 1 and tail.size == 1 {
-    return [if circle is none and tail[0] < head[0] { -1 } else { 1 }]
+    return [if circle is none and tail[0] < head[0] { -one } else { one }]
   }
 
   if head.size == 1 { return [tail[1] - tail[0]] }
@@ -25,7 +71,7 @@ fn wrap(value: Int, circle: Int?) -> Int {
   if circle is some(size) { value.floor_mod(size) } else { value }
 }
 
-fn walk_steps(first: Int, steps: [Int], circle: Int?) -> List<Int> {
+pub fn walk_steps(first: Int, steps: [Int], circle: Int?) -> List<Int> {
   var walk: List<Int> = [first]
   for at in 0..horizon { walk.push(wrap(walk[at] + steps[at % steps.size], circle)) }
   walk
@@ -56,106 +102,82 @@ fn endings(walk: [Int], head: [Int], tail: [Int]) -> List<List<Int>> {
   found
 }
 
-// Returns the different sequences that the simplest rules give.
-fn meanings(head: [Int], tail: [Int]) -> List<List<Int>> {
-  var found = endings(walk_ratio(head, tail), head, tail)
-  if shown_steps(head, tail, none) is some(steps) and (steps.size == 1 or found.is_empty()) {
-    for ending in endings(walk_steps(head[0], steps, none), head, tail) {
-      found.push_unique(ending)
+// Returns the sequences that each rule gives, if the terms are all of this kind.
+fn meanings_as(kind: Kind, head: [Text], tail: [Text]) -> List<Meaning> {
+  written = head + tail
+  values = written.filter_map(term => kind.value_of(term))
+  if values.size < written.size { return [] }
+  before = values[..head.size]
+  after = values[head.size..]
+  circle: Int? = if kind is :word(cycle) { cycle.words.size } else { none }
+  one = if kind is :amount(amount) { Int(10).pow(amount.places) } else { 1 }
+
+  var rules = List<(List<Int>, Int, Int)>()
+  if shown_steps(before, after, circle, one) is some(steps) {
+    goes_nowhere = written.size > 2 and steps.all(step => wrap(step, circle) == 0)
+    most = if circle is not none and not goes_nowhere { 1 } else { 2 }
+    rules.push((walk_steps(before[0], steps, circle), steps.size, most))
+  }
+
+  if kind is :amount(_) { rules.push((walk_ratio(before, after), 1, 2)) }
+
+  var found = List<Meaning>()
+  for (walk, complexity, most) in rules {
+    for ending in endings(walk, before, after).first_items(most) {
+      gap = ending[head.size..ending.size - tail.size]
+      inferred = gap.filter_map(value => kind.term_for(value, written))
+      if inferred.size == gap.size {
+        found.push(Meaning { terms: head + inferred + tail, complexity })
+      }
     }
   }
 
   found
 }
 
-fn meanings_around(head: [Int], tail: [Int], size: Int) -> List<List<Int>> {
-  steps = shown_steps(head, tail, size) else return []
-  found = endings(walk_steps(head[0], steps, size), head, tail)
-  goes_nowhere = head.size + tail.size > 2 and steps.all(step => step % size == 0)
-  if goes_nowhere { found } else { copy found.first_items(1) }
+// Returns the different sequences that the simplest rules give, in any kind.
+fn meanings(head: [Text], tail: [Text], kinds: [Kind]) -> List<List<Text>> {
+  all = kinds.flat_map(kind => meanings_as(kind, head, tail))
+  var found = List<List<Text>>()
+  for meaning in all {
+    if all.all(other => meaning.complexity <= other.complexity) { found.push_unique(meaning.terms) }
+  }
+
+  found
 }
 
-fn check(head: [Int], tail: [Int], expected: [List<Int>], cycles: [Cycle], write: fn(Int) -> Text) {
-  text = "{head.map(n => write(n)).join(", ")}, ..., {tail.map(n => write(n)).join(", ")}"
+fn preview_of(terms: [Text], head: [Text], tail: [Text]) -> Text {
+  if terms.size <= head.size + 3 + tail.size { return terms.join(", ") }
+  "{terms[..head.size + 3].join(", ")}, ..., {tail.join(", ")}"
+}
+
+// Expects the parser to give the model's one meaning, or to show each of several.
+pub fn check(head: [Text], tail: [Text], kinds: [Kind]) {
+  text = "{head.join(", ")}, ..., {tail.join(", ")}"
+  cycles = kinds.filter_map(kind => if kind is :word(cycle) { cycle } else { none })
+  written = head + tail
+  able = kinds.filter(kind => written.all(term => kind.value_of(term) is not none))
+  if able.is_empty() {
+    expect parse(text, horizon, cycles) fails :mixed_terms
+    return
+  }
+
+  has_point =
+    able.any(kind => kind is :amount(amount) and written.any(term => amount.places_of(term) > 0))
+  if has_point and written.size == 2 {
+    expect parse(text, horizon, cycles) fails :no_step
+    return
+  }
+
+  expected = meanings(head, tail, able)
   match expected {
     [] => expect parse(text, horizon, cycles) fails :no_rule | :misses_end(_)
     [only] => {
-      expect parse(text, only.size, cycles).terms().map(term => term.text)
-        == only.map(n => write(n))
+      expect parse(text, only.size, cycles).terms().map(term => term.text) == only
       expect parse(text, only.size - 1, cycles) fails :too_long(_)
     }
     else => expect parse(text, horizon, cycles) fails :ambiguous(ways)
-      and ways.size >= 2
-      and ways.all(way => expected.any(terms => way.length.to_int() == terms.size))
+      and ways.map(way => (way.length.to_int() else 0, way.preview)).sorted()
+        == expected.map(terms => (Int(terms.size), preview_of(terms, head, tail))).sorted()
   }
-}
-
-// Checks the terms as numbers, as labels and as hundredths.
-fn check_numbers(head: [Int], tail: [Int]) {
-  expected = meanings(head, tail)
-  check(head, tail, expected, [], n => "{n}")
-  if expected.all(terms => terms.all(n => n >= 0)) {
-    check(head, tail, expected, [], n => "run {n}.log")
-  }
-
-  if head.size + tail.size > 2 {
-    check(
-      head,
-      tail,
-      expected,
-      [],
-      n => "{if n < 0 { "-" } else { "" }}{n.abs() / 100}.{(n.abs() % 100).zero_pad(2)}",
-    )
-  }
-}
-
-// Returns every list of this size whose items are among the choices.
-fn all_lists(choices: [Int], size: Int) -> List<List<Int>> {
-  if size == 0 { return [[]] }
-  all_lists(choices, size - 1).flat_map(list => choices.map(choice => list + [choice]))
-}
-
-test "every short list of numbers agrees with the model" {
-  set_time_limit(120s)
-  (head_size, tail_size) = each((1, 1), (1, 2), (2, 1), (2, 2), (3, 1), (4, 1))
-  for terms in all_lists([-2, -1, 0, 1, 2, 4, 8], head_size + tail_size) {
-    check_numbers(terms[..head_size], terms[head_size..])
-  }
-}
-
-test "every short list of a cycle's words agrees with the model" {
-  set_time_limit(120s)
-  size = each(1, 2, 4, 5)
-  (head_size, tail_size) = each((1, 1), (1, 2), (2, 1), (2, 2), (4, 1))
-  words: List<Text> = ["ash", "elm", "fir", "oak", "yew"]
-  cycle = Cycle("trees", words[..size])
-  for terms in all_lists(List.filled_by(size, n => n), head_size + tail_size) {
-    head = terms[..head_size]
-    tail = terms[head_size..]
-    check(head, tail, meanings_around(head, tail, size), [cycle], n => words[n])
-  }
-}
-
-type Step = Int where -3 <= it <= 3
-type Count = Int where 1 <= it <= 8
-type Gap = Int where 0 <= it <= 12
-
-test "a walk with a gap in it agrees with the model" (
-  first: i8,
-  pattern: [Step; 3],
-  period: Count,
-  head_size: Count,
-  gap: Gap,
-  tail_size: Count,
-) {
-  walk = walk_steps(first, pattern[..1 + period % 3], none)
-  check_numbers(walk[..head_size], walk[head_size + gap..][..tail_size])
-}
-
-test "powers with a gap in them are restored" (up: Step, down: Count, head_size: Count, gap: Gap) {
-  if up == 0 or up.abs() == down { return }
-  size = 3 + head_size % 3 + gap % 6 + 1
-  terms = List.filled_by(size, at => "{up.pow(at) * down.pow(size - 1 - at)}")
-  text = "{terms[..3 + head_size % 3].join(", ")}, ..., {terms[size - 1]}"
-  expect parse(text, size).terms().map(term => term.text) == terms
 }

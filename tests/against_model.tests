@@ -1,0 +1,127 @@
+// Compares the parser with the slow model, on every short list and on generated longer ones.
+import decimal
+import ellipses { Cycle, parse }
+import ./model { Amount, Kind, check, walk_steps }
+
+const lower: Text = "abcdefghijklmnopqrstuvwxyz"
+const upper: Text = "ABCDEFGHIJKLMNOPQRSTUVWXYZ"
+
+fn words(text: Str) -> List<Text> { text.words().map(word => Text(word)) }
+
+fn cycle(name: Str, text: Str) -> Kind { :word(Cycle(name, words(text))) }
+
+// Returns every list of this size whose items are among the choices.
+fn all_lists<T: Copy>(choices: [T], size: Int) -> List<List<T>> {
+  if size == 0 { return [[]] }
+  all_lists(choices, size - 1).flat_map(list => choices.map(choice => list + [choice]))
+}
+
+// Checks every short list of these terms.
+fn check_all(choices: [Text], kinds: [Kind]) {
+  (head_size, tail_size) = each((1, 1), (1, 2), (2, 1), (2, 2), (3, 1), (4, 1))
+  for terms in all_lists(choices, head_size + tail_size) {
+    check(terms[..head_size], terms[head_size..], kinds)
+  }
+}
+
+// Numbers and labels, whole or in hundredths.
+fn amounts() -> List<Amount> {
+  [
+    Amount {},
+    Amount { places: 2 },
+    Amount { prefix: "run ", suffix: ".log" },
+    Amount { suffix: " mm", places: 2 },
+  ]
+}
+
+fn spell(values: [Int], amount: Amount) -> List<Text> {
+  values.map(value => "{amount.prefix}{decimal.text(value, amount.places)}{amount.suffix}")
+}
+
+test "every short list of numbers or labels agrees with the model" {
+  set_time_limit(120s)
+  amount = amounts()[each(0..4)]
+  check_all(spell([-2, -1, 0, 1, 2, 4, 8], amount), [:amount(amount)])
+}
+
+test "every short list of decimals with different places agrees with the model" {
+  set_time_limit(120s)
+  amount = Amount { prefix: each("", "$"), places: 2 }
+  terms = words("0 0.25 0.5 0.50 1 1.0 2").map(digits => "{amount.prefix}{digits}")
+  check_all(terms, [:amount(amount)])
+}
+
+test "every short list of letters agrees with the model" {
+  set_time_limit(120s)
+  check_all(words(each("a b c d e g z", "A T V W Y Z y")), [:letter(lower), :letter(upper)])
+}
+
+test "every short list of a cycle's words agrees with the model" {
+  set_time_limit(120s)
+  trees = words("ash elm fir oak yew")[..each(1, 2, 4, 5)]
+  check_all(trees, [:word(Cycle("trees", trees))])
+}
+
+test "every short list that two cycles share agrees with the model" {
+  set_time_limit(120s)
+  other =
+    each("ash elm fir oak", "ash box fir oak yew", "yew oak fir elm ash", "ash fir yew elm oak")
+  check_all(words("ash elm fir oak yew"), [
+    cycle("trees", "ash elm fir oak yew"),
+    cycle("woods", other),
+  ])
+}
+
+test "every short list that a cycle shares with the alphabet agrees with the model" {
+  set_time_limit(120s)
+  check_all(words("A B C E G H"), [:letter(upper), cycle("notes", "C D E F G A B")])
+}
+
+test "every short list that a cycle shares with numbers or labels agrees with the model" {
+  set_time_limit(120s)
+  prefix = each("", "Q")
+  terms = spell([1, 2, 3, 4, 5], Amount { prefix })
+  check_all(terms, [:amount(Amount { prefix }), :word(Cycle("quarters", terms[..4]))])
+}
+
+type Step = Int where -3 <= it <= 3
+type Count = Int where 1 <= it <= 8
+type Gap = Int where 0 <= it <= 12
+
+test "a walk with a gap in it agrees with the model" (
+  first: i8,
+  pattern: [Step; 3],
+  period: Count,
+  head_size: Count,
+  gap: Gap,
+  tail_size: Count,
+) {
+  walk = walk_steps(first, pattern[..1 + period % 3], none)
+  head = walk[..head_size]
+  tail = walk[head_size + gap..][..tail_size]
+  for amount in amounts() {
+    check(spell(head, amount), spell(tail, amount), [:amount(amount)])
+  }
+}
+
+test "a walk through letters and cycles agrees with the model" (
+  first: u8,
+  pattern: [Step; 3],
+  period: Count,
+  head_size: Count,
+  gap: Gap,
+  tail_size: Count,
+) {
+  size = each(7, 26)
+  walk = walk_steps(first % size, pattern[..1 + period % 3], size).map(at => "{Char(upper[at])}")
+  kinds = [:letter(upper), cycle("notes", "C D E F G A B"), cycle("fifths", "F C G D A E B")]
+  check(walk[..head_size], walk[head_size + gap..][..tail_size], kinds)
+}
+
+test "powers with a gap in them are restored" (up: Step, down: Count, head_size: Count, gap: Gap) {
+  if up == 0 or up.abs() == down { return }
+  size = 3 + head_size % 3 + gap % 6 + 1
+  terms = List.filled_by(size, at => "{up.pow(at) * down.pow(size - 1 - at)}")
+  text = "{terms[..3 + head_size % 3].join(", ")}, ..., {terms[size - 1]}"
+  expect parse(text, size).terms().map(term => term.text) == terms
+}

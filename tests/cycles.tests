@@ -1,4 +1,4 @@
-import ellipses { Cycle, Sequence }
+import ellipses { BadCycle, Cycle, Sequence }
 
 fn cycle(name: Str, words: Str) -> Cycle { Cycle(name, words.words().map(word => Text(word))) }
 
@@ -77,4 +77,9 @@ test "a word that's in no cycle is named" {
 test "a cycle needs words that can be told apart" {
   expect cycle("none", "") fails :no_words
   expect cycle("initials", "M T W T F S S") fails :repeated_word("T")
+}
+
+test "a bad cycle is refused in plain words" {
+  expect "{BadCycle.no_words}" == "a cycle needs at least one word"
+  expect "{BadCycle.repeated_word("T")}" == "the cycle has \"T\" more than once"
 }

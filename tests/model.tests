@@ -1,6 +1,7 @@
 // A slow model of the parser, which walks each rule one term at a time and shares no code with it.
 import decimal
-import ellipses { Cycle, parse }
+import ellipses { Cycle, Interpretation, parse }
+import ./descriptions { leads_through }
 
 // No list in these tests takes longer than this to end.
 const horizon = 200
@@ -146,9 +147,17 @@ fn meanings(head: [Text], tail: [Text], kinds: [Kind]) -> List<List<Text>> {
   found
 }
 
-fn preview_of(terms: [Text], head: [Text], tail: [Text]) -> Text {
-  if terms.size <= head.size + 3 + tail.size { return terms.join(", ") }
-  "{terms[..head.size + 3].join(", ")}, ..., {tail.join(", ")}"
+// Whether an interpretation's length, preview and description are all true of these terms.
+fn shows(way: Interpretation, terms: [Text], head: [Text], tail: [Text], cycles: [Cycle]) -> Bool {
+  preview = if terms.size <= head.size + 3 + tail.size {
+    terms.join(", ")
+  } else {
+    "{terms[..head.size + 3].join(", ")}, ..., {tail.join(", ")}"
+  }
+
+  way.length.to_int() == terms.size
+    and way.preview == preview
+    and leads_through(way.description, terms, cycles)
 }
 
 // Expects the parser to give the model's one meaning, or to show each of several.
@@ -171,13 +180,17 @@ pub fn check(head: [Text], tail: [Text], kinds: [Kind]) {
 
   expected = meanings(head, tail, able)
   match expected {
-    [] => expect parse(text, horizon, cycles) fails :no_rule | :misses_end(_)
+    [] => expect parse(text, horizon, cycles) fails :no_rule
+      or parse(text, horizon, cycles) fails :misses_end(tried)
+        and tried.all(rule => leads_through(rule, head, cycles))
     [only] => {
-      expect parse(text, only.size, cycles).terms().map(term => term.text) == only
+      sequence = parse(text, only.size, cycles)
+      expect sequence.terms().map(term => term.text) == only
+      expect leads_through(sequence.description(), only, cycles)
       expect parse(text, only.size - 1, cycles) fails :too_long(_)
     }
     else => expect parse(text, horizon, cycles) fails :ambiguous(ways)
-      and ways.map(way => (way.length.to_int() else 0, way.preview)).sorted()
-        == expected.map(terms => (Int(terms.size), preview_of(terms, head, tail))).sorted()
+      and ways.size == expected.size
+      and expected.all(terms => ways.any(way => shows(way, terms, head, tail, cycles)))
   }
 }

@@ -29,6 +29,19 @@ fn Fit.stays_on_scale(self) -> Bool {
   true
 }
 
+// Whether this counts the digits after a point just as their reading as a fraction does. Steps do,
+// unless they change the counter's width, and as above only the last lap needs a look.
+pub fn Fit.repeats_fraction(self) -> Bool {
+  :steps(steps) = @rule else return false
+  if not (@scale is :numbers(numbering) and numbering.is_also_fraction) { return false }
+  width = @text(0).size
+  for back in 1..=steps.period() {
+    if @term_at(@length.sub_int(back))?.size != width { return false }
+  }
+
+  true
+}
+
 // Returns the rules that the terms before the ellipsis follow.
 pub fn rules_for(scale: Scale, head: [Integer], tail: [Integer]) -> List<Rule> {
   require head.size > 0 and tail.size > 0

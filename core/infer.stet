@@ -67,7 +67,11 @@ pub fn all_fits(list: Written, cycles: [Cycle]) -> List<Fit> fails Error {
     tail = reading.values[list.head.size..]
     for rule in rules_for(reading.scale, head, tail) {
       tried.push_unique(describe(rule, reading.scale))
-      fits.append(fits_of(reading.scale, rule, head, tail))
+
+      // `choose` would have to work out every term to see that a repeat is one.
+      fits.append(
+        fits_of(reading.scale, rule, head, tail).filter(fit => not fit.repeats_fraction())
+      )
     }
   }
 

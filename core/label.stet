@@ -7,7 +7,9 @@ const digits_and_points = ascii_set("0123456789.")
 // The text that all of the labels have on each side of their number.
 pub data Frame { prefix: Text = "", suffix: Text = "" }
 
-pub data Labels { frame: Frame, numerals: List<Numeral> }
+// `is_also_fraction` marks a counter whose digits all have one width, and can be read as a
+// fraction.
+pub data Labels { frame: Frame, numerals: List<Numeral>, is_also_fraction: Bool = false }
 
 data Span { start: Size, end: Size }
 
@@ -25,15 +27,19 @@ pub fn find_labels(terms: [Text]) -> List<Labels> {
   decimal = first_match(terms, decimal_spans(terms[0]))
     else return if counter is some(labels) { [labels] } else { [] }
 
-  if counter is some(labels) and may_be_version(decimal) { [decimal, labels] } else { [decimal] }
+  version = counter else return [decimal]
+  if not may_be_version(decimal, version) { return [decimal] }
+
+  places = decimal.numerals[0].notation.places
+  is_also_fraction = decimal.numerals.all(numeral => numeral.notation.places == places)
+  [decimal, Labels { ..version, is_also_fraction }]
 }
 
-// A version or a section has a name before it, and only differs from a decimal once its second part
-// changes width.
-fn may_be_version(decimal: Labels) -> Bool {
-  places = decimal.numerals[0].notation.places
+// A version or a section has a name before it, and counts with the digits after its point.
+fn may_be_version(decimal: Labels, counter: Labels) -> Bool {
   decimal.frame.prefix.bytes.any(byte => is_in_word(byte))
-    and decimal.numerals.any(numeral => numeral.notation.places != places)
+    and decimal.numerals[0].notation.places > 0
+    and counter.frame.suffix == decimal.frame.suffix
 }
 
 fn is_in_word(byte: u8) -> Bool { byte.is_letter() or byte.is_digit() or byte >= 0x80 }

@@ -1,7 +1,7 @@
 // Turns a list's written terms into whole numbers, in each way that they can be read.
 import big { Integer }
 import ./cycle { Cycle }
-import ./label { Frame, find_labels }
+import ./label { Frame, Labels, find_labels }
 import ./number { Notation, Numeral }
 import ./scale { Case, Numbering, Scale }
 
@@ -14,9 +14,9 @@ pub fn readings(terms: [Text], cycles: [Cycle]) -> List<Reading> {
 
   numerals = terms.filter_map(term => Numeral.parse(term))
   var found: List<Reading> = if numerals.size == terms.size {
-    [as_numbers(numerals, Frame {})]
+    [as_numbers(Labels { frame: Frame {}, numerals })]
   } else {
-    find_labels(terms).map(labels => as_numbers(labels.numerals, labels.frame))
+    find_labels(terms).map(labels => as_numbers(labels))
   }
 
   for case in Case.all {
@@ -26,9 +26,10 @@ pub fn readings(terms: [Text], cycles: [Cycle]) -> List<Reading> {
   found + cycles.filter_map(cycle => as_words(terms, cycle))
 }
 
-fn as_numbers(numerals: [Numeral], frame: Frame) -> Reading {
-  require not numerals.is_empty()
+fn as_numbers(labels: Labels) -> Reading {
+  require not labels.numerals.is_empty()
 
+  Labels { frame, numerals, is_also_fraction } = labels
   places = numerals.map(numeral => numeral.number.places).max() else never
   numbering = Numbering {
     places,
@@ -36,6 +37,7 @@ fn as_numbers(numerals: [Numeral], frame: Frame) -> Reading {
     is_whole: numerals.all(numeral => numeral.is_whole()),
     // A label only gets a minus sign if a written one has it, so "row-1" never leads to "row--1".
     has_negatives: frame.is_empty() or numerals.any(numeral => numeral.number.units.negative),
+    is_also_fraction,
     frame,
   }
 

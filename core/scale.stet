@@ -20,6 +20,7 @@ pub data Numbering {
   notation: Notation,
   is_whole: Bool,
   has_negatives: Bool,
+  is_also_fraction: Bool,
   frame: Frame,
 }
 

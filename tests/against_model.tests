@@ -84,6 +84,17 @@ test "every short list that a cycle shares with numbers or labels agrees with th
   check_all(terms, [:amount(Amount { prefix }), :word(Cycle("quarters", terms[..4]))])
 }
 
+// After a name, the digits that follow a point are a fraction or a counter.
+fn version_kinds() -> List<Kind> {
+  [:amount(Amount { prefix: "v", places: 2 }), :amount(Amount { prefix: "v1." })]
+}
+
+test "every short list of versions agrees with the model" {
+  set_time_limit(120s)
+  choices = each("v1.1 v1.2 v1.4 v1.8 v1.10 v1.16 v1.20", "v1.0 v1.1 v1.3 v1.4 v1.6 v1.9 v1.12")
+  check_all(words(choices), version_kinds())
+}
+
 type Step = Int where -3 <= it <= 3
 type Count = Int where 1 <= it <= 8
 type Gap = Int where 0 <= it <= 12
@@ -102,6 +113,23 @@ test "a walk with a gap in it agrees with the model" (
   for amount in amounts() {
     check(spell(head, amount), spell(tail, amount), [:amount(amount)])
   }
+}
+
+type Minor = Int where 0 <= it <= 20
+
+test "a walk through versions agrees with the model" (
+  first: Minor,
+  pattern: [Step; 3],
+  period: Count,
+  head_size: Count,
+  gap: Gap,
+  tail_size: Count,
+) {
+  walk = walk_steps(first, pattern[..1 + period % 3], none)
+  values = walk[..head_size] + walk[head_size + gap..][..tail_size]
+  if values.any(value => not 0 <= value < 100) { return }
+  terms = values.map(value => "v1.{value}")
+  check(terms[..head_size], terms[head_size..], version_kinds())
 }
 
 test "a walk through letters and cycles agrees with the model" (

@@ -62,6 +62,25 @@ test "the part after a point may be a fraction or a counter" {
   expect parse("lr=0.1, ..., lr=0.25", 99) fails :no_step
 }
 
+test "it may be a counter even if the written terms have one width" {
+  expect expand("v1.1, v1.2, v1.4, ..., v1.8") == "v1.1 v1.2 v1.4 v1.8"
+  expect parse("v1.1, v1.2, ..., v1.8", 99) fails :ambiguous([adding, doubling])
+    and adding.description == "in \"v#\", add 0.1 each time"
+    and doubling.preview == "v1.1, v1.2, v1.4, v1.8"
+  expect parse("v1.3, v1.6, v1.5, v1.8, ..., v1.9", 99) fails :ambiguous([decimal, counter])
+    and decimal.preview == "v1.3, v1.6, v1.5, v1.8, v1.7, v2.0, v1.9"
+    and counter.preview == "v1.3, v1.6, v1.5, v1.8, v1.7, v1.10, v1.9"
+}
+
+test "a fraction and a counter that agree aren't compared term by term" {
+  start = "v1.000000000000001, v1.000000000000002"
+  expect parse("{start}, ..., v1.999999999999999", 1 << 50).size == 999_999_999_999_999
+  expect parse(
+    "{start}, v1.000000000000004, v1.000000000000005, ..., v1.999999999999998",
+    1 << 50,
+  ).size == 666_666_666_666_666
+}
+
 test "with no name before it, a point is always a decimal point" {
   expect parse(each("1.7, 1.8, ..., 1.11", "1.7x, 1.8x, ..., 1.11x"), 99) fails :misses_end(_)
 }

@@ -88,7 +88,7 @@ fn numerals_between(prefix: Str, suffix: Str, terms: [Text]) -> List<Numeral>? {
 fn decimal_spans(label: Str) -> List<Span> {
   var spans = List<Span>()
   for run in runs(label, digits_and_points) {
-    start = run.start
+    start = run.start - Int(has_leading_point(label, run.start))
     unsigned = Span { start, end: start + label[start..run.end].trim_end_chars(".").size }
     if start == 0 or label[start - 1] is not '-' | '+' {
       spans.push(unsigned)
@@ -102,6 +102,13 @@ fn decimal_spans(label: Str) -> List<Span> {
   }
 
   spans
+}
+
+// The point in "$.50" is part of the number that follows it, and the one in "log.1" isn't.
+fn has_leading_point(label: Str, start: Size) -> Bool {
+  before = label.bytes[..start].strip_suffix(".") else return false
+  previous = before.last() else return true
+  not is_in_word(previous) and previous is not ')' | ']'
 }
 
 // Returns the span of each run of the set's bytes that begins with a digit.

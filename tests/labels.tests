@@ -83,4 +83,17 @@ test "a fraction and a counter that agree aren't compared term by term" {
 
 test "with no name before it, a point is always a decimal point" {
   expect parse(each("1.7, 1.8, ..., 1.11", "1.7x, 1.8x, ..., 1.11x"), 99) fails :misses_end(_)
+  expect parse(".7x, .8x, ..., .11x", 99) fails :misses_end(_)
+}
+
+test "a label's number may begin with its point" {
+  expect expand("$.1, $.2, ..., $.50") == "$.1 $.2 $.3 $.4 $.50"
+  expect expand(".25 mm, .5 mm, .75 mm, ..., 1.5 mm") == ".25 mm .5 mm .75 mm 1.0 mm 1.25 mm 1.5 mm"
+  expect expand("-.2 V, -.1 V, ..., .2 V") == "-.2 V -.1 V 0.0 V .1 V .2 V"
+  expect parse("x=.1, x=.2, x=.3, ..., x=.50", 99) fails :ambiguous([_, _])
+}
+
+test "a point that ends a word or a bracket isn't the number's" {
+  expect expand("log.8, ..., log.11") == "log.8 log.9 log.10 log.11"
+  expect expand("(a).9, ..., (a).11") == "(a).9 (a).10 (a).11"
 }

@@ -1,6 +1,7 @@
 // Exact decimal numbers of any size, and the notations that people write them in.
-import big { Integer }
+import big { Integer, power }
 import system
+import ./amount { Amount, amount_of, spells }
 
 // An exponent lets a few bytes ask for any amount of memory. Four digits cover every format of
 // float, and a larger number can still be written out in full.
@@ -8,6 +9,7 @@ const max_exponent = 9999
 
 // The number `units / 10^places`. It has no more places than it needs, so `==` compares values.
 pub type Number { pub readonly units: Integer, pub readonly places: Size }
+  claim @places == 0 or @units.value() % 10 != 0
 
 pub Number is Equal
 
@@ -17,15 +19,28 @@ pub Number is Shown {
 
 // Returns `units / 10^places`.
 pub fn Number.new(units: Integer, places: Size) -> Number {
+  claim result.places <= places
+    and result.units.value() * power(10, places - result.places) == units.value()
+
   if places == 0 or units.is_zero() { return Number { units, places: 0 } }
   digits = units.magnitude.decimal()
   spare = min(places, digits.size - digits.trim_end_chars("0").size)
+  spec kept = digits.bytes[..digits.size - spare]
+  proof decimal_back(units.magnitude.value())
+  proof amount.zeros_after(kept, digits.bytes[kept.size..])
+  prove units.magnitude.value() == value_of_digits(kept, 10) * power(10, spare)
   division = units.div_rem_floor(power_of_ten(spare)) else panic("a power of ten isn't zero")
+  spec exact = if units.negative { -value_of_digits(kept, 10) } else { value_of_digits(kept, 10) }
+  prove units.value() == exact * power(10, spare)
+  prove division.quotient.value() == exact
+  prove if spare < places { value_of_digits(kept, 10) % 10 != 0 }
   Number { units: division.quotient, places: places - spare }
 }
 
 // Returns the number as an Int, or none if it isn't whole or doesn't fit.
 pub fn Number.to_int(self) -> Int? {
+  claim if result is some(whole) { whole * power(10, @places) == @units.value() }
+
   if @places == 0 { @units.to_int() } else { none }
 }
 
@@ -35,6 +50,7 @@ pub fn Number.to_float(self) -> F64? { @units.divide_to_float(power_of_ten(@plac
 // Returns the number in units of `1 / 10^places`.
 internal fn Number.units_at(self, places: Size) -> Integer {
   require places >= @places
+  claim result.value() == @units.value() * power(10, places - @places)
 
   @units.mul(power_of_ten(places - @places))
 }
@@ -46,14 +62,19 @@ pub data Notation {
   shows_plus: Bool = false,
   whole_digits: Size = 1,
   places: Size = 0,
-  exponent_letter: Char? = none,
+  exponent_letter: ExponentLetter? = none,
 }
+
+pub type ExponentLetter = Char where it is 'e' | 'E'
 
 // A number as someone wrote it.
 pub data Numeral { number: Number, notation: Notation, is_padded: Bool }
 
 // Reads a number such as 12, -0.50, .5, 007 or 1e-3.
 pub fn Numeral.parse(text: Str) -> Numeral? {
+  claim (result is not none) == (amount_of(text) is not none)
+  claim if result is some(numeral) { numeral.number.is_spelled(text) }
+
   (mantissa, exponent_text) = text.cut_in(ascii_set("eE"))
   exponent = try (exponent_text else "0").to_int()
   if not -max_exponent <= exponent <= max_exponent { return none }
@@ -67,12 +88,23 @@ pub fn Numeral.parse(text: Str) -> Numeral? {
 
   units = Integer.from_sign_and_magnitude(is_negative, magnitude)
   places = fraction.size - exponent
+  number = if places >= 0 {
+    Number(units, places)
+  } else {
+    Number(units.mul(power_of_ten(-places)), 0)
+  }
+
+  spec written = Amount { digits: units.value(), exponent: -places }
+  prove amount.signed_amount(mantissa) == Amount { digits: units.value(), exponent: -fraction.size }
+  prove amount_of(text) == written
+  prove written.equals(number.units.value(), number.places) by {
+    if places >= 0 {
+      written.in_finer_units(number.units.value(), number.places, places - number.places)
+    }
+  }
+
   Numeral {
-    number: if places >= 0 {
-      Number(units, places)
-    } else {
-      Number(units.mul(power_of_ten(-places)), 0)
-    },
+    number,
     notation: Notation {
       shows_plus,
       whole_digits: whole.size,
@@ -103,6 +135,8 @@ pub fn Notation.like(numerals: [Numeral]) -> Notation {
 }
 
 pub fn Notation.write(self, number: Number) -> Text {
+  claim number.is_spelled(result)
+
   sign = match number.units.sign() {
     -1 => "-"
     1 if @shows_plus => "+"
@@ -110,21 +144,59 @@ pub fn Notation.write(self, number: Number) -> Text {
   }
 
   digits = number.units.magnitude.decimal()
+  proof decimal_back(number.units.magnitude.value())
   if @exponent_letter is some(letter) {
     exponent = digits.size - 1 - number.places
     if exponent.abs() <= max_exponent {
-      return "{sign}{@join(digits[..1], digits[1..].trim_end_chars("0"))}{letter}{exponent}"
+      fraction = digits[1..].trim_end_chars("0")
+      mantissa = @join(digits[..1], fraction)
+      text = "{sign}{mantissa}{letter}{exponent}"
+      prove number.is_spelled(text) by {
+        kept = digits.bytes[..1 + fraction.size]
+        units = value_of_digits(kept, 10)
+        prove digits.bytes[..1] + fraction == kept
+        amount.zeros_after(kept, digits.bytes[kept.size..])
+        prove text == sign + mantissa + [u8(Int(letter))] + signed_decimal(exponent)
+        amount.with_exponent(sign, mantissa, u8(Int(letter)), exponent, units, fraction.size)
+        amount.in_finer_units(
+          text,
+          amount.signed(sign, units),
+          fraction.size - exponent,
+          digits.size - kept.size,
+        )
+      }
+
+      return text
     }
   }
 
   padded = digits.pad_start(number.places, '0')
   point = padded.size - number.places
-  "{sign}{@join(padded[..point], padded[point..])}"
+  unsigned = @join(padded[..point], padded[point..])
+  proof amount.zeros_before(padded.bytes[..padded.size - digits.size], digits)
+  prove padded.bytes[..point] + padded.bytes[point..] == padded
+  prove amount.is_decimal(unsigned, number.units.magnitude.value(), number.places)
+  proof amount.with_sign(sign, unsigned, number.units.magnitude.value(), number.places)
+  "{sign}{unsigned}"
 }
 
 // Pads the digits on each side of the decimal point, and joins them.
 fn Notation.join(self, whole: Str, fraction: Str) -> Text {
+  spec digits = whole + fraction
+  claim if digits.size > 0 and amount.are_digits(digits) {
+    amount.is_decimal(result, value_of_digits(digits, 10), fraction.size)
+  }
+
   before = whole.pad_start(@whole_digits, '0')
   after = fraction.pad_end(@places, '0')
+  proof amount.with_padding(
+    before.bytes[..before.size - whole.size],
+    whole,
+    fraction,
+    after.bytes[fraction.size..],
+  )
   if after.is_empty() { before } else { "{before}.{after}" }
 }
+
+// Whether the text is exactly this number.
+pub spec fn Number.is_spelled(self, text: [u8]) -> Bool { spells(text, @units.value(), @places) }

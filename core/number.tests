@@ -50,7 +50,7 @@ test "no notation changes a number" (
   has_exponent: Bool,
 ) {
   number = Number(Integer.from_int(units), places)
-  exponent_letter: Char? = if has_exponent { 'e' } else { none }
+  exponent_letter: ExponentLetter? = if has_exponent { 'e' } else { none }
   notation = Notation { shows_plus, whole_digits, places: least_places, exponent_letter }
   expect Numeral.parse(notation.write(number))?.number == number
   expect number.units_at(places) == Integer.from_int(units)

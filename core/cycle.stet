@@ -3,6 +3,7 @@ import unicode
 
 pub type Cycle { pub readonly name: Text, pub readonly words: List<Text>, places: Map<Text, Size> }
   where words.size > 0
+  claim every word, place in @places { @words.get(place) == word }
 
 // A word that's repeated wouldn't say where in the cycle a list is.
 pub type BadCycle = no_words | repeated_word(Text)
@@ -18,6 +19,8 @@ pub BadCycle is Shown {
 
 // The name is for descriptions, as in "in weekdays, go forward 2 each time".
 pub fn Cycle.new(name: Str, words: [Text]) -> Cycle fails BadCycle {
+  claim if succeeds { result.name == name and result.words == words }
+
   if words.is_empty() { fail :no_words }
   var places = Map<Text, Size>()
   for place, word in words {
@@ -28,7 +31,11 @@ pub fn Cycle.new(name: Str, words: [Text]) -> Cycle fails BadCycle {
   Cycle { name, words: copy words, places }
 }
 
-internal fn Cycle.place_of(self, word: Str) -> Size? { @places.get(word) }
+internal fn Cycle.place_of(self, word: Str) -> Size? {
+  claim if result is some(place) { @words.get(place) == word }
+
+  @places.get(word)
+}
 
 // Returns the cycle as the terms spell it, which may be all in lower case or all in upper case.
 internal fn Cycle.spelled_like(self, terms: [Text]) -> Cycle? {

@@ -1,4 +1,6 @@
 // Finds the number that changes among labels such as "img007.png" and "0.5 mm".
+import big { power }
+import ./amount { spells }
 import ./number { Notation, Numeral }
 
 const digits = ascii_set("0123456789")
@@ -21,7 +23,7 @@ pub fn Frame.is_empty(self) -> Bool { @prefix.is_empty() and @suffix.is_empty() 
 // that leads to "v2.0", or a counter that leads to "v1.10".
 pub fn find_labels(terms: [Text]) -> List<Labels> {
   require not terms.is_empty()
-  claim every labels in result { labels.numerals.size == terms.size }
+  claim every labels in result { labels.are(terms) }
 
   counter = as_counter(terms)
   decimal = first_match(terms, decimal_spans(terms[0]))
@@ -46,6 +48,8 @@ fn is_in_word(byte: u8) -> Bool { byte.is_letter() or byte.is_digit() or byte >=
 
 // A counter has only digits, and is padded to one width or not at all.
 fn as_counter(terms: [Text]) -> Labels? {
+  claim if result is some(labels) { labels.are(terms) }
+
   labels = try first_match(terms, runs(terms[0], digits))
   padding = Notation { whole_digits: Notation.like(labels.numerals).whole_digits }
   for at, numeral in labels.numerals {
@@ -60,6 +64,8 @@ fn as_counter(terms: [Text]) -> Labels? {
 
 // Tries each span of the first term as the only part that changes.
 fn first_match(terms: [Text], spans: [Span]) -> Labels? {
+  claim if result is some(labels) { labels.are(terms) }
+
   for span in spans {
     prefix = terms[0][..span.start]
     suffix = terms[0][span.end..]
@@ -72,8 +78,12 @@ fn first_match(terms: [Text], spans: [Span]) -> Labels? {
 }
 
 fn numerals_between(prefix: Str, suffix: Str, terms: [Text]) -> List<Numeral>? {
+  claim if result is some(numerals) { are_between(prefix, suffix, numerals, terms) }
+
   var numerals = List<Numeral>()
-  for term in terms {
+  for at, term in terms {
+    invariant are_between(prefix, suffix, numerals, terms[..at])
+
     numeral = try Numeral.parse(try (try term.strip_prefix(prefix)).strip_suffix(suffix))
 
     // The E in "S1E2" is no exponent.
@@ -123,4 +133,38 @@ fn runs(label: Str, set: AsciiSet) -> List<Span> {
   }
 
   spans
+}
+
+// Whether each term is the frame around its numeral's number.
+pub spec fn Labels.are(self, terms: [Text]) -> Bool {
+  are_between(@frame.prefix, @frame.suffix, @numerals, terms)
+}
+
+spec fn are_between(prefix: [u8], suffix: [u8], numerals: [Numeral], terms: [Text]) -> Bool {
+  numerals.size == terms.size and every at, numeral in numerals {
+    between(prefix, suffix, terms[at]) is some(text) and numeral.number.is_spelled(text)
+  }
+}
+
+// Whether the term is this frame around the number `units / 10^places`.
+pub spec fn Frame.holds(self, term: [u8], units: Int, places: Int) -> Bool {
+  between(@prefix, @suffix, term) is some(text) and spells(text, units, places)
+}
+
+pub proof fn Frame.in_finer_units(self, term: [u8], units: Int, places: Int, more: Int) {
+  require more >= 0
+  claim @holds(term, units, places) == @holds(term, units * power(10, more), places + more)
+
+  if between(@prefix, @suffix, term) is some(text) {
+    amount.in_finer_units(text, units, places, more)
+  }
+}
+
+pub spec fn between(prefix: [u8], suffix: [u8], term: [u8]) -> [u8]? {
+  end = term.size - suffix.size
+  if prefix.size <= end and term[..prefix.size] == prefix and term[end..] == suffix {
+    term[prefix.size..end]
+  } else {
+    none
+  }
 }

@@ -10,7 +10,7 @@ pub data Reading { scale: Scale, values: List<Integer> }
 
 pub fn readings(terms: [Text], cycles: [Cycle]) -> List<Reading> {
   require not terms.is_empty()
-  claim every reading in result { reading.values.size == terms.size }
+  claim every reading in result { reading.is_of(terms) }
 
   numerals = terms.filter_map(term => Numeral.parse(term))
   var found: List<Reading> = if numerals.size == terms.size {
@@ -28,6 +28,9 @@ pub fn readings(terms: [Text], cycles: [Cycle]) -> List<Reading> {
 
 fn as_numbers(labels: Labels) -> Reading {
   require not labels.numerals.is_empty()
+  claim every terms: List<Text> {
+    if labels.are(terms) { result.is_of(terms) }
+  }
 
   Labels { frame, numerals, is_also_fraction } = labels
   places = numerals.map(numeral => numeral.number.places).max() else never
@@ -41,14 +44,23 @@ fn as_numbers(labels: Labels) -> Reading {
     frame,
   }
 
-  Reading {
-    scale: :numbers(numbering),
-    values: numerals.map(numeral => numeral.number.units_at(places)),
+  values = numerals.map(numeral => numeral.number.units_at(places))
+  prove every term: Text {
+    every at, numeral in numerals {
+      if frame.holds(term, numeral.number.units.value(), numeral.number.places) {
+        frame.holds(term, values[at].value(), places)
+      }
+    }
+  } by {
+    number = numeral.number
+    frame.in_finer_units(term, number.units.value(), number.places, places - number.places)
   }
+
+  Reading { scale: :numbers(numbering), values }
 }
 
 fn as_letters(terms: [Text], case: Case) -> Reading? {
-  claim if result is some(reading) { reading.values.size == terms.size }
+  claim if result is some(reading) { reading.is_of(terms) }
 
   var values = List<Integer>()
   for term in terms {
@@ -60,11 +72,16 @@ fn as_letters(terms: [Text], case: Case) -> Reading? {
 }
 
 fn as_words(terms: [Text], cycle: Cycle) -> Reading? {
-  claim if result is some(reading) { reading.values.size == terms.size }
+  claim if result is some(reading) { reading.is_of(terms) }
 
   spelled = try cycle.spelled_like(terms)
   values = terms.map(
     term => Integer.from_int(spelled.place_of(term) else panic("the cycle has every term"))
   )
   Reading { scale: :words(spelled), values }
+}
+
+// Whether each term stands for exactly its value.
+pub spec fn Reading.is_of(self, terms: [Text]) -> Bool {
+  @values.size == terms.size and every at, term in terms { @scale.means(term, @values[at].value()) }
 }

@@ -1,7 +1,8 @@
 // A Scale says which term each whole number stands for.
 import big { Integer }
+import ./amount { in_finer_units }
 import ./cycle { Cycle }
-import ./label { Frame }
+import ./label { Frame, between }
 import ./number { Notation, Number }
 
 pub type Scale = numbers(Numbering) | letters(Case) | words(Cycle)
@@ -26,10 +27,23 @@ pub data Numbering {
 
 // Returns none if the value is off the scale, as one after z is.
 pub fn Scale.text(self, value: Integer) -> Text? {
+  claim (result is not none) == @has(value.value())
+  claim if result is some(term) { @means(term, value.value()) }
+
   match self {
     :numbers(numbering) => {
-      if value.negative and not numbering.has_negatives { return none }
-      numbering.frame.around(numbering.notation.write(Number(value, numbering.places)))
+      if value.sign() < 0 and not numbering.has_negatives { return none }
+      number = Number(value, numbering.places)
+      digits = numbering.notation.write(number)
+      proof in_finer_units(
+        digits,
+        number.units.value(),
+        number.places,
+        numbering.places - number.places,
+      )
+      term = numbering.frame.around(digits)
+      prove between(numbering.frame.prefix, numbering.frame.suffix, term) == digits.bytes
+      term
     }
     :letters(case) => "{Char(try case.alphabet.get(try value.to_int()))}"
     :words(cycle) => try cycle.words.get(try value.to_int())
@@ -42,5 +56,24 @@ pub fn Scale.counts_by_one(self) -> Bool {
   match self {
     :numbers(numbering) => numbering.is_whole
     :letters(_) | :words(_) => true
+  }
+}
+
+// Whether a term has this value.
+pub spec fn Scale.has(self, value: Int) -> Bool {
+  match self {
+    :numbers(numbering) => value >= 0 or numbering.has_negatives
+    :letters(_) => 0 <= value < 26
+    :words(cycle) => 0 <= value < cycle.words.size
+  }
+}
+
+// Whether the term stands for exactly this value, however it's spelled.
+pub spec fn Scale.means(self, term: [u8], value: Int) -> Bool {
+  match self {
+    :numbers(numbering) => numbering.frame.holds(term, value, numbering.places)
+    :letters(:lower) => 0 <= value < 26 and term.size == 1 and term[0] == 'a' + value
+    :letters(:upper) => 0 <= value < 26 and term.size == 1 and term[0] == 'A' + value
+    :words(cycle) => 0 <= value < cycle.words.size and term == cycle.words[value]
   }
 }

@@ -4,6 +4,7 @@
 pub module
 
 import big { Integer }
+import ./core/amount { amount_of }
 import ./core/cycle
 import ./core/error
 import ./core/fit { Fit }
@@ -51,6 +52,15 @@ fn size_within(length: Integer, max_length: Size) -> Size fails Error {
 
 // Returns the term at an index, which counts from 0. A written term keeps its spelling.
 pub fn Sequence.get(self, index: Int) -> Term? {
+  claim (result is not none) == (0 <= index < @size)
+  claim if result is some(term) {
+    if term.number is some(number) {
+      number.is_spelled(term.text)
+    } else {
+      amount_of(term.text) is none
+    }
+  }
+
   if not 0 <= index < @size { return none }
   text = @text_at(index)
   Term { number: Numeral.parse(text)?.number, text }
@@ -70,12 +80,19 @@ pub fn Sequence.description(self) -> Text {
 }
 
 // Returns an iterator over the terms.
-pub fn Sequence.terms(self) -> Terms { Terms { sequence: self, index: 0 } }
+pub fn Sequence.terms(self) -> Terms {
+  claim identical(result.sequence, self) and result.index == 0
+
+  Terms { sequence: self, index: 0 }
+}
 
 pub type Terms { sequence: read Sequence, index: Size }
 
 pub Terms is Iterator {
   fn next(edit self) -> Term? {
+    claim result == (old self).sequence.get(old @index)
+    claim identical(@sequence, old @sequence) and @index == old @index + Int(result is not none)
+
     term = try @sequence.get(@index)
     @index += 1
     term

@@ -2,6 +2,7 @@
 // here for its proofs, and the package's users can't import it.
 import ./core/infer { all_fits, choose, is_simplest }
 import ./core/fit { Fit }
+import ./core/wording { describe }
 import ./core/written { Written }
 import ./ellipses { Cycle, parse }
 
@@ -16,6 +17,60 @@ pub proof fn keeps_written_terms(text: Str, max_length: Size, cycles: [Cycle], a
           and sequence.get(sequence.size - list.tail.size + at) returns term {
             term?.text == list.tail[at]
           }
+  }
+}
+
+// The fit that `parse` chooses for a list with an ellipsis.
+fn chosen(text: Str, max_length: Size, cycles: [Cycle]) -> Fit? {
+  list = Written.parse(text) catch _ { return none }
+  if not list.has_ellipsis() { return none }
+  choose(list, all_fits(list, cycles), max_length) catch _ { none }
+}
+
+// Every term's text, written or inferred, stands for exactly the described rule's value there.
+pub proof fn terms_follow_the_rule(text: Str, max_length: Size, cycles: [Cycle], at: Size) {
+  claim if parse(text, max_length, cycles) returns sequence
+      and chosen(text, max_length, cycles) returns some(fit)
+      and sequence.get(at) returns some(term) {
+    fit.has_term(at, term.text)
+  }
+
+  claim if parse(text, max_length, cycles) succeeds
+      and Written.parse(text) returns list
+      and list.has_ellipsis() {
+    chosen(text, max_length, cycles) is not none
+  }
+
+  claim if parse(text, max_length, cycles) returns sequence
+      and chosen(text, max_length, cycles) returns some(fit)
+      and sequence.description() returns description {
+    description == describe(fit.rule, fit.scale)
+  }
+}
+
+// One move of the rule leads exactly from each term's text to the next one's. In a list of numbers,
+// every term has a `number`, and the same is true of those.
+pub proof fn terms_never_drift(text: Str, max_length: Size, cycles: [Cycle], at: Size) {
+  claim if parse(text, max_length, cycles) returns sequence
+      and chosen(text, max_length, cycles) returns some(fit)
+      and sequence.get(at) returns some(term)
+      and sequence.get(at + 1) returns some(next) {
+    fit.leads(at, term.text, next.text)
+      and if fit.scale.is_plain() {
+        term.number is some(a) and next.number is some(b) and fit.leads_numbers(at, a, b)
+      }
+  }
+
+  if parse(text, max_length, cycles) returns sequence
+      and chosen(text, max_length, cycles) returns some(fit)
+      and sequence.get(at) returns some(term)
+      and sequence.get(at + 1) returns some(next) {
+    terms_follow_the_rule(text, max_length, cycles, at)
+    terms_follow_the_rule(text, max_length, cycles, at + 1)
+    fit.never_drifts(at, term.text, next.text)
+    if fit.scale.is_plain() and term.number is some(a) and next.number is some(b) {
+      fit.numbers_never_drift(at, term.text, next.text, a, b)
+    }
   }
 }
 

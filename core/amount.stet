@@ -52,6 +52,11 @@ pub spec fn are_digits(text: [u8]) -> Bool {
   every byte in text { '0' <= byte <= '9' }
 }
 
+pub proof fn has_one_value(text: [u8], units: Int, other: Int, places: Int) {
+  require spells(text, units, places), spells(text, other, places)
+  claim units == other
+}
+
 // Counting in finer units doesn't change a number.
 pub proof fn Amount.in_finer_units(self, units: Int, places: Int, more: Int) {
   require more >= 0

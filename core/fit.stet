@@ -1,5 +1,7 @@
 // Proposes rules for a list, and finds the lengths at which each gives all of the written terms.
 import big { Integer }
+import ./amount { amount_of, spells }
+import ./number { Number }
 import ./ratio { Ratio }
 import ./rule { CycleSize, Rule }
 import ./scale { Scale }
@@ -12,6 +14,7 @@ pub fn Fit.text(self, index: Size) -> Text {
   claim @rule.at(Integer.from_int(index)) is some(value)
     and @rule.has_value(index, value.value())
     and @scale.text(value) == result
+  claim @has_term(index, result)
 
   @term_at(Integer.from_int(index)) else panic("a fit has a term at every index")
 }
@@ -125,4 +128,84 @@ pub spec fn Fit.joins(self, scale: Scale, head: [Integer], tail: [Integer]) -> B
     and @length.value() >= head.size + tail.size
     and @rule.has_values(0, head)
     and @rule.has_values(@length.value() - tail.size, tail)
+}
+
+// Whether the term stands for exactly the rule's value at this index.
+pub spec fn Fit.has_term(self, index: Int, term: [u8]) -> Bool {
+  any value: Integer {
+    @rule.has_value(index, value.value()) and @scale.means(term, value.value())
+  }
+}
+
+// Whether one move of the rule takes what `term` stands for to what `next` does.
+pub spec fn Fit.leads(self, index: Int, term: [u8], next: [u8]) -> Bool {
+  any from: Integer {
+    any to: Integer {
+      @scale.means(term, from.value())
+        and @scale.means(next, to.value())
+        and @rule.leads(index, from.value(), to.value())
+    }
+  }
+}
+
+// The same, for two numbers.
+pub spec fn Fit.leads_numbers(self, index: Int, number: Number, next: Number) -> Bool {
+  @scale is :numbers(numbering) and any from: Integer {
+    any to: Integer {
+      number.equals(from.value(), numbering.places)
+        and next.equals(to.value(), numbering.places)
+        and @rule.leads(index, from.value(), to.value())
+    }
+  }
+}
+
+pub proof fn Fit.never_drifts(self, index: Int, term: [u8], next: [u8]) {
+  require @has_term(index, term), @has_term(index + 1, next)
+  claim @leads(index, term, next)
+  claim if @scale.is_plain() { amount_of(term) is not none and amount_of(next) is not none }
+
+  prove every from: Integer {
+    every to: Integer {
+      if @rule.has_value(index, from.value())
+          and @scale.means(term, from.value())
+          and @rule.has_value(index + 1, to.value())
+          and @scale.means(next, to.value()) {
+        @leads(index, term, next)
+      }
+    }
+  } by {
+    @rule.never_drifts(index, from.value(), to.value())
+    @leads_by(index, term, next, from, to)
+  }
+}
+
+proof fn Fit.leads_by(self, index: Int, term: [u8], next: [u8], from: Integer, to: Integer) {
+  require @scale.means(term, from.value()), @scale.means(next, to.value())
+  require @rule.leads(index, from.value(), to.value())
+  claim @leads(index, term, next)
+}
+
+pub proof fn Fit.numbers_never_drift(
+  self,
+  index: Int,
+  term: [u8],
+  next: [u8],
+  a: Number,
+  b: Number,
+) {
+  require @scale.is_plain(), @leads(index, term, next), a.is_spelled(term), b.is_spelled(next)
+  claim @leads_numbers(index, a, b)
+
+  :numbers(numbering) = @scale else return
+  prove every from: Integer {
+    if @scale.means(term, from.value()) { a.equals(from.value(), numbering.places) }
+  } by {
+    a.equals_its_text(term, from.value(), numbering.places)
+  }
+
+  prove every to: Integer {
+    if @scale.means(next, to.value()) { b.equals(to.value(), numbering.places) }
+  } by {
+    b.equals_its_text(next, to.value(), numbering.places)
+  }
 }

@@ -128,6 +128,7 @@ fn interpretation(list: Written, fit: Fit) -> Interpretation {
 pub spec fn completes(fit: Fit, list: Written, ways: [Reading]) -> Bool {
   any way in ways {
     way.values.size == list.head.size + list.tail.size
+      and way.is_of(list.terms())
       and fit.joins(way.scale, way.values[..list.head.size], way.values[list.head.size..])
   }
 }

@@ -200,3 +200,23 @@ fn Notation.join(self, whole: Str, fraction: Str) -> Text {
 
 // Whether the text is exactly this number.
 pub spec fn Number.is_spelled(self, text: [u8]) -> Bool { spells(text, @units.value(), @places) }
+
+// Whether it's exactly `units / 10^places`.
+pub spec fn Number.equals(self, units: Int, places: Int) -> Bool {
+  @units.value() * power(10, places) == units * power(10, @places)
+}
+
+// A text has only one value.
+pub proof fn Number.equals_its_text(self, text: [u8], units: Int, places: Size) {
+  require @is_spelled(text), spells(text, units, places)
+  claim @equals(units, places)
+
+  amount.in_finer_units(text, @units.value(), @places, places)
+  amount.in_finer_units(text, units, places, @places)
+  amount.has_one_value(
+    text,
+    @units.value() * power(10, places),
+    units * power(10, @places),
+    places + @places,
+  )
+}

@@ -1,5 +1,6 @@
 // Turns a list's written terms into whole numbers, in each way that they can be read.
 import big { Integer }
+import ./amount { amount_of }
 import ./cycle { Cycle }
 import ./label { Frame, Labels, find_labels }
 import ./number { Notation, Numeral }
@@ -11,6 +12,11 @@ pub data Reading { scale: Scale, values: List<Integer> }
 pub fn readings(terms: [Text], cycles: [Cycle]) -> List<Reading> {
   require not terms.is_empty()
   claim every reading in result { reading.is_of(terms) }
+  claim if every term in terms { amount_of(term) is not none } {
+    result.size > 0
+      and result[0].scale.is_plain()
+      and every reading in result { reading.scale.is_plain() or reading.scale is not :numbers(_) }
+  }
 
   numerals = terms.filter_map(term => Numeral.parse(term))
   var found: List<Reading> = if numerals.size == terms.size {
@@ -28,6 +34,7 @@ pub fn readings(terms: [Text], cycles: [Cycle]) -> List<Reading> {
 
 fn as_numbers(labels: Labels) -> Reading {
   require not labels.numerals.is_empty()
+  claim result.scale is :numbers(numbering) and numbering.frame == labels.frame
   claim every terms: List<Text> {
     if labels.are(terms) { result.is_of(terms) }
   }
@@ -60,7 +67,7 @@ fn as_numbers(labels: Labels) -> Reading {
 }
 
 fn as_letters(terms: [Text], case: Case) -> Reading? {
-  claim if result is some(reading) { reading.is_of(terms) }
+  claim if result is some(reading) { reading.is_of(terms) and reading.scale is :letters(_) }
 
   var values = List<Integer>()
   for term in terms {
@@ -72,7 +79,7 @@ fn as_letters(terms: [Text], case: Case) -> Reading? {
 }
 
 fn as_words(terms: [Text], cycle: Cycle) -> Reading? {
-  claim if result is some(reading) { reading.is_of(terms) }
+  claim if result is some(reading) { reading.is_of(terms) and reading.scale is :words(_) }
 
   spelled = try cycle.spelled_like(terms)
   values = terms.map(

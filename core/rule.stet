@@ -81,3 +81,22 @@ pub spec fn Rule.has_value(self, index: Int, value: Int) -> Bool {
 pub spec fn Rule.has_values(self, start: Int, values: [Integer]) -> Bool {
   every offset, value in values { @has_value(start + offset, value.value()) }
 }
+
+// Whether one move of the rule takes `value`, which is at this index, to `next`.
+pub spec fn Rule.leads(self, index: Int, value: Int, next: Int) -> Bool {
+  index >= 0 and match self {
+    :steps(steps) => next == value + steps.step_at(index)
+    :ratio(ratio) => next * ratio.denominator.value() == value * ratio.numerator.value()
+    :around(steps, size) => next == (value + steps.step_at(index)).floor_mod(size)
+  }
+}
+
+pub proof fn Rule.never_drifts(self, index: Int, value: Int, next: Int) {
+  require @has_value(index, value), @has_value(index + 1, next)
+  claim @leads(index, value, next)
+
+  match self {
+    :steps(steps) | :around(steps, _) => steps.never_drifts(index)
+    :ratio(ratio) => ratio.never_drifts(index, value, next)
+  }
+}

@@ -77,3 +77,8 @@ pub spec fn Scale.means(self, term: [u8], value: Int) -> Bool {
     :words(cycle) => 0 <= value < cycle.words.size and term == cycle.words[value]
   }
 }
+
+// Whether its terms are numbers, with no label around them.
+pub spec fn Scale.is_plain(self) -> Bool {
+  self is :numbers(numbering) and numbering.frame.is_empty()
+}

@@ -40,6 +40,7 @@ pub fn Steps.period(self) -> Size { @starts.size }
 // Returns the step that's taken from a position in the lap.
 pub fn Steps.step(self, phase: Size) -> Integer {
   require phase < @starts.size
+  claim result.value() == @step_at(phase)
 
   next = if phase + 1 < @starts.size { @starts[phase + 1] } else { @starts[0].add(@gain) }
   next.sub(@starts[phase])
@@ -79,8 +80,17 @@ pub spec fn Steps.value_at(self, index: Int) -> Int {
   @starts[index % @starts.size].value() + @gain.value() * (index / @starts.size)
 }
 
+// The step that's taken from this index, which depends only on its position in the lap.
+pub spec fn Steps.step_at(self, index: Int) -> Int {
+  require index >= 0
+
+  phase = index % @starts.size
+  @value_at(phase + 1) - @value_at(phase)
+}
+
 // However far along it is, each value is the one before it plus exactly the step that's described.
 pub proof fn Steps.never_drifts(self, index: Int) {
   require index >= 0
   claim @value_at(index + 1) == @value_at(index) + @step(index % @period()).value()
+  claim @value_at(index + 1) == @value_at(index) + @step_at(index)
 }

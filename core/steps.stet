@@ -1,5 +1,8 @@
 // Whole numbers that move by a repeating pattern of steps. A constant step is a pattern of one.
+part proofs/steps
+
 import big { Integer }
+import ./walk { repeats, shows, values_of }
 
 // A lap is one pass through the pattern. `starts` are the values of the first lap, and each later
 // lap's are `gain` more than the last's.
@@ -13,9 +16,23 @@ pub fn Steps.constant(first: Integer, step: Integer) -> Steps {
 // again, since any values at all follow a pattern that hasn't.
 pub fn Steps.infer(values: [Integer]) -> Steps? {
   require values.size >= 2
+  claim every period in 1..values.size {
+    shows(values_of(values), period, 0) == (result is some(steps) and steps.period() == period)
+  }
+
+  claim if result is some(steps) {
+    steps.period() < values.size
+      and every at in 0..=steps.period() { steps.value_at(at) == values[at].value() }
+  }
 
   steps = List.filled_by(values.size - 1, at => values[at + 1].sub(values[at]))
   period = shortest_period(steps)
+  prove every length in 1..values.size {
+    repeats(values_of(values), length, 0) == has_period(steps, steps.size, length)
+  } by {
+    repeats_by_steps(values_of(values), steps, length)
+  }
+
   if period > 1 and period == steps.size { return none }
   Steps { starts: copy values[..period], gain: values[period].sub(values[0]) }
 }
@@ -24,11 +41,26 @@ pub fn Steps.infer(values: [Integer]) -> Steps? {
 // of `steps[..=at]` that's also its suffix.
 fn shortest_period(steps: [Integer]) -> Size {
   require steps.size > 0
+  claim is_shortest_period(steps, steps.size, result)
 
   var borders = List.filled(steps.size, 0), border = 0
   for at in 1..steps.size {
-    while border > 0 and steps[at] != steps[border] { border = borders[border - 1] }
+    invariant border == borders[at - 1]
+    invariant every done in 0..at {
+      is_shortest_period(steps, done + 1, done + 1 - borders[done])
+    }
+
+    while border > 0 and steps[at] != steps[border] {
+      invariant 0 <= border < at and has_period(steps, at, at - border)
+      invariant every period in 1..at - border { not has_period(steps, at + 1, period) }
+
+      proof next_period(steps, at, border, borders[border - 1])
+      border = borders[border - 1]
+    }
+
+    proof steps[at].equals_by_value(steps[border])
     if steps[at] == steps[border] { border += 1 }
+    prove is_shortest_period(steps, at + 1, at + 1 - border)
     borders[at] = border
   }
 

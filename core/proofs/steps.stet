@@ -1,0 +1,67 @@
+// Lemmas about patterns of steps.
+part of steps
+
+// Whether the first `size` steps repeat with this period.
+spec fn has_period(steps: [Integer], size: Int, period: Int) -> Bool {
+  0 < period
+    and size <= steps.size
+    and every at in period..size { steps[at].value() == steps[at - period].value() }
+}
+
+spec fn is_shortest_period(steps: [Integer], size: Int, period: Int) -> Bool {
+  period <= size
+    and has_period(steps, size, period)
+    and every shorter in 1..period { not has_period(steps, size, shorter) }
+}
+
+// If a border can't be extended, the next to try is that border's own longest one.
+proof fn next_period(steps: [Integer], at: Int, border: Int, next: Int) {
+  require 0 < border < at < steps.size,
+    has_period(steps, at, at - border),
+    steps[at] != steps[border]
+  require is_shortest_period(steps, border, border - next)
+  claim has_period(steps, at, at - next)
+  claim every period in at - border..at - next { not has_period(steps, at + 1, period) }
+
+  steps[at].equals_by_value(steps[border])
+  prove every more in 1..=border {
+    has_period(steps, at, at - border + more) == has_period(steps, border, more)
+  } by {
+    period_of_border(steps, at, border, more)
+  }
+
+  prove every period in at - border + 1..at - next { not has_period(steps, at, period) } by {
+    period_of_border(steps, at, border, period - (at - border))
+  }
+
+  period_of_border(steps, at, border, border - next)
+}
+
+proof fn period_of_border(steps: [Integer], size: Int, border: Int, more: Int) {
+  require 0 < border < size, more > 0, has_period(steps, size, size - border)
+  claim has_period(steps, size, size - border + more) == has_period(steps, border, more)
+
+  prove every at in more..border { steps[at + size - border].value() == steps[at].value() }
+
+  if has_period(steps, size, size - border + more) {
+    prove every at in more..border {
+      steps[at + size - border].value() == steps[at - more].value()
+    }
+  }
+}
+
+proof fn repeats_by_steps(values: [Int], steps: [Integer], period: Int) {
+  require steps.size == values.size - 1,
+    every at, step in steps { step.value() == values[at + 1] - values[at] }
+  claim repeats(values, period, 0) == has_period(steps, steps.size, period)
+
+  if repeats(values, period, 0) {
+    prove every at in period..steps.size {
+      values[at + 1] - values[at] == values[at + 1 - period] - values[at - period]
+    }
+  } else if has_period(steps, steps.size, period) {
+    prove every at in period + 1..values.size {
+      steps[at - 1].value() == steps[at - 1 - period].value()
+    }
+  }
+}

@@ -1,0 +1,24 @@
+// What it means for values to repeat their steps. Only claims use this.
+import big { Integer }
+
+pub spec fn values_of(integers: [Integer]) -> List<Int> { integers.map(integer => integer.value()) }
+
+// `circle` is the size of a cycle, or 0 for values on a line.
+pub spec fn wrap(value: Int, circle: Int) -> Int {
+  if circle > 0 { value.floor_mod(circle) } else { value }
+}
+
+// Whether each step is the same as the one that's `period` steps before it.
+pub spec fn repeats(values: [Int], period: Int, circle: Int) -> Bool {
+  period > 0 and every at in period + 1..values.size {
+    wrap(values[at] - values[at - 1], circle)
+      == wrap(values[at - period] - values[at - period - 1], circle)
+  }
+}
+
+// Whether that's the shortest pattern in the values, and if it has several steps, has begun again.
+pub spec fn shows(values: [Int], period: Int, circle: Int) -> Bool {
+  (period == 1 or period + 2 <= values.size)
+    and repeats(values, period, circle)
+    and every shorter in 1..period { not repeats(values, shorter, circle) }
+}

@@ -2,7 +2,7 @@
 part proofs/steps
 
 import big { Integer }
-import ./walk { repeats, shows, values_of }
+import ./walk { Position, ascends, divides_exactly, lists, repeats, shows, values_of }
 
 // A lap is one pass through the pattern. `starts` are the values of the first lap, and each later
 // lap's are `gain` more than the last's.
@@ -93,11 +93,41 @@ pub fn Steps.is_stationary(self) -> Bool { @gain.is_zero() }
 // down can have several.
 pub fn Steps.indexes_of(self, target: Integer) -> List<Integer> {
   require not @is_stationary()
+  claim ascends(result)
+  claim every at: Position {
+    if at.index >= 0 and @value_at(at.index) == target.value() { lists(result, at.index) }
+  }
 
   var indexes = List<Integer>()
   for phase, start in @starts {
+    invariant every index in indexes { index.value() >= 0 and index.value() % @starts.size < phase }
+    invariant indexes.all_distinct(index => index.value())
+    invariant every at: Position {
+      if at.index >= 0
+          and at.index % @starts.size < phase
+          and @value_at(at.index) == target.value() {
+        lists(indexes, at.index)
+      }
+    }
+
     laps = target.sub(start).div_rem_floor(@gain) else never
-    if laps.remainder.is_zero() and not laps.quotient.negative {
+    prove every at: Position {
+      if at.index >= 0
+          and at.index % @starts.size == phase
+          and @value_at(at.index) == target.value() {
+        laps.remainder.value() == 0 and laps.quotient.value() == at.index / @starts.size
+      }
+    } by {
+      divides_exactly(
+        at.index / @starts.size,
+        @gain.value(),
+        laps.quotient.value(),
+        laps.remainder.value(),
+      )
+    }
+
+    if laps.remainder.is_zero() and laps.quotient.sign() >= 0 {
+      proof index_splits(laps.quotient.value(), phase, @starts.size)
       indexes.push(laps.quotient.mul_int(@starts.size).add_int(phase))
     }
   }

@@ -22,3 +22,23 @@ pub spec fn shows(values: [Int], period: Int, circle: Int) -> Bool {
     and repeats(values, period, circle)
     and every shorter in 1..period { not repeats(values, shorter, circle) }
 }
+
+// An index of any size. `every at: Int` would only cover 64 bits.
+pub spec data Position { index: Int }
+
+pub spec fn lists(indexes: [Integer], index: Int) -> Bool {
+  any listed in indexes { listed.value() == index }
+}
+
+pub spec fn ascends(indexes: [Integer]) -> Bool {
+  every later in 0..indexes.size {
+    every earlier in 0..later { indexes[earlier].value() < indexes[later].value() }
+  }
+}
+
+// Dividing a multiple gives back the factor, with nothing left.
+pub proof fn divides_exactly(factor: Int, divisor: Int, quotient: Int, remainder: Int) {
+  require factor * divisor == quotient * divisor + remainder
+  require 0 <= remainder < divisor or divisor < remainder <= 0
+  claim quotient == factor and remainder == 0
+}

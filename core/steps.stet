@@ -2,7 +2,7 @@
 part proofs/steps
 
 import big { Integer }
-import ./walk { Position, ascends, divides_exactly, lists, repeats, shows, values_of }
+import ./walk { Whole, ascends, divides_exactly, lists, repeats, shows, values_of }
 
 // A lap is one pass through the pattern. `starts` are the values of the first lap, and each later
 // lap's are `gain` more than the last's.
@@ -94,32 +94,32 @@ pub fn Steps.is_stationary(self) -> Bool { @gain.is_zero() }
 pub fn Steps.indexes_of(self, target: Integer) -> List<Integer> {
   require not @is_stationary()
   claim ascends(result)
-  claim every at: Position {
-    if at.index >= 0 and @value_at(at.index) == target.value() { lists(result, at.index) }
+  claim every at: Whole {
+    if at.value >= 0 and @value_at(at.value) == target.value() { lists(result, at.value) }
   }
 
   var indexes = List<Integer>()
   for phase, start in @starts {
     invariant every index in indexes { index.value() >= 0 and index.value() % @starts.size < phase }
     invariant indexes.all_distinct(index => index.value())
-    invariant every at: Position {
-      if at.index >= 0
-          and at.index % @starts.size < phase
-          and @value_at(at.index) == target.value() {
-        lists(indexes, at.index)
+    invariant every at: Whole {
+      if at.value >= 0
+          and at.value % @starts.size < phase
+          and @value_at(at.value) == target.value() {
+        lists(indexes, at.value)
       }
     }
 
     laps = target.sub(start).div_rem_floor(@gain) else never
-    prove every at: Position {
-      if at.index >= 0
-          and at.index % @starts.size == phase
-          and @value_at(at.index) == target.value() {
-        laps.remainder.value() == 0 and laps.quotient.value() == at.index / @starts.size
+    prove every at: Whole {
+      if at.value >= 0
+          and at.value % @starts.size == phase
+          and @value_at(at.value) == target.value() {
+        laps.remainder.value() == 0 and laps.quotient.value() == at.value / @starts.size
       }
     } by {
       divides_exactly(
-        at.index / @starts.size,
+        at.value / @starts.size,
         @gain.value(),
         laps.quotient.value(),
         laps.remainder.value(),

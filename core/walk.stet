@@ -23,8 +23,8 @@ pub spec fn shows(values: [Int], period: Int, circle: Int) -> Bool {
     and every shorter in 1..period { not repeats(values, shorter, circle) }
 }
 
-// An index of any size. `every at: Int` would only cover 64 bits.
-pub spec data Position { index: Int }
+// A whole number of any size. `every n: Int` would only cover 64 bits.
+pub spec data Whole { value: Int }
 
 pub spec fn lists(indexes: [Integer], index: Int) -> Bool {
   any listed in indexes { listed.value() == index }

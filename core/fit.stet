@@ -1,11 +1,14 @@
 // Proposes rules for a list, and finds the lengths at which each gives all of the written terms.
+part proofs/fit
+
 import big { Integer }
 import ./amount { amount_of, spells }
 import ./number { Number }
-import ./ratio { Ratio }
+import ./ratio { Ratio, gcd_is_right }
 import ./rule { CycleSize, Rule }
 import ./scale { Scale }
 import ./steps { Steps }
+import ./walk { Whole }
 
 // One way to complete a list.
 pub data Fit { scale: Scale, rule: Rule, length: Integer }
@@ -24,6 +27,10 @@ fn Fit.term_at(self, index: Integer) -> Text? { @scale.text(try @rule.at(index))
 // A pattern that goes up and down can leave the scale and come back. Each lap is further along than
 // the one before, and the first is written, so only the last needs a look.
 fn Fit.stays_on_scale(self) -> Bool {
+  claim if not result and @rule.complexity() <= @length.value() {
+    @rule is :steps(steps) and any at in 0..@length.value() { not @scale.has(steps.value_at(at)) }
+  }
+
   :steps(steps) = @rule else return true
   for back in 1..=steps.period() {
     if @term_at(@length.sub_int(back)) is none { return false }
@@ -111,12 +118,64 @@ pub fn fits_of(scale: Scale, rule: Rule, head: [Integer], tail: [Integer]) -> Li
     every fit in result { fit.joins(scale, head, tail) }
   }
 
+  claim every fit in result { identical(fit.rule, rule) }
+  claim result.size < 2 or result[0].length.value() < result[1].length.value()
+
+  // No way to end is missed.
+  claim every at: Whole {
+    if gcd_is_right()
+        and rule.complexity() <= head.size
+        and ends_at(scale, rule, head.size, tail, at.value) {
+      covers(result, if rule.stops_at_first_landing() { 1 } else { 2 }, at.value + tail.size)
+    }
+  }
+
   most = if rule.stops_at_first_landing() { 1 } else { 2 }
+  landings = rule.landings(tail[0], head.size)
   var fits = List<Fit>()
-  for index in rule.landings(tail[0], head.size) {
+  for done, index in landings {
+    invariant fits.size < most
+    invariant every fit in fits {
+      identical(fit.rule, rule)
+        and any landing in landings[..done] { fit.length.value() == landing.value() + tail.size }
+    }
+
+    invariant every landing in landings[..done] {
+      if rule.complexity() <= head.size and ends_at(scale, rule, head.size, tail, landing.value()) {
+        any fit in fits { fit.length.value() == landing.value() + tail.size }
+      }
+    }
+
     fit = Fit { scale, rule, length: index.add_int(tail.size) }
     if rule.gives(index, tail) and fit.stays_on_scale() { fits.push(fit) }
     if fits.size == most { break }
+  }
+
+  prove every landing in landings {
+    if rule.complexity() <= head.size and ends_at(scale, rule, head.size, tail, landing.value()) {
+      covers(fits, most, landing.value() + tail.size)
+    }
+  }
+
+  prove every at: Whole {
+    if gcd_is_right()
+        and rule.complexity() <= head.size
+        and rule.is_searched(head.size, at.value)
+        and ends_at(scale, rule, head.size, tail, at.value) {
+      covers(fits, most, at.value + tail.size)
+    }
+  } by {
+    prove rule.has_value(at.value, tail[0].value())
+  }
+
+  prove every at: Whole {
+    if gcd_is_right()
+        and rule.complexity() <= head.size
+        and ends_at(scale, rule, head.size, tail, at.value) {
+      covers(fits, most, at.value + tail.size)
+    }
+  } by {
+    covers_later_rounds(fits, most, scale, rule, head.size, tail, at.value)
   }
 
   fits
@@ -159,53 +218,18 @@ pub spec fn Fit.leads_numbers(self, index: Int, number: Number, next: Number) ->
   }
 }
 
-pub proof fn Fit.never_drifts(self, index: Int, term: [u8], next: [u8]) {
-  require @has_term(index, term), @has_term(index + 1, next)
-  claim @leads(index, term, next)
-  claim if @scale.is_plain() { amount_of(term) is not none and amount_of(next) is not none }
-
-  prove every from: Integer {
-    every to: Integer {
-      if @rule.has_value(index, from.value())
-          and @scale.means(term, from.value())
-          and @rule.has_value(index + 1, to.value())
-          and @scale.means(next, to.value()) {
-        @leads(index, term, next)
-      }
+// Whether the rule can end with the tail at this index, with no term that's off the scale.
+pub spec fn ends_at(scale: Scale, rule: Rule, start: Int, tail: [Integer], index: Int) -> Bool {
+  index >= start
+    and rule.has_values(index, tail)
+    and if rule is :steps(steps) {
+      every at in 0..index + tail.size { scale.has(steps.value_at(at)) }
     }
-  } by {
-    @rule.never_drifts(index, from.value(), to.value())
-    @leads_by(index, term, next, from, to)
-  }
 }
 
-proof fn Fit.leads_by(self, index: Int, term: [u8], next: [u8], from: Integer, to: Integer) {
-  require @scale.means(term, from.value()), @scale.means(next, to.value())
-  require @rule.leads(index, from.value(), to.value())
-  claim @leads(index, term, next)
-}
-
-pub proof fn Fit.numbers_never_drift(
-  self,
-  index: Int,
-  term: [u8],
-  next: [u8],
-  a: Number,
-  b: Number,
-) {
-  require @scale.is_plain(), @leads(index, term, next), a.is_spelled(term), b.is_spelled(next)
-  claim @leads_numbers(index, a, b)
-
-  :numbers(numbering) = @scale else return
-  prove every from: Integer {
-    if @scale.means(term, from.value()) { a.equals(from.value(), numbering.places) }
-  } by {
-    a.equals_its_text(term, from.value(), numbering.places)
-  }
-
-  prove every to: Integer {
-    if @scale.means(next, to.value()) { b.equals(to.value(), numbering.places) }
-  } by {
-    b.equals_its_text(next, to.value(), numbering.places)
-  }
+// Whether one of the fits has this length, or else they're the most that are wanted and all
+// shorter.
+pub spec fn covers(fits: [Fit], most: Int, length: Int) -> Bool {
+  (any fit in fits { fit.length.value() == length })
+    or (fits.size == most and every fit in fits { fit.length.value() < length })
 }

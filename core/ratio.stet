@@ -95,7 +95,12 @@ fn divide_exactly(dividend: Integer, divisor: Integer) -> Integer? {
 }
 
 // Whether the ratio is -1, so that the values only change sign.
-pub fn Ratio.alternates(self) -> Bool { @numerator.magnitude == @denominator.magnitude }
+pub fn Ratio.alternates(self) -> Bool {
+  claim result == (@round() > 0)
+
+  proof @numerator.magnitude.equals_by_value(@denominator.magnitude)
+  @numerator.magnitude == @denominator.magnitude
+}
 
 // Returns the index at which the value is `target`, if there is one.
 pub fn Ratio.index_of(self, target: Integer) -> Size? {
@@ -160,6 +165,11 @@ pub spec fn Ratio.has_value(self, index: Int, value: Int) -> Bool {
 pub proof fn Ratio.never_drifts(self, index: Int, value: Int, next: Int) {
   require index >= 0, @has_value(index, value), @has_value(index + 1, next)
   claim next * @denominator.value() == value * @numerator.value()
+}
+
+// After how many terms the values begin again, or 0 if they never do.
+pub spec fn Ratio.round(self) -> Int {
+  if @numerator.value() == -@denominator.value() { 2 } else { 0 }
 }
 
 // `big` only tests its `gcd`, so the claims that need a ratio to be in lowest terms suppose this.

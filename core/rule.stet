@@ -1,7 +1,10 @@
 // The rules that a list may follow. They work on whole numbers, which a Scale turns into terms.
+part proofs/rule
+
 import big { Integer }
-import ./ratio { Ratio }
+import ./ratio { Ratio, gcd_is_right }
 import ./steps { Steps }
+import ./walk { Whole, ascends, lists }
 
 pub type Rule = steps(Steps) | ratio(Ratio) | around(Steps, CycleSize)
 
@@ -19,6 +22,11 @@ pub fn Rule.complexity(self) -> Size {
 // Returns none where the value isn't a whole number, or is too large for any memory.
 pub fn Rule.at(self, index: Integer) -> Integer? {
   claim if index.value() >= 0 and result is some(value) { @has_value(index.value(), value.value()) }
+  claim every value: Whole {
+    if @reaches(index.value()) and @has_value(index.value(), value.value) {
+      result is some(it) and it.value() == value.value
+    }
+  }
 
   match self {
     :steps(steps) => steps.at(index)
@@ -30,8 +38,15 @@ pub fn Rule.at(self, index: Integer) -> Integer? {
 // Whether the rule gives these values, one after another, from the index `start`.
 pub fn Rule.gives(self, start: Integer, values: [Integer]) -> Bool {
   claim if result and start.value() >= 0 { @has_values(start.value(), values) }
+  claim if @reaches(start.value() + values.size) and @has_values(start.value(), values) { result }
 
   for offset, value in values {
+    prove every other: Integer {
+      if other.value() == value.value() { other == value }
+    } by {
+      other.equals_by_value(value)
+    }
+
     if @at(start.add_int(offset)) != value { return false }
   }
 
@@ -42,6 +57,16 @@ pub fn Rule.gives(self, start: Integer, values: [Integer]) -> Bool {
 // forever, they cover two of its rounds, which is enough to show that.
 pub fn Rule.landings(self, target: Integer, start: Size) -> List<Integer> {
   claim every index in result { index.value() >= start }
+  claim ascends(result)
+  claim every index in result { @reaches(index.value() + (1 << 48)) or start > 1 << 48 }
+  claim every at: Whole {
+    if gcd_is_right()
+        and start <= 1 << 48
+        and @is_searched(start, at.value)
+        and @has_value(at.value, target.value()) {
+      lists(result, at.value)
+    }
+  }
 
   indexes: List<Integer> = match self {
     :steps(steps) if steps.is_stationary() => @search(target, start, 2 * steps.period())
@@ -61,9 +86,25 @@ pub fn Rule.stops_at_first_landing(self) -> Bool {
 }
 
 fn Rule.search(self, target: Integer, start: Size, count: Int) -> List<Integer> {
+  claim ascends(result) and every index in result { index.value() < start + count }
+  claim every at in start..start + count {
+    if @reaches(at) and @has_value(at, target.value()) { lists(result, at) }
+  }
+
   var indexes = List<Integer>()
   for at in start..start + count {
+    invariant ascends(indexes) and every index in indexes { index.value() < at }
+    invariant every done in start..at {
+      if @reaches(done) and @has_value(done, target.value()) { lists(indexes, done) }
+    }
+
     index = Integer.from_int(at)
+    prove every other: Integer {
+      if other.value() == target.value() { other == target }
+    } by {
+      other.equals_by_value(target)
+    }
+
     if @at(index) == target { indexes.push(index) }
   }
 
@@ -99,4 +140,21 @@ pub proof fn Rule.never_drifts(self, index: Int, value: Int, next: Int) {
     :steps(steps) | :around(steps, _) => steps.never_drifts(index)
     :ratio(ratio) => ratio.never_drifts(index, value, next)
   }
+}
+
+// Whether `at` can work out the value at this index.
+pub spec fn Rule.reaches(self, index: Int) -> Bool { self is not :ratio(_) or index <= 1 << 56 }
+
+// After how many terms the rule's values begin again, or 0 if they never do.
+pub spec fn Rule.round(self) -> Int {
+  match self {
+    :steps(steps) => steps.round()
+    :ratio(ratio) => ratio.round()
+    :around(steps, size) => size * steps.period()
+  }
+}
+
+// Whether `landings` looks at this index.
+pub spec fn Rule.is_searched(self, start: Int, index: Int) -> Bool {
+  index >= start and (@round() == 0 or index < start + 2 * @round())
 }

@@ -156,3 +156,10 @@ pub proof fn Steps.never_drifts(self, index: Int) {
   claim @value_at(index + 1) == @value_at(index) + @step(index % @period()).value()
   claim @value_at(index + 1) == @value_at(index) + @step_at(index)
 }
+
+pub spec fn Steps.lap_gain(self) -> Int { @gain.value() }
+
+// After how many terms the values begin again, or 0 if they never do.
+pub spec fn Steps.round(self) -> Int {
+  if @gain.value() == 0 { @starts.size } else { 0 }
+}

@@ -42,3 +42,24 @@ pub proof fn divides_exactly(factor: Int, divisor: Int, quotient: Int, remainder
   require 0 <= remainder < divisor or divisor < remainder <= 0
   claim quotient == factor and remainder == 0
 }
+
+pub proof fn wraps_multiples(value: Int, laps: Int, circle: Int) {
+  require circle >= 0
+  claim wrap(value + circle * laps, circle) == wrap(value, circle)
+
+  if circle > 0 {
+    divides_exactly(0, circle, 0, 0)
+    same_remainder(
+      value.floor_div(circle) + laps,
+      wrap(value, circle),
+      (value + circle * laps).floor_div(circle),
+      wrap(value + circle * laps, circle),
+      circle,
+    )
+  }
+}
+
+proof fn same_remainder(a: Int, a_left: Int, b: Int, b_left: Int, circle: Int) {
+  require 0 <= a_left < circle, 0 <= b_left < circle, a * circle + a_left == b * circle + b_left
+  claim a_left == b_left
+}

@@ -197,3 +197,19 @@ proof fn power_of_two_below(bits: Int, base: Int, n: Int) {
     big.exponents_add(2, bits, bits * (n - 1))
   }
 }
+
+pub proof fn Ratio.comes_round(self, index: Int, value: Int) {
+  require index >= 0
+  claim @has_value(index + @round(), value) == @has_value(index, value)
+
+  if @round() == 0 { return }
+  down = @denominator.value()
+  prove power(down, index + 2) == power(down, index) * (down * down)
+  prove power(-down, index + 2) == power(-down, index) * (down * down)
+  cancels(value * power(down, index), @first.value() * power(-down, index), down * down)
+}
+
+proof fn cancels(a: Int, b: Int, factor: Int) {
+  require factor != 0
+  claim (a * factor == b * factor) == (a == b)
+}

@@ -65,3 +65,10 @@ proof fn repeats_by_steps(values: [Int], steps: [Integer], period: Int) {
     }
   }
 }
+
+pub proof fn Steps.after_laps(self, index: Int, laps: Int) {
+  require index >= 0, laps >= 0
+  claim @value_at(index + laps * @period()) == @value_at(index) + laps * @lap_gain()
+
+  index_splits(index / @period() + laps, index % @period(), @period())
+}

@@ -3,12 +3,13 @@ part proofs/fit
 
 import big { Integer }
 import ./amount { amount_of, spells }
+import ./candidate { Candidate, circle_of }
 import ./number { Number }
 import ./ratio { Ratio, gcd_is_right }
 import ./rule { CycleSize, Rule }
 import ./scale { Scale }
 import ./steps { Steps }
-import ./walk { Whole }
+import ./walk { Whole, repeats, shows, values_of, wrap }
 
 // One way to complete a list.
 pub data Fit { scale: Scale, rule: Rule, length: Integer }
@@ -56,6 +57,11 @@ pub fn Fit.repeats_fraction(self) -> Bool {
 pub fn rules_for(scale: Scale, head: [Integer], tail: [Integer]) -> List<Rule> {
   require head.size > 0 and tail.size > 0
   claim every rule in result { rule.has_values(0, head) }
+  claim every candidate: Candidate {
+    if gcd_is_right() and candidate.completes(scale, head, tail) {
+      any rule in result { makes(rule, candidate, scale) }
+    }
+  }
 
   var rules = List<Rule>()
   if scale is :words(cycle) {
@@ -65,13 +71,38 @@ pub fn rules_for(scale: Scale, head: [Integer], tail: [Integer]) -> List<Rule> {
     rules.push(:steps(steps))
   }
 
+  prove every candidate: Candidate {
+    if candidate.completes(scale, head, tail) and candidate.growth is :steps(_) {
+      rules.size > 0 and makes(rules[0], candidate, scale)
+    }
+  } by {
+    if rules.size > 0 { steps_make(rules[0], candidate, scale, head, tail) }
+  }
+
   // Only amounts can be multiplied.
   if scale is :numbers(_) and propose_ratio(head, tail) is some(ratio) { rules.push(:ratio(ratio)) }
+  prove every candidate: Candidate {
+    if gcd_is_right()
+        and candidate.completes(scale, head, tail)
+        and candidate.growth is :ratio(_, _) {
+      rules.size > 0 and makes(rules[rules.size - 1], candidate, scale)
+    }
+  } by {
+    if rules.size > 0 {
+      ratio_makes(rules[rules.size - 1], candidate, scale, head, tail)
+    }
+  }
+
   rules.filter(rule => rule.gives(Integer.from_int(0), head))
 }
 
 fn propose_steps(head: [Integer], tail: [Integer]) -> Steps? {
   require head.size > 0 and tail.size > 0
+  claim every period: Whole {
+    if shows(values_of(head), period.value, 0) {
+      result is some(steps) and is_shown(steps, period.value, head, tail, 0)
+    }
+  }
 
   if head.size >= 2 { return Steps.infer(head) }
   if tail.size >= 2 { return Steps.constant(head[0], tail[1].sub(tail[0])) }
@@ -81,22 +112,45 @@ fn propose_steps(head: [Integer], tail: [Integer]) -> Steps? {
 // With no step written, a cycle goes forward, as in "Fri, ..., Mon".
 fn propose_around(head: [Integer], tail: [Integer], size: CycleSize) -> Steps? {
   require head.size > 0 and tail.size > 0
+  claim every period: Whole {
+    if shows(values_of(head), period.value, size) {
+      result is some(steps) and is_shown(steps, period.value, head, tail, size)
+    }
+  }
 
   if head.size == 1 and tail.size == 1 { return Steps.constant(head[0], Integer.from_int(1)) }
-  propose_steps(unwound(head, size), unwound(tail, size))
+  before = unwound(head, size)
+  after = unwound(tail, size)
+  prove every period: Whole {
+    shows(values_of(before), period.value, 0) == shows(values_of(head), period.value, size)
+  } by {
+    unwinding_shows(before, head, size, period.value)
+  }
+
+  prove if tail.size >= 2 {
+    wrap(after[1].value() - after[0].value(), size) == wrap(tail[1].value() - tail[0].value(), size)
+  } by {
+    walk.wraps_sums(after[1].value(), tail[1].value(), after[0].value(), tail[0].value(), size)
+  }
+
+  propose_steps(before, after)
 }
 
 // Lays places in a cycle out on a line. Either way around reaches the same words, so each step is
 // taken the shorter way, which reads better in a description.
 fn unwound(places: [Integer], size: CycleSize) -> List<Integer> {
   claim result.size == places.size
+  claim unwinds(result, places, size)
 
   longest_back = (size - 1) / 2
   var line = List<Integer>()
-  for place in places {
+  for at, place in places {
+    invariant unwinds(line, places[..at], size)
+
     previous = line.last() else place
     step =
       place.sub(previous).add_int(longest_back).div_rem_floor(Integer.from_int(size)) else never
+    proof walk.wraps_multiples(place.value(), -step.quotient.value(), size)
     line.push(previous.add(step.remainder).sub_int(longest_back))
   }
 
@@ -105,6 +159,15 @@ fn unwound(places: [Integer], size: CycleSize) -> List<Integer> {
 
 fn propose_ratio(head: [Integer], tail: [Integer]) -> Ratio? {
   require head.size > 0
+  spec pair = if head.size >= 2 { head } else { tail }
+  claim if result is some(ratio) { is_between(ratio, head, tail) }
+  claim if gcd_is_right() and result is none {
+    pair.size < 2
+      or head[0].value() == 0
+      or pair[0].value() == 0
+      or pair[1].value() == 0
+      or pair[0].value() == pair[1].value()
+  }
 
   [earlier, later, ..] = (if head.size >= 2 { head } else { tail }) else return none
   Ratio.between(head[0], earlier, later)
@@ -232,4 +295,11 @@ pub spec fn ends_at(scale: Scale, rule: Rule, start: Int, tail: [Integer], index
 pub spec fn covers(fits: [Fit], most: Int, length: Int) -> Bool {
   (any fit in fits { fit.length.value() == length })
     or (fits.size == most and every fit in fits { fit.length.value() < length })
+}
+
+// Whether the rule gives all of the candidate's values, and counts as just as simple.
+pub spec fn makes(rule: Rule, candidate: Candidate, scale: Scale) -> Bool {
+  rule.complexity() == candidate.complexity()
+    and (rule is :around(_, _)) == (scale is :words(_))
+    and every at, value in candidate.values { rule.has_value(at, value) }
 }

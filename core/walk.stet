@@ -63,3 +63,23 @@ proof fn same_remainder(a: Int, a_left: Int, b: Int, b_left: Int, circle: Int) {
   require 0 <= a_left < circle, 0 <= b_left < circle, a * circle + a_left == b * circle + b_left
   claim a_left == b_left
 }
+
+pub proof fn wraps_sums(a: Int, b: Int, c: Int, d: Int, circle: Int) {
+  require wrap(a, circle) == wrap(b, circle), wrap(c, circle) == wrap(d, circle)
+  claim wrap(a + c, circle) == wrap(b + d, circle) and wrap(a - c, circle) == wrap(b - d, circle)
+
+  if circle > 0 {
+    first = a.floor_div(circle) - b.floor_div(circle)
+    second = c.floor_div(circle) - d.floor_div(circle)
+    wraps_multiples(b + d, first + second, circle)
+    wraps_multiples(b - d, first - second, circle)
+  }
+}
+
+// Values that are less than a circle apart only wrap to the same place if they're equal.
+pub proof fn wraps_apart(a: Int, b: Int, circle: Int) {
+  require -circle < a - b < circle, wrap(a, circle) == wrap(b, circle)
+  claim a == b
+
+  prove (a.floor_div(circle) - b.floor_div(circle)) * circle == a - b
+}

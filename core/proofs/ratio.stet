@@ -213,3 +213,18 @@ proof fn cancels(a: Int, b: Int, factor: Int) {
   require factor != 0
   claim (a * factor == b * factor) == (a == b)
 }
+
+pub proof fn Ratio.follows_from_first(self, values: [Int], at: Int) {
+  require 0 <= at < values.size, @has_value(0, values[0])
+  require every index in 1..values.size {
+    values[index] * @denominator.value() == values[index - 1] * @numerator.value()
+  }
+
+  decreases at
+  claim @has_value(at, values[at])
+
+  if at > 0 {
+    @follows_from_first(values, at - 1)
+    prove values[at] * @denominator.value() == values[at - 1] * @numerator.value()
+  }
+}

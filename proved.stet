@@ -1,7 +1,10 @@
 // The rules of NOTES.md, stated about `parse` and the sequence that it returns. This file is only
 // here for its proofs, and the package's users can't import it.
-import ./core/infer { all_fits, choose, is_simplest }
-import ./core/fit { Fit }
+import big { Integer }
+import ./core/candidate { Candidate }
+import ./core/infer { all_fits, choose, fits_list, is_simplest }
+import ./core/reading { Reading, readings }
+import ./core/fit { Fit, is_found }
 import ./core/wording { describe }
 import ./core/written { Written }
 import ./ellipses { Cycle, parse }
@@ -92,8 +95,94 @@ pub proof fn follows_every_simplest_fit(
     fit.length.value() == sequence.size
       and if list.head.size <= at < sequence.size - list.tail.size
           and sequence.get(at) returns term {
-            term?.text == fit.text(at)
+            term?.text == fit.text(at) and fit.has_term(at, term?.text else "")
           }
+  }
+}
+
+// Take any values at all that complete the list by a rule, in any of its readings. If there's a
+// sequence, its rule is at least as simple, and if it's no simpler, its terms are just those
+// values. So two that are the simplest and differ leave no sequence, whatever their lengths and the
+// limit.
+pub proof fn no_rival_is_missed(
+  text: Str,
+  max_length: Size,
+  cycles: [Cycle],
+  way: Reading,
+  candidate: Candidate,
+  at: Size,
+) {
+  claim if parse(text, max_length, cycles) returns sequence
+      and chosen(text, max_length, cycles) returns some(fit)
+      and Written.parse(text) returns list
+      and readings(list.terms(), cycles) returns ways
+      and (any other in ways { identical(other, way) })
+      and fits_list(candidate, way, list) {
+    fit.rule.complexity() <= candidate.complexity()
+      and if fit.rule.complexity() == candidate.complexity() {
+        sequence.size == candidate.values.size
+          and if sequence.get(at) returns some(term) {
+            way.scale.means(term.text, candidate.values[at])
+          }
+      }
+  }
+
+  if parse(text, max_length, cycles) returns sequence
+      and chosen(text, max_length, cycles) returns some(fit)
+      and Written.parse(text) returns list
+      and readings(list.terms(), cycles) returns ways
+      and (any other in ways { identical(other, way) })
+      and fits_list(candidate, way, list)
+      and all_fits(list, cycles) returns fits {
+    prove is_found(candidate, way.scale, fits)
+    prove fit.rule.complexity() <= candidate.complexity()
+    if fit.rule.complexity() == candidate.complexity() {
+      prove any other in fits { other.is_exactly(candidate, way.scale) }
+      if fits.first_where(other => other.is_exactly(candidate, way.scale)) is some(found) {
+        follows_every_simplest_fit(text, max_length, cycles, found, at)
+        prove sequence.size == candidate.values.size
+        if sequence.get(at) returns some(term) {
+          if list.head.size <= at < sequence.size - list.tail.size {
+            prove found.has_term(at, term.text)
+            prove every value: Integer {
+              if found.rule.has_value(at, value.value()) { value.value() == candidate.values[at] }
+            } by {
+              found.rule.has_one_value(at, value.value(), candidate.values[at])
+            }
+          } else if at < list.head.size {
+            keeps_written_terms(text, max_length, cycles, at)
+            prove way.scale.means(list.terms()[at], way.values[at].value())
+          } else {
+            offset = at - (sequence.size - list.tail.size)
+            keeps_written_terms(text, max_length, cycles, offset)
+            prove way.scale.means(
+              list.terms()[list.head.size + offset],
+              way.values[list.head.size + offset].value(),
+            )
+            prove candidate.values[at] == way.values[list.head.size..][offset].value()
+          }
+        }
+      }
+    }
+  }
+}
+
+// A list that some values complete is only refused as ambiguous, as too long, or for being two
+// ends.
+pub proof fn no_completion_is_missed(
+  text: Str,
+  max_length: Size,
+  cycles: [Cycle],
+  way: Reading,
+  candidate: Candidate,
+) {
+  claim if Written.parse(text) returns list
+      and list.has_ellipsis()
+      and readings(list.terms(), cycles) returns ways
+      and (any other in ways { identical(other, way) })
+      and fits_list(candidate, way, list)
+      and parse(text, max_length, cycles) fails error {
+    error is :ambiguous(_) | :too_long(_) or (error is :no_step and list.size() == 2)
   }
 }
 

@@ -57,3 +57,11 @@ pub spec fn Candidate.follows_rule(self, scale: Scale, head: [Integer], tail: [I
 pub spec fn circle_of(scale: Scale) -> Int {
   if scale is :words(cycle) { cycle.words.size } else { 0 }
 }
+
+// A claim about every candidate would say nothing if there were none. Here are "2, 4, ..., 8" by
+// adding and by doubling.
+pub proof fn candidates_exist(scale: Scale, head: [Integer], tail: [Integer]) {
+  require scale is :numbers(_), values_of(head) == [2, 4], values_of(tail) == [8]
+  claim Candidate { values: [2, 4, 6, 8], growth: :steps(1) }.completes(scale, head, tail)
+  claim Candidate { values: [2, 4, 8], growth: :ratio(2, 1) }.completes(scale, head, tail)
+}

@@ -43,6 +43,8 @@ fn Fit.stays_on_scale(self) -> Bool {
 // Whether this counts the digits after a point just as their reading as a fraction does. Steps do,
 // unless they change the counter's width, and as above only the last lap needs a look.
 pub fn Fit.repeats_fraction(self) -> Bool {
+  claim if result { @scale.is_also_fraction() }
+
   :steps(steps) = @rule else return false
   if not (@scale is :numbers(numbering) and numbering.is_also_fraction) { return false }
   width = @text(0).size
@@ -181,15 +183,10 @@ pub fn fits_of(scale: Scale, rule: Rule, head: [Integer], tail: [Integer]) -> Li
     every fit in result { fit.joins(scale, head, tail) }
   }
 
-  claim every fit in result { identical(fit.rule, rule) }
-  claim result.size < 2 or result[0].length.value() < result[1].length.value()
-
   // No way to end is missed.
-  claim every at: Whole {
-    if gcd_is_right()
-        and rule.complexity() <= head.size
-        and ends_at(scale, rule, head.size, tail, at.value) {
-      covers(result, if rule.stops_at_first_landing() { 1 } else { 2 }, at.value + tail.size)
+  claim every candidate: Candidate {
+    if gcd_is_right() and candidate.completes(scale, head, tail) and makes(rule, candidate, scale) {
+      is_found(candidate, scale, result)
     }
   }
 
@@ -231,14 +228,14 @@ pub fn fits_of(scale: Scale, rule: Rule, head: [Integer], tail: [Integer]) -> Li
     prove rule.has_value(at.value, tail[0].value())
   }
 
-  prove every at: Whole {
-    if gcd_is_right()
-        and rule.complexity() <= head.size
-        and ends_at(scale, rule, head.size, tail, at.value) {
-      covers(fits, most, at.value + tail.size)
+  prove every candidate: Candidate {
+    if gcd_is_right() and candidate.completes(scale, head, tail) and makes(rule, candidate, scale) {
+      is_found(candidate, scale, fits)
     }
   } by {
-    covers_later_rounds(fits, most, scale, rule, head.size, tail, at.value)
+    candidate_ends(candidate, scale, rule, head, tail)
+    covers_later_rounds(fits, most, scale, rule, head.size, tail, candidate.values.size - tail.size)
+    covered_is_found(fits, most, candidate, scale, rule, head, tail)
   }
 
   fits
@@ -302,4 +299,21 @@ pub spec fn makes(rule: Rule, candidate: Candidate, scale: Scale) -> Bool {
   rule.complexity() == candidate.complexity()
     and (rule is :around(_, _)) == (scale is :words(_))
     and every at, value in candidate.values { rule.has_value(at, value) }
+}
+
+// Whether the candidate is one of the fits, or else two that are as simple already differ.
+pub spec fn is_found(candidate: Candidate, scale: Scale, fits: [Fit]) -> Bool {
+  (any fit in fits { fit.is_exactly(candidate, scale) }) or any a in fits {
+    any b in fits {
+      a.rule.complexity() == candidate.complexity()
+        and b.rule.complexity() == candidate.complexity()
+        and a.length.value() != b.length.value()
+    }
+  }
+}
+
+pub spec fn Fit.is_exactly(self, candidate: Candidate, scale: Scale) -> Bool {
+  identical(@scale, scale)
+    and makes(@rule, candidate, scale)
+    and @length.value() == candidate.values.size
 }

@@ -1,8 +1,10 @@
 // Decides what an ellipsis stands for.
 import big { Integer }
+import ./candidate { Candidate }
 import ./cycle { Cycle }
 import ./error { Error, Interpretation }
-import ./fit { Fit, fits_of, rules_for }
+import ./fit { Fit, fits_of, is_found, makes, rules_for }
+import ./ratio { gcd_is_right }
 import ./reading { Reading, readings }
 import ./wording { describe }
 import ./written { Written }
@@ -13,13 +15,16 @@ const preview_size = 3
 // Returns the simplest fit, if all that are as simple give the same terms.
 pub fn choose(list: Written, fits: [Fit], max_length: Size) -> Fit fails Error {
   require not fits.is_empty()
+  claim succeeds or fails :ambiguous(_)
   claim if succeeds {
     is_simplest(result, fits) and any fit in fits { identical(fit, result) }
   }
 
   claim if succeeds {
     every fit in fits {
-      if is_simplest(fit, fits) { same_terms(list, result, fit, max_length) }
+      if is_simplest(fit, fits) {
+        same_terms(list, result, fit, max_length) and shares_terms(list, result, fit, max_length)
+      }
     }
   }
 
@@ -47,9 +52,21 @@ pub fn choose(list: Written, fits: [Fit], max_length: Size) -> Fit fails Error {
 // the length limit, which would otherwise settle some ambiguous lists.
 pub fn all_fits(list: Written, cycles: [Cycle]) -> List<Fit> fails Error {
   claim never fails :ambiguous(_)
+  claim if fails :no_step { list.head.size + list.tail.size == 2 }
   claim if succeeds { not result.is_empty() }
   claim if succeeds {
     every fit in result { completes(fit, list, readings(list.terms(), cycles)) }
+  }
+
+  // Nothing that fits is missed, in any reading.
+  claim if readings(list.terms(), cycles) returns ways {
+    every way in ways {
+      every candidate: Candidate {
+        if fits_list(candidate, way, list) {
+          fails :no_step or (succeeds and is_found(candidate, way.scale, result))
+        }
+      }
+    }
   }
 
   terms = list.terms()
@@ -62,10 +79,35 @@ pub fn all_fits(list: Written, cycles: [Cycle]) -> List<Fit> fails Error {
   if terms.size == 2 and ways.any(reading => not reading.scale.counts_by_one()) { fail :no_step }
 
   var fits = List<Fit>(), tried = List<Text>()
-  for reading in ways {
+  for done, reading in ways {
+    invariant every fit in fits { completes(fit, list, ways) }
+    invariant fits.is_empty() or not tried.is_empty()
+    invariant every way in ways[..done] {
+      every candidate: Candidate {
+        if fits_list(candidate, way, list) { is_found(candidate, way.scale, fits) }
+      }
+    }
+
     head = reading.values[..list.head.size]
     tail = reading.values[list.head.size..]
-    for rule in rules_for(reading.scale, head, tail) {
+    rules = rules_for(reading.scale, head, tail)
+    for at, rule in rules {
+      invariant every fit in fits { completes(fit, list, ways) }
+      invariant fits.is_empty() or not tried.is_empty()
+      invariant every way in ways[..done] {
+        every candidate: Candidate {
+          if fits_list(candidate, way, list) { is_found(candidate, way.scale, fits) }
+        }
+      }
+
+      invariant every earlier in rules[..at] {
+        every candidate: Candidate {
+          if fits_list(candidate, reading, list) and makes(earlier, candidate, reading.scale) {
+            is_found(candidate, reading.scale, fits)
+          }
+        }
+      }
+
       tried.push_unique(describe(rule, reading.scale))
 
       // `choose` would have to work out every term to see that a repeat is one.
@@ -84,6 +126,7 @@ pub fn all_fits(list: Written, cycles: [Cycle]) -> List<Fit> fails Error {
 // they do, so they're only compared that far.
 fn agree(list: Written, a: Fit, b: Fit, max_length: Size) -> Bool {
   claim result == same_terms(list, a, b, max_length)
+  claim if result { shares_terms(list, a, b, max_length) }
 
   proof a.length.equals_by_value(b.length)
   if a.length != b.length { return false }
@@ -142,4 +185,20 @@ pub spec fn same_terms(list: Written, a: Fit, b: Fit, max_length: Size) -> Bool 
     and every index in list.head.size..min(a.length.value() - list.tail.size, max_length) {
       a.text(index) == b.text(index)
     }
+}
+
+// Whether the candidate completes the list, as it's read in this way. That leaves out a counter
+// that is also a fraction, since some of its fits are left to the fraction.
+pub spec fn fits_list(candidate: Candidate, way: Reading, list: Written) -> Bool {
+  gcd_is_right()
+    and not way.scale.is_also_fraction()
+    and way.values.size == list.head.size + list.tail.size
+    and candidate.completes(way.scale, way.values[..list.head.size], way.values[list.head.size..])
+}
+
+// Whether each term that `a` infers also stands for `b`'s value there.
+pub spec fn shares_terms(list: Written, a: Fit, b: Fit, max_length: Size) -> Bool {
+  every index in list.head.size..min(a.length.value() - list.tail.size, max_length) {
+    if a.text(index) returns term { b.has_term(index, term) }
+  }
 }

@@ -82,3 +82,7 @@ pub spec fn Scale.means(self, term: [u8], value: Int) -> Bool {
 pub spec fn Scale.is_plain(self) -> Bool {
   self is :numbers(numbering) and numbering.frame.is_empty()
 }
+
+pub spec fn Scale.is_also_fraction(self) -> Bool {
+  self is :numbers(numbering) and numbering.is_also_fraction
+}

@@ -318,3 +318,42 @@ proof fn same_ratio(
   prove up * other_down == down * other_up
   prove down * (d * other_down) == down * (c * other_up)
 }
+
+proof fn candidate_ends(
+  candidate: Candidate,
+  scale: Scale,
+  rule: Rule,
+  head: [Integer],
+  tail: [Integer],
+) {
+  require candidate.completes(scale, head, tail), makes(rule, candidate, scale)
+  claim rule.complexity() <= head.size and rule.has_values(0, head)
+  claim ends_at(scale, rule, head.size, tail, candidate.values.size - tail.size)
+}
+
+proof fn covered_is_found(
+  fits: [Fit],
+  most: Int,
+  candidate: Candidate,
+  scale: Scale,
+  rule: Rule,
+  head: [Integer],
+  tail: [Integer],
+) {
+  require candidate.completes(scale, head, tail), makes(rule, candidate, scale)
+  require most == 2 or (most == 1 and rule is :around(_, _)),
+    covers(fits, most, candidate.values.size)
+  require every fit in fits { identical(fit.rule, rule) and fit.joins(scale, head, tail) }
+  require fits.size < 2 or fits[0].length.value() < fits[1].length.value()
+  claim is_found(candidate, scale, fits)
+
+  if most == 1 and fits.size == 1 and fits[0].length.value() < candidate.values.size {
+    index = fits[0].length.value() - tail.size
+    prove every at, value in tail {
+      rule.has_value(index + at, candidate.values[index + at])
+        and rule.has_value(index + at, value.value())
+    }
+
+    prove candidate.has_tail_at(index, tail)
+  }
+}

@@ -14,3 +14,8 @@ pub proof fn Rule.comes_round(self, index: Int, value: Int) {
     }
   }
 }
+
+pub proof fn Rule.has_one_value(self, index: Int, value: Int, other: Int) {
+  require @has_value(index, value), @has_value(index, other)
+  claim value == other
+}

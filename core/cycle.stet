@@ -4,6 +4,7 @@ import unicode
 pub type Cycle { pub readonly name: Text, pub readonly words: List<Text>, places: Map<Text, Size> }
   where words.size > 0
   claim every word, place in @places { @words.get(place) == word }
+  claim every word in @words { @places.has(word) }
 
 // A word that's repeated wouldn't say where in the cycle a list is.
 pub type BadCycle = no_words | repeated_word(Text)
@@ -39,6 +40,9 @@ internal fn Cycle.place_of(self, word: Str) -> Size? {
 
 // Returns the cycle as the terms spell it, which may be all in lower case or all in upper case.
 internal fn Cycle.spelled_like(self, terms: [Text]) -> Cycle? {
+  claim if every term in terms { @words.has(term) } { identical(result, some(self)) }
+  claim if result is some(spelled) { spelled.is_spelling_of(self) }
+
   if @has_all(terms) { return self }
   for words in [@words.map(word => unicode.lower(word)), @words.map(word => unicode.upper(word))] {
     // If two words differ only in case, the terms have to keep it.
@@ -50,3 +54,10 @@ internal fn Cycle.spelled_like(self, terms: [Text]) -> Cycle? {
 }
 
 fn Cycle.has_all(self, terms: [Text]) -> Bool { terms.all(term => @places.has(term)) }
+
+// Whether it has the other's name and words, in their order, whatever their case.
+internal spec fn Cycle.is_spelling_of(self, other: Cycle) -> Bool {
+  @name == other.name and @words.size == other.words.size and every at, word in other.words {
+    @words[at] == word or @words[at] == unicode.lower(word) or @words[at] == unicode.upper(word)
+  }
+}

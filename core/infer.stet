@@ -37,6 +37,19 @@ pub fn choose(list: Written, fits: [Fit], max_length: Size) -> Fit fails Error {
     }
   }
 
+  // Each of the simplest fits is shown, truly, and nothing else is.
+  claim if fails :ambiguous(ways) {
+    every way in ways {
+      any fit in fits { is_simplest(fit, fits) and pictures(way, list, fit) }
+    }
+  }
+
+  claim if fails :ambiguous(ways) {
+    every fit in fits {
+      if is_simplest(fit, fits) { is_pictured(ways, list, fit, max_length) }
+    }
+  }
+
   least = fits.map(fit => fit.rule.complexity()).min() else never
   simplest = fits.filter(fit => fit.rule.complexity() == least)
   first = simplest[0]
@@ -45,6 +58,19 @@ pub fn choose(list: Written, fits: [Fit], max_length: Size) -> Fit fails Error {
   others = simplest[1..]
   rival = others.find_where(fit => not agree(list, first, fit, max_length)) else return first
   prove is_simplest(first, fits) and is_simplest(others[rival], fits)
+  prove not same_terms(list, first, others[rival], max_length)
+  prove (any fit in fits { identical(fit, first) })
+    and any fit in fits { identical(fit, others[rival]) }
+  prove every fit in fits {
+    if is_simplest(fit, fits) {
+      any other in simplest { identical(other, fit) }
+    }
+  }
+
+  prove every other in simplest {
+    is_simplest(other, fits) and any fit in fits { identical(other, fit) }
+  }
+
   fail :ambiguous(interpretations(list, simplest, max_length))
 }
 
@@ -145,8 +171,24 @@ fn gap_end(list: Written, fit: Fit, most: Size) -> Int {
 
 // Fits that agree are shown once.
 fn interpretations(list: Written, fits: [Fit], max_length: Size) -> List<Interpretation> {
+  claim every way in result {
+    any fit in fits { pictures(way, list, fit) }
+  }
+
+  claim every fit in fits { is_pictured(result, list, fit, max_length) }
+
   var distinct = List<Fit>()
-  for fit in fits {
+  for at, fit in fits {
+    invariant every kept in distinct {
+      any other in fits { identical(kept, other) }
+    }
+
+    invariant every done in fits[..at] {
+      any kept in distinct {
+        identical(kept, done) or same_terms(list, kept, done, max_length)
+      }
+    }
+
     if not distinct.any(other => agree(list, other, fit, max_length)) { distinct.push(fit) }
   }
 
@@ -154,16 +196,25 @@ fn interpretations(list: Written, fits: [Fit], max_length: Size) -> List<Interpr
 }
 
 fn interpretation(list: Written, fit: Fit) -> Interpretation {
+  claim pictures(result, list, fit)
+
   var shown = copy list.head
   for index in list.head.size..gap_end(list, fit, list.head.size + preview_size) {
+    invariant shown.size == index and shown[..list.head.size] == list.head
+    invariant every at in list.head.size..index { fit.has_term(at, shown[at]) }
+
     shown.push(fit.text(index))
   }
 
-  if fit.length != Integer.from_int(shown.size + list.tail.size) { shown.push("...") }
+  size = Integer.from_int(shown.size + list.tail.size)
+  proof fit.length.equals_by_value(size)
+  if fit.length != size { shown.push("...") }
+  terms = shown + list.tail
+  prove if fit.length.value() >= list.head.size + list.tail.size { previews(terms, list, fit) }
   Interpretation {
     description: describe(fit.rule, fit.scale),
     length: fit.length,
-    preview: (shown + list.tail).join(", "),
+    preview: terms.join(", "),
   }
 }
 
@@ -200,5 +251,43 @@ pub spec fn fits_list(candidate: Candidate, way: Reading, list: Written) -> Bool
 pub spec fn shares_terms(list: Written, a: Fit, b: Fit, max_length: Size) -> Bool {
   every index in list.head.size..min(a.length.value() - list.tail.size, max_length) {
     if a.text(index) returns term { b.has_term(index, term) }
+  }
+}
+
+// Whether the interpretation has the fit's length, its rule's description and a true preview.
+pub spec fn pictures(way: Interpretation, list: Written, fit: Fit) -> Bool {
+  opaque
+
+  way.length.value() == fit.length.value()
+    and (if describe(fit.rule, fit.scale) returns description { way.description == description })
+    and if fit.length.value() >= list.head.size + list.tail.size {
+      any terms: List<Text> {
+        way.preview == terms.join(", ") and previews(terms, list, fit)
+      }
+    }
+}
+
+// A preview has the written terms, and between them the fit's next three, or all that there are. It
+// has an ellipsis exactly if it leaves some out.
+spec fn previews(terms: [Text], list: Written, fit: Fit) -> Bool {
+  gap = fit.length.value() - list.head.size - list.tail.size
+  end = list.head.size + min(gap, 3)
+  gap >= 0
+    and terms.size == end + Int(gap > 3) + list.tail.size
+    and terms[..list.head.size] == list.head
+    and (every at in list.head.size..end { fit.has_term(at, terms[at]) })
+    and (gap <= 3 or terms[end] == "...")
+    and terms[terms.size - list.tail.size..] == list.tail
+}
+
+// Whether one of the interpretations is of this fit, or of one that has the same terms.
+spec fn is_pictured(ways: [Interpretation], list: Written, fit: Fit, max_length: Size) -> Bool {
+  opaque
+
+  any way in ways {
+    any other: Fit {
+      pictures(way, list, other)
+        and (identical(other, fit) or same_terms(list, other, fit, max_length))
+    }
   }
 }

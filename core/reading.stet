@@ -18,6 +18,26 @@ pub fn readings(terms: [Text], cycles: [Cycle]) -> List<Reading> {
       and every reading in result { reading.scale.is_plain() or reading.scale is not :numbers(_) }
   }
 
+  // Letters are read as letters, and words in each of the caller's cycles that has them, but no
+  // other.
+  claim every case: Case {
+    if are_letters(terms, case) {
+      any reading in result { reading.scale is :letters(it) and it == case }
+    }
+  }
+
+  claim every cycle in cycles {
+    if every term in terms { cycle.words.has(term) } {
+      any reading in result { reading.scale is :words(it) and identical(it, cycle) }
+    }
+  }
+
+  claim every reading in result {
+    if reading.scale is :words(spelled) {
+      any cycle in cycles { spelled.is_spelling_of(cycle) }
+    }
+  }
+
   numerals = terms.filter_map(term => Numeral.parse(term))
   var found: List<Reading> = if numerals.size == terms.size {
     [as_numbers(Labels { frame: Frame {}, numerals })]
@@ -25,7 +45,13 @@ pub fn readings(terms: [Text], cycles: [Cycle]) -> List<Reading> {
     find_labels(terms).map(labels => as_numbers(labels))
   }
 
-  for case in Case.all {
+  for at, case in Case.all {
+    invariant every done in Case.all[..at] {
+      if are_letters(terms, done) {
+        any reading in found { reading.scale is :letters(it) and it == done }
+      }
+    }
+
     if as_letters(terms, case) is some(reading) { found.push(reading) }
   }
 
@@ -67,7 +93,11 @@ fn as_numbers(labels: Labels) -> Reading {
 }
 
 fn as_letters(terms: [Text], case: Case) -> Reading? {
-  claim if result is some(reading) { reading.is_of(terms) and reading.scale is :letters(_) }
+  claim if result is some(reading) {
+    reading.is_of(terms) and reading.scale is :letters(it) and it == case
+  }
+
+  claim if are_letters(terms, case) { result is not none }
 
   var values = List<Integer>()
   for term in terms {
@@ -79,7 +109,13 @@ fn as_letters(terms: [Text], case: Case) -> Reading? {
 }
 
 fn as_words(terms: [Text], cycle: Cycle) -> Reading? {
-  claim if result is some(reading) { reading.is_of(terms) and reading.scale is :words(_) }
+  claim if result is some(reading) {
+    reading.is_of(terms) and reading.scale is :words(spelled) and spelled.is_spelling_of(cycle)
+  }
+
+  claim if every term in terms { cycle.words.has(term) } {
+    result is some(reading) and reading.scale is :words(it) and identical(it, cycle)
+  }
 
   spelled = try cycle.spelled_like(terms)
   values = terms.map(
@@ -91,4 +127,10 @@ fn as_words(terms: [Text], cycle: Cycle) -> Reading? {
 // Whether each term stands for exactly its value.
 pub spec fn Reading.is_of(self, terms: [Text]) -> Bool {
   @values.size == terms.size and every at, term in terms { @scale.means(term, @values[at].value()) }
+}
+
+pub spec fn are_letters(terms: [Text], case: Case) -> Bool {
+  every term in terms {
+    term.size == 1 and if case is :lower { term[0] is 'a'..='z' } else { term[0] is 'A'..='Z' }
+  }
 }

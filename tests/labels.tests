@@ -97,3 +97,18 @@ test "a point that ends a word or a bracket isn't the number's" {
   expect expand("log.8, ..., log.11") == "log.8 log.9 log.10 log.11"
   expect expand("(a).9, ..., (a).11") == "(a).9 (a).10 (a).11"
 }
+
+type Width = Int where 0 <= it <= 6
+
+test "any counter is continued in its label, with its padding" (
+  first: u16,
+  step: u8,
+  width: Width,
+) {
+  if step == 0 { return }
+  label = each("#.", "img#.png", "row-#", "S2E#", "S#E2", "10.0.#.1", "1.2.#", "log.#", "第#章")
+  rising = List.filled_by(12, at => label.replace("#", (Int(first) + at * step).zero_pad(width)))
+  terms = if each(false, true) { rising.reversed() } else { rising }
+  expect parse("{terms[..3].join(", ")}, ..., {terms[11]}", 12).terms().map(term => term.text)
+    == terms
+}

@@ -27,3 +27,5 @@ test "a malformed list is refused in plain words" {
   expect refusal("..., 9") == "the list needs a term before its ellipsis"
   expect refusal("1, ...") == "the list needs a term after its ellipsis"
 }
+
+test "a term prints as it was written" { expect "{try parse("+1.50", 1).get(0)}" == "+1.50" }

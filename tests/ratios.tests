@@ -62,3 +62,20 @@ test "a ratio is followed far beyond an Int or a float" {
   expect powers.get(12_345)?.number?.units == Integer.from_int(3).pow(12_345)
   expect parse("1e-9999, 1e-9998, 1e-9997, ..., 1e9999", 99_999).get(9999)?.text == "1e0"
 }
+
+// The proof that a ratio is found supposes that `big` puts it in lowest terms.
+test "a ratio is found among large terms with a large common factor" (
+  seed: u64,
+  up: u32,
+  down: u32,
+  size: u8,
+) {
+  if up == 0 or down == 0 or up == down { return }
+  factor = big.Nat.from_u64(seed).to_integer().add_int(1).pow(size % 16)
+  terms = List.filled_by(
+    12,
+    at => "{factor.mul(Integer.from_int(up).pow(at)).mul(Integer.from_int(down).pow(11 - at))}",
+  )
+  expect parse("{terms[..3].join(", ")}, ..., {terms[11]}", 12).terms().map(term => term.text)
+    == terms
+}

@@ -135,7 +135,6 @@ pub proof fn no_rival_is_missed(
       and fits_list(candidate, way, list)
       and all_fits(list, cycles) returns fits {
     prove is_found(candidate, way.scale, fits)
-    prove fit.rule.complexity() <= candidate.complexity()
     if fit.rule.complexity() == candidate.complexity() {
       prove any other in fits { other.is_exactly(candidate, way.scale) }
       if fits.first_where(other => other.is_exactly(candidate, way.scale)) is some(found) {
@@ -149,17 +148,6 @@ pub proof fn no_rival_is_missed(
             } by {
               found.rule.has_one_value(at, value.value(), candidate.values[at])
             }
-          } else if at < list.head.size {
-            keeps_written_terms(text, max_length, cycles, at)
-            prove way.scale.means(list.terms()[at], way.values[at].value())
-          } else {
-            offset = at - (sequence.size - list.tail.size)
-            keeps_written_terms(text, max_length, cycles, offset)
-            prove way.scale.means(
-              list.terms()[list.head.size + offset],
-              way.values[list.head.size + offset].value(),
-            )
-            prove candidate.values[at] == way.values[list.head.size..][offset].value()
           }
         }
       }

@@ -52,25 +52,13 @@ pub spec fn are_digits(text: [u8]) -> Bool {
   every byte in text { '0' <= byte <= '9' }
 }
 
-pub proof fn has_one_value(text: [u8], units: Int, other: Int, places: Int) {
-  require spells(text, units, places), spells(text, other, places)
-  claim units == other
-}
-
 // Counting in finer units doesn't change a number.
 pub proof fn Amount.in_finer_units(self, units: Int, places: Int, more: Int) {
   require more >= 0
   decreases more
   claim @equals(units, places) == @equals(units * power(10, more), places + more)
 
-  if more > 0 {
-    @in_finer_units(units, places, more - 1)
-    @in_tenths(units * power(10, more - 1), places + more - 1)
-  }
-}
-
-proof fn Amount.in_tenths(self, units: Int, places: Int) {
-  claim @equals(units, places) == @equals(units * 10, places + 1)
+  if more > 0 { @in_finer_units(units, places, more - 1) }
 }
 
 pub proof fn in_finer_units(text: [u8], units: Int, places: Int, more: Int) {
@@ -78,17 +66,6 @@ pub proof fn in_finer_units(text: [u8], units: Int, places: Int, more: Int) {
   claim spells(text, units, places) == spells(text, units * power(10, more), places + more)
 
   if amount_of(text) is some(amount) { amount.in_finer_units(units, places, more) }
-}
-
-// Nor does writing zeros after its digits.
-pub proof fn Amount.with_zeros(self, units: Int, places: Int, zeros: Int) {
-  require zeros >= 0
-  claim @equals(units, places)
-    == Amount { digits: @digits * power(10, zeros), exponent: @exponent - zeros }.equals(
-      units, places,
-    )
-
-  Amount { digits: units, exponent: -places }.in_finer_units(@digits, -@exponent, zeros)
 }
 
 pub proof fn zeros_before(zeros: [u8], digits: [u8]) {
@@ -124,28 +101,14 @@ pub proof fn with_padding(before: [u8], whole: [u8], fraction: [u8], after: [u8]
   }
 
   if digits.size == 0 or not are_digits(digits) { return }
-  units = value_of_digits(digits, 10)
-  prove are_digits(whole) and are_digits(fraction)
-  prove not (before + whole).has('.')
-  cut_join(before + whole, '.', fraction + after)
   zeros_before(before, digits + after)
   zeros_after(digits, after)
-  prove (before + whole) + (fraction + after) == before + (digits + after)
-  prove are_digits(before + (digits + after))
-  prove unsigned_amount(text)
-    == Amount { digits: units * power(10, after.size), exponent: -fraction.size - after.size }
-  Amount { digits: units, exponent: -fraction.size }.with_zeros(units, fraction.size, after.size)
 }
 
 pub proof fn with_sign(sign: [u8], decimal: [u8], units: Int, places: Int) {
   require sign == "" or sign == "-" or sign == "+", is_decimal(decimal, units, places)
   claim (sign + decimal).find_in(ascii_set("eE")) is none
   claim spells(sign + decimal, signed(sign, units), places)
-
-  cut_is(decimal, '.')
-  prove are_digits(decimal.cut('.').0) and are_digits(decimal.cut('.').1 else "")
-  prove every byte in decimal { byte is '0'..='9' | '.' }
-  if sign.size > 0 { prove (sign + decimal)[1..] == decimal }
 }
 
 pub proof fn with_exponent(
@@ -165,6 +128,5 @@ pub proof fn with_exponent(
   with_sign(sign, decimal, units, places)
   int_reads_back(exponent, 0)
   end = sign.size + decimal.size
-  prove text[..end] == sign + decimal and text[end + 1..] == signed_decimal(exponent)
   prove text.find_in(ascii_set("eE")) == end
 }

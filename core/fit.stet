@@ -141,8 +141,7 @@ fn propose_around(head: [Integer], tail: [Integer], size: CycleSize) -> Steps? {
 // Lays places in a cycle out on a line. Either way around reaches the same words, so each step is
 // taken the shorter way, which reads better in a description.
 fn unwound(places: [Integer], size: CycleSize) -> List<Integer> {
-  claim result.size == places.size
-  claim unwinds(result, places, size)
+  claim result.size == places.size and unwinds(result, places, size)
 
   longest_back = (size - 1) / 2
   var line = List<Integer>()
@@ -211,29 +210,11 @@ pub fn fits_of(scale: Scale, rule: Rule, head: [Integer], tail: [Integer]) -> Li
     if fits.size == most { break }
   }
 
-  prove every landing in landings {
-    if rule.complexity() <= head.size and ends_at(scale, rule, head.size, tail, landing.value()) {
-      covers(fits, most, landing.value() + tail.size)
-    }
-  }
-
-  prove every at: Whole {
-    if gcd_is_right()
-        and rule.complexity() <= head.size
-        and rule.is_searched(head.size, at.value)
-        and ends_at(scale, rule, head.size, tail, at.value) {
-      covers(fits, most, at.value + tail.size)
-    }
-  } by {
-    prove rule.has_value(at.value, tail[0].value())
-  }
-
   prove every candidate: Candidate {
     if gcd_is_right() and candidate.completes(scale, head, tail) and makes(rule, candidate, scale) {
       is_found(candidate, scale, fits)
     }
   } by {
-    candidate_ends(candidate, scale, rule, head, tail)
     covers_later_rounds(fits, most, scale, rule, head.size, tail, candidate.values.size - tail.size)
     covered_is_found(fits, most, candidate, scale, rule, head, tail)
   }

@@ -61,11 +61,6 @@ pub fn choose(list: Written, fits: [Fit], max_length: Size) -> Fit fails Error {
   prove not same_terms(list, first, others[rival], max_length)
   prove (any fit in fits { identical(fit, first) })
     and any fit in fits { identical(fit, others[rival]) }
-  prove every fit in fits {
-    if is_simplest(fit, fits) {
-      any other in simplest { identical(other, fit) }
-    }
-  }
 
   prove every other in simplest {
     is_simplest(other, fits) and any fit in fits { identical(other, fit) }
@@ -210,7 +205,6 @@ fn interpretation(list: Written, fit: Fit) -> Interpretation {
   proof fit.length.equals_by_value(size)
   if fit.length != size { shown.push("...") }
   terms = shown + list.tail
-  prove if fit.length.value() >= list.head.size + list.tail.size { previews(terms, list, fit) }
   Interpretation {
     description: describe(fit.rule, fit.scale),
     length: fit.length,

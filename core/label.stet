@@ -81,9 +81,7 @@ fn numerals_between(prefix: Str, suffix: Str, terms: [Text]) -> List<Numeral>? {
   claim if result is some(numerals) { are_between(prefix, suffix, numerals, terms) }
 
   var numerals = List<Numeral>()
-  for at, term in terms {
-    invariant are_between(prefix, suffix, numerals, terms[..at])
-
+  for term in terms {
     numeral = try Numeral.parse(try (try term.strip_prefix(prefix)).strip_suffix(suffix))
 
     // The E in "S1E2" is no exponent.

@@ -28,12 +28,9 @@ pub fn Number.new(units: Integer, places: Size) -> Number {
   spec kept = digits.bytes[..digits.size - spare]
   proof decimal_back(units.magnitude.value())
   proof amount.zeros_after(kept, digits.bytes[kept.size..])
-  prove units.magnitude.value() == value_of_digits(kept, 10) * power(10, spare)
   division = units.div_rem_floor(power_of_ten(spare)) else panic("a power of ten isn't zero")
   spec exact = if units.negative { -value_of_digits(kept, 10) } else { value_of_digits(kept, 10) }
-  prove units.value() == exact * power(10, spare)
   prove division.quotient.value() == exact
-  prove if spare < places { value_of_digits(kept, 10) % 10 != 0 }
   Number { units: division.quotient, places: places - spare }
 }
 
@@ -154,7 +151,6 @@ pub fn Notation.write(self, number: Number) -> Text {
       prove number.is_spelled(text) by {
         kept = digits.bytes[..1 + fraction.size]
         units = value_of_digits(kept, 10)
-        prove digits.bytes[..1] + fraction == kept
         amount.zeros_after(kept, digits.bytes[kept.size..])
         prove text == sign + mantissa + [u8(Int(letter))] + signed_decimal(exponent)
         amount.with_exponent(sign, mantissa, u8(Int(letter)), exponent, units, fraction.size)
@@ -174,8 +170,6 @@ pub fn Notation.write(self, number: Number) -> Text {
   point = padded.size - number.places
   unsigned = @join(padded[..point], padded[point..])
   proof amount.zeros_before(padded.bytes[..padded.size - digits.size], digits)
-  prove padded.bytes[..point] + padded.bytes[point..] == padded
-  prove amount.is_decimal(unsigned, number.units.magnitude.value(), number.places)
   proof amount.with_sign(sign, unsigned, number.units.magnitude.value(), number.places)
   "{sign}{unsigned}"
 }
@@ -213,10 +207,4 @@ pub proof fn Number.equals_its_text(self, text: [u8], units: Int, places: Size) 
 
   amount.in_finer_units(text, @units.value(), @places, places)
   amount.in_finer_units(text, units, places, @places)
-  amount.has_one_value(
-    text,
-    @units.value() * power(10, places),
-    units * power(10, @places),
-    places + @places,
-  )
 }

@@ -43,7 +43,6 @@ pub fn Ratio.between(first: Integer, earlier: Integer, later: Integer) -> Ratio?
     is_multiple(later.value(), common.value()) and is_multiple(earlier.value(), common.value())
   } by {
     signed_multiple(later.value(), common.value())
-    signed_multiple(earlier.value(), common.value())
   }
 
   numerator = try divide_exactly(later, common)
@@ -51,8 +50,6 @@ pub fn Ratio.between(first: Integer, earlier: Integer, later: Integer) -> Ratio?
   prove if gcd_is_right() {
     combine_to(numerator.magnitude.value(), denominator.magnitude.value(), 1)
   } by {
-    prove later.magnitude.value() == numerator.magnitude.value() * common.magnitude.value()
-    prove earlier.magnitude.value() == denominator.magnitude.value() * common.magnitude.value()
     reduces(numerator.magnitude.value(), denominator.magnitude.value(), common.magnitude.value())
   }
 
@@ -78,19 +75,6 @@ fn divide_exactly(dividend: Integer, divisor: Integer) -> Integer? {
   }
 
   division = try dividend.div_rem_floor(divisor)
-  prove every factor: Whole {
-    if factor.value * divisor.value() == dividend.value() {
-      division.remainder.value() == 0 and division.quotient.value() == factor.value
-    }
-  } by {
-    divides_exactly(
-      factor.value,
-      divisor.value(),
-      division.quotient.value(),
-      division.remainder.value(),
-    )
-  }
-
   if division.remainder.is_zero() { division.quotient } else { none }
 }
 
@@ -111,8 +95,6 @@ pub fn Ratio.index_of(self, target: Integer) -> Size? {
       result == at.value
     }
   }
-
-  proof @numerator.magnitude.equals_by_value(@denominator.magnitude)
 
   // At that index, the numerator's power divides the target, and the denominator's divides the
   // first value. So neither is larger than they are, which keeps this search's numbers small.

@@ -94,9 +94,6 @@ fn Rule.search(self, target: Integer, start: Size, count: Int) -> List<Integer> 
   var indexes = List<Integer>()
   for at in start..start + count {
     invariant ascends(indexes) and every index in indexes { index.value() < at }
-    invariant every done in start..at {
-      if @reaches(done) and @has_value(done, target.value()) { lists(indexes, done) }
-    }
 
     index = Integer.from_int(at)
     prove every other: Integer {

@@ -42,7 +42,6 @@ pub fn Scale.text(self, value: Integer) -> Text? {
         numbering.places - number.places,
       )
       term = numbering.frame.around(digits)
-      prove between(numbering.frame.prefix, numbering.frame.suffix, term) == digits.bytes
       term
     }
     :letters(case) => "{Char(try case.alphabet.get(try value.to_int()))}"

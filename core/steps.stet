@@ -29,8 +29,6 @@ pub fn Steps.infer(values: [Integer]) -> Steps? {
   period = shortest_period(steps)
   prove every length in 1..values.size {
     repeats(values_of(values), length, 0) == has_period(steps, steps.size, length)
-  } by {
-    repeats_by_steps(values_of(values), steps, length)
   }
 
   if period > 1 and period == steps.size { return none }
@@ -51,6 +49,7 @@ fn shortest_period(steps: [Integer]) -> Size {
     }
 
     while border > 0 and steps[at] != steps[border] {
+      // The border gives a period of the steps so far, and no shorter one takes in the next step.
       invariant 0 <= border < at and has_period(steps, at, at - border)
       invariant every period in 1..at - border { not has_period(steps, at + 1, period) }
 
@@ -60,7 +59,6 @@ fn shortest_period(steps: [Integer]) -> Size {
 
     proof steps[at].equals_by_value(steps[border])
     if steps[at] == steps[border] { border += 1 }
-    prove is_shortest_period(steps, at + 1, at + 1 - border)
     borders[at] = border
   }
 

@@ -46,22 +46,6 @@ pub proof fn divides_exactly(factor: Int, divisor: Int, quotient: Int, remainder
 pub proof fn wraps_multiples(value: Int, laps: Int, circle: Int) {
   require circle >= 0
   claim wrap(value + circle * laps, circle) == wrap(value, circle)
-
-  if circle > 0 {
-    divides_exactly(0, circle, 0, 0)
-    same_remainder(
-      value.floor_div(circle) + laps,
-      wrap(value, circle),
-      (value + circle * laps).floor_div(circle),
-      wrap(value + circle * laps, circle),
-      circle,
-    )
-  }
-}
-
-proof fn same_remainder(a: Int, a_left: Int, b: Int, b_left: Int, circle: Int) {
-  require 0 <= a_left < circle, 0 <= b_left < circle, a * circle + a_left == b * circle + b_left
-  claim a_left == b_left
 }
 
 pub proof fn wraps_sums(a: Int, b: Int, c: Int, d: Int, circle: Int) {
@@ -80,6 +64,4 @@ pub proof fn wraps_sums(a: Int, b: Int, c: Int, d: Int, circle: Int) {
 pub proof fn wraps_apart(a: Int, b: Int, circle: Int) {
   require -circle < a - b < circle, wrap(a, circle) == wrap(b, circle)
   claim a == b
-
-  prove (a.floor_div(circle) - b.floor_div(circle)) * circle == a - b
 }

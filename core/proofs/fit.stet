@@ -17,14 +17,7 @@ pub proof fn Fit.never_drifts(self, index: Int, term: [u8], next: [u8]) {
     }
   } by {
     @rule.never_drifts(index, from.value(), to.value())
-    @leads_by(index, term, next, from, to)
   }
-}
-
-proof fn Fit.leads_by(self, index: Int, term: [u8], next: [u8], from: Integer, to: Integer) {
-  require @scale.means(term, from.value()), @scale.means(next, to.value())
-  require @rule.leads(index, from.value(), to.value())
-  claim @leads(index, term, next)
 }
 
 pub proof fn Fit.numbers_never_drift(
@@ -48,6 +41,7 @@ pub proof fn Fit.numbers_never_drift(
   prove every to: Integer {
     if @scale.means(next, to.value()) { b.equals(to.value(), numbering.places) }
   } by {
+    // As for `a`.
     b.equals_its_text(next, to.value(), numbering.places)
   }
 }
@@ -78,26 +72,9 @@ proof fn covers_later_rounds(
 
   rule.comes_round(0, 0)
   round = rule.round()
-  if rule.is_searched(start, index) {
-    prove covers(fits, most, Whole { value: index }.value + tail.size)
-  } else {
-    ends_a_round_earlier(scale, rule, start, tail, index)
-    ends_a_round_earlier(scale, rule, start, tail, index - round)
+  if rule.is_searched(start, index) {} else {
     covers_later_rounds(fits, most, scale, rule, start, tail, index - round)
     covers_later_rounds(fits, most, scale, rule, start, tail, index - 2 * round)
-  }
-}
-
-proof fn ends_a_round_earlier(scale: Scale, rule: Rule, start: Int, tail: [Integer], index: Int) {
-  require ends_at(scale, rule, start, tail, index),
-    index - rule.round() >= start >= 0,
-    rule.round() > 0
-  claim ends_at(scale, rule, start, tail, index - rule.round())
-
-  prove every offset, value in tail {
-    rule.has_value(index - rule.round() + offset, value.value())
-  } by {
-    rule.comes_round(index - rule.round() + offset, value.value())
   }
 }
 
@@ -146,11 +123,6 @@ proof fn unwinding_shows(line: [Integer], places: [Integer], size: Int, period: 
   claim shows(values_of(line), period, 0) == shows(values_of(places), period, size)
 
   unwinding_repeats(line, places, size, period)
-  prove every shorter in 1..period {
-    repeats(values_of(line), shorter, 0) == repeats(values_of(places), shorter, size)
-  } by {
-    unwinding_repeats(line, places, size, shorter)
-  }
 }
 
 proof fn unwinding_repeats(line: [Integer], places: [Integer], size: Int, period: Int) {
@@ -200,7 +172,6 @@ proof fn steps_make(
         and values[values.size - tail.size + 0] == tail[0].value()
     }
 
-    prove wrap(steps.value_at(1) - steps.value_at(0), circle) == wrap(values[1] - values[0], circle)
     walk.wraps_sums(
       steps.value_at(1) - steps.value_at(0),
       values[1] - values[0],
@@ -215,8 +186,6 @@ proof fn steps_make(
   } by {
     follows_first_lap(steps, values, circle, at)
   }
-
-  prove every at in 0..values.size { wrap(values[at], circle) == values[at] }
 }
 
 proof fn has_one_step(values: [Int], circle: Int, at: Int) {
@@ -278,7 +247,6 @@ proof fn ratio_makes(
   :ratio(up, down) = candidate.growth else return
   values = candidate.values
   pair = if head.size >= 2 { 0 } else { values.size - tail.size }
-  prove values[pair + 1] * ratio.denominator.value() == values[pair] * ratio.numerator.value()
   prove every at in 1..values.size {
     values[at] * ratio.denominator.value() == values[at - 1] * ratio.numerator.value()
   } by {
@@ -312,23 +280,6 @@ proof fn same_ratio(
 ) {
   require a != 0, up != down, b * down == a * up, d * down == c * up, b * other_down == a * other_up
   claim d * other_down == c * other_up
-
-  prove down != 0
-  prove a * (up * other_down) == a * (down * other_up)
-  prove up * other_down == down * other_up
-  prove down * (d * other_down) == down * (c * other_up)
-}
-
-proof fn candidate_ends(
-  candidate: Candidate,
-  scale: Scale,
-  rule: Rule,
-  head: [Integer],
-  tail: [Integer],
-) {
-  require candidate.completes(scale, head, tail), makes(rule, candidate, scale)
-  claim rule.complexity() <= head.size and rule.has_values(0, head)
-  claim ends_at(scale, rule, head.size, tail, candidate.values.size - tail.size)
 }
 
 proof fn covered_is_found(
@@ -349,10 +300,6 @@ proof fn covered_is_found(
 
   if most == 1 and fits.size == 1 and fits[0].length.value() < candidate.values.size {
     index = fits[0].length.value() - tail.size
-    prove every at, value in tail {
-      rule.has_value(index + at, candidate.values[index + at])
-        and rule.has_value(index + at, value.value())
-    }
 
     prove candidate.has_tail_at(index, tail)
   }

@@ -22,14 +22,6 @@ proof fn signed_multiple(number: Int, divisor: Int) {
 proof fn reduces(a: Int, b: Int, common: Int) {
   require common > 0, combine_to(a * common, b * common, common)
   claim combine_to(a, b, 1)
-
-  prove every x: Whole {
-    every y: Whole {
-      if a * common * x.value + b * common * y.value == common { a * x.value + b * y.value == 1 }
-    }
-  } by {
-    divides_exactly(a * x.value + b * y.value, common, 1, 0)
-  }
 }
 
 // The equation in `has_value` holds of the magnitudes too.
@@ -40,20 +32,13 @@ proof fn Ratio.has_magnitude(self, index: Int, target: Integer) {
     == target.magnitude.value() * power(@denominator.magnitude.value(), index)
 
   power_of_magnitude(@numerator.value(), index)
-  magnitude_of_product(@first.value(), power(@numerator.value(), index))
-  magnitude_of_product(target.value(), power(@denominator.value(), index))
 }
-
-proof fn magnitude_of_product(a: Int, b: Int) { claim (a * b).abs() == a.abs() * b.abs() }
 
 proof fn power_of_magnitude(base: Int, n: Int) {
   decreases max(n, 0)
   claim power(base, n).abs() == power(base.abs(), n)
 
-  if n > 0 {
-    power_of_magnitude(base, n - 1)
-    magnitude_of_product(base, power(base, n - 1))
-  }
+  if n > 0 { power_of_magnitude(base, n - 1) }
 }
 
 // The values fall short of the target exactly before the index at which they reach it.
@@ -84,6 +69,7 @@ proof fn crosses_once(a: Int, fast: Int, b: Int, slow: Int, index: Int, other: I
     stays_ahead(a, fast, b, slow, other, index)
   }
 
+  // Once it has caught up, it only gets further ahead.
   if other > index { stays_ahead(a, fast, b, slow, index, other) }
 }
 
@@ -125,13 +111,14 @@ proof fn Ratio.bounds_index(self, index: Int, target: Integer, term_bits: Int, r
     }
   } by {
     power_divides(up, down, x.value, y.value, first, last, index, index)
+
+    // The same holds the other way around.
     power_divides(down, up, y.value, x.value, last, first, index, index)
   }
 
   prove big.bit_size(max(up, down)) > 1
   bits_of_power(up, index, last)
   bits_of_power(down, index, first)
-  big.at_most_quotient(index, term_bits, ratio_bits - 1)
 }
 
 // If `up` shares no factor with `down`, its powers can only come from `last`.
@@ -152,7 +139,6 @@ proof fn power_divides(
 
   if ups > 0 {
     rest = factor_of(up, down, x, y, first * power(up, ups - 1), last, downs)
-    divides_exactly(first * power(up, ups - 1), up, rest * power(down, downs), 0)
     power_divides(up, down, x, y, first, rest, ups - 1, downs)
   }
 }
@@ -223,8 +209,5 @@ pub proof fn Ratio.follows_from_first(self, values: [Int], at: Int) {
   decreases at
   claim @has_value(at, values[at])
 
-  if at > 0 {
-    @follows_from_first(values, at - 1)
-    prove values[at] * @denominator.value() == values[at - 1] * @numerator.value()
-  }
+  if at > 0 { @follows_from_first(values, at - 1) }
 }

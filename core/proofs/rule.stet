@@ -8,10 +8,7 @@ pub proof fn Rule.comes_round(self, index: Int, value: Int) {
   match self {
     :steps(steps) => steps.after_laps(index, 1)
     :ratio(ratio) => ratio.comes_round(index, value)
-    :around(steps, size) => {
-      steps.after_laps(index, size)
-      walk.wraps_multiples(steps.value_at(index), steps.lap_gain(), size)
-    }
+    :around(steps, size) => steps.after_laps(index, size)
   }
 }
 

@@ -26,49 +26,12 @@ proof fn next_period(steps: [Integer], at: Int, border: Int, next: Int) {
   steps[at].equals_by_value(steps[border])
   prove every more in 1..=border {
     has_period(steps, at, at - border + more) == has_period(steps, border, more)
-  } by {
-    period_of_border(steps, at, border, more)
   }
 
-  prove every period in at - border + 1..at - next { not has_period(steps, at, period) } by {
-    period_of_border(steps, at, border, period - (at - border))
-  }
-
-  period_of_border(steps, at, border, border - next)
-}
-
-proof fn period_of_border(steps: [Integer], size: Int, border: Int, more: Int) {
-  require 0 < border < size, more > 0, has_period(steps, size, size - border)
-  claim has_period(steps, size, size - border + more) == has_period(steps, border, more)
-
-  prove every at in more..border { steps[at + size - border].value() == steps[at].value() }
-
-  if has_period(steps, size, size - border + more) {
-    prove every at in more..border {
-      steps[at + size - border].value() == steps[at - more].value()
-    }
-  }
-}
-
-proof fn repeats_by_steps(values: [Int], steps: [Integer], period: Int) {
-  require steps.size == values.size - 1,
-    every at, step in steps { step.value() == values[at + 1] - values[at] }
-  claim repeats(values, period, 0) == has_period(steps, steps.size, period)
-
-  if repeats(values, period, 0) {
-    prove every at in period..steps.size {
-      values[at + 1] - values[at] == values[at + 1 - period] - values[at - period]
-    }
-  } else if has_period(steps, steps.size, period) {
-    prove every at in period + 1..values.size {
-      steps[at - 1].value() == steps[at - 1 - period].value()
-    }
-  }
+  prove every period in at - border + 1..at - next { not has_period(steps, at, period) }
 }
 
 pub proof fn Steps.after_laps(self, index: Int, laps: Int) {
   require index >= 0, laps >= 0
   claim @value_at(index + laps * @period()) == @value_at(index) + laps * @lap_gain()
-
-  index_splits(index / @period() + laps, index % @period(), @period())
 }

@@ -188,11 +188,12 @@ pub proof fn accepts_what_fits(text: Str, max_length: Size, cycles: [Cycle]) {
   }
 }
 
-// Only `choose` calls a list ambiguous, and its claims say that it has cause to.
+// Only `choose` calls a list ambiguous, and its claims say that it has cause to, and what it shows.
 pub proof fn only_rivals_are_ambiguous(text: Str, max_length: Size, cycles: [Cycle]) {
-  claim if parse(text, max_length, cycles) fails :ambiguous(_) {
+  claim if parse(text, max_length, cycles) fails :ambiguous(ways) {
     Written.parse(text) returns list
       and all_fits(list, cycles) returns fits
-      and choose(list, fits, max_length) fails _
+      and choose(list, fits, max_length) fails :ambiguous(shown)
+      and shown == ways
   }
 }

@@ -8,6 +8,9 @@
 - **When does a cycle stop?** It passes its endpoint on every lap. We stop at the first arrival, or
   the spec's `Mon, Wed, ..., Sun` would be ambiguous.
 - **Does `1, ..., 10` show a step?** We take it to count by one, as people do.
+- **Is a counter after a point as likely as a fraction?** We say yes, if a name comes before it. The
+  price is that `v1.1, v1.2, ..., v1.8` and `x=1.2, x=1.4, ..., x=1.8` are ambiguous, since doubling
+  the counter fits them too.
 
 ## Rules that must always hold
 1. Every term that I wrote is in the sequence, in order, and the last one ends it.
@@ -19,6 +22,7 @@
 
 ## Other rules
 - An ellipsis is `...`, `…` or `⋯`, and the commas beside it are optional. A list has at most one.
+  In a longer run of dots, the first three are the ellipsis.
 - A comma always separates terms, so `1,000` is two of them. Spaces around a term are dropped.
 - A list with no ellipsis is taken as written, within the limit, and a blank one has no terms. If it
   has what looks like a mistyped ellipsis (`..` or `. .`, but not a path's `../`), it's refused.
@@ -37,6 +41,8 @@
   only gets a negative number if a written one has one.
 - After a name, the digits that follow a point may be a fraction or a counter, so `v1.8, v1.9` can lead
   to `v2.0` or to `v1.10`. The endpoint decides, or else the list is ambiguous.
+- A point just before a label's digits is part of its number, as in `$.50`, unless it ends a word or a
+  bracket, as in `log.1` and `(a).1`.
 - A cycle has no priority over other cycles, letters, labels or numbers. Readings that give the same
   terms count as one.
 - A cycle's words may be written as given, all in lower case or all in upper case. With no step shown,

@@ -55,20 +55,48 @@ with the square of the text's size (a contrived 38 KB took 10 s), so limit text 
 
 ## What's proved
 
-These hold for every call that returns.
-- A sequence begins with the terms before the ellipsis and ends with those after it, in order.
-- Its rule gives exactly the written terms' values at their positions, the endpoint included.
-- Each inferred value is exactly the one before plus the rule's step, or times its ratio. In a
-  cycle, that value then wraps around.
-- If the simplest of the rules that were found give different terms, the list is refused. It's only
-  called ambiguous if they do.
-- A sequence never has more than `max_length` terms. Once a rule is chosen, the list is refused only
-  if it's longer than that.
+These hold for every call that returns. proved.stet joins them up, from `parse` to the terms.
+- **Written terms are kept.** A sequence begins with the terms that the text has before its ellipsis,
+  and ends with those after it. Splitting at commas loses, adds, moves and changes none, apart from
+  the spaces around them.
+- **Nothing drifts.** Each term's `text`, the endpoint's included, stands for exactly the rule's value
+  at its position. So it's exactly the term before plus the step, or times the ratio, wrapping around
+  in a cycle. A term has a `number` exactly if its text is one, and with that text's exact value.
+  `terms()` gives what `get` does, in order.
+- **No rule is missed.** Take any values, however many, that complete the list by a constant step, a
+  constant ratio or the pattern that it shows. If you get a sequence, its rule is simpler than theirs,
+  or else it's as simple and has just those values. So if two of the simplest differ, you get none.
+- **A list that has such a completion is only refused** as ambiguous, as too long, or as two ends that
+  need a step. It's only called ambiguous if two of the simplest rules that fit give different terms.
+- **An ambiguous list shows the simplest fits that were found, and nothing else.** Each has its true
+  length, and a preview with the written terms and the next three, or as many as it has.
+- **The limit holds.** A sequence never has more than `max_length` terms. Once a rule is chosen, the
+  list is refused only if it's longer than that.
+
+### Where the proofs stop
+
+- A description is proved to be made from the rule that the terms follow, but not to word it rightly.
+- That no rule is missed, and that a list with a completion isn't refused, are proved for each way in
+  which the terms were read. Numbers, letters and a cycle's words as given are proved to be read.
+  Finding the number in a label, and a cycle's words in another case, are only tested.
+- Those two proofs also suppose that `big`'s `gcd` is right, which its package only tests. They count
+  in the list's smallest decimal place, and leave out:
+  - the reading of `v1.1, v1.2` as a counter, where all the written terms have as many digits after
+    the point
+  - a cycle's later laps, so that a step of 0 in a cycle is ambiguous is only tested.
 
 ## What's only tested
 
-- That every rule that fits is found, and how simple each one counts as. A slow model checks both on
-  every short list from a few small numbers or words, and on generated longer ones.
-- Splitting the text, turning terms into values and back, and the words of descriptions and messages.
-- That parsing is lazy, and that no text causes a panic. Indexes that aren't proved safe are checked at
-  run time, and so is each inferred term's being a whole count of the list's smallest decimal place.
+- **Against a slow model,** on every short list from a few terms and on generated longer ones: numbers,
+  labels with and without decimals, letters and cycles, and lists that can be read in several ways (two
+  cycles, a cycle and the alphabet or numbers, a fraction and a counter).
+- **That descriptions are true.** A reader follows each one through the terms, for all of the model's
+  sequences, interpretations and refusals, and for generated steps and ratios.
+- That well-formed text gets through the splitting, which pairs of ends need a step, the padding and
+  style of inferred terms, `to_float()`, and the words of messages.
+- That parsing is lazy, and that no text causes a panic.
+
+## What's checked at run time
+
+Indexes and sums that aren't proved safe, and that each inferred term exists: it's a whole count of the
+list's smallest decimal place, and isn't past z or a label's zero. A failed check panics.

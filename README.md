@@ -67,9 +67,10 @@ These hold for every call that returns. proved.stet joins them up, from `parse` 
   constant ratio or the pattern that it shows. If you get a sequence, its rule is simpler than theirs,
   or else it's as simple and has just those values. So if two of the simplest differ, you get none.
 - **A list that has such a completion is only refused** as ambiguous, as too long, or as two ends that
-  need a step. It's only called ambiguous if two of the simplest rules that fit give different terms.
-- **An ambiguous list shows the simplest fits that were found, and nothing else.** Each has its true
-  length, and a preview with the written terms and the next three, or as many as it has.
+  need a step. It's only called ambiguous if two of the simplest fits that were found differ.
+- **An ambiguous list shows the simplest fits that were found, and nothing else.** One may stand
+  for others with the same terms. Each has its true length, and a preview with the written terms and
+  the first three that it infers, or as many as it has.
 - **The limit holds.** A sequence never has more than `max_length` terms. Once a rule is chosen, the
   list is refused only if it's longer than that.
 
@@ -83,7 +84,7 @@ These hold for every call that returns. proved.stet joins them up, from `parse` 
   in the list's smallest decimal place, and leave out:
   - the reading of `v1.1, v1.2` as a counter, where all the written terms have as many digits after
     the point
-  - a cycle's later laps, so that a step of 0 in a cycle is ambiguous is only tested.
+  - a cycle's arrivals after its first, which only matter for a step of 0.
 
 ## What's only tested
 

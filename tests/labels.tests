@@ -98,6 +98,15 @@ test "a point that ends a word or a bracket isn't the number's" {
   expect expand("(a).9, ..., (a).11") == "(a).9 (a).10 (a).11"
 }
 
+test "a currency sign is no word, even outside ASCII" {
+  expect expand("€.1, €.2, ..., €.50") == "€.1 €.2 €.3 €.4 €.50"
+  expect expand("£.25, £.50, ..., £1.25") == "£.25 £.50 £.75 £1.00 £1.25"
+  expect expand("€1.10, €1.20, ..., €1.40") == "€1.10 €1.20 €1.30 €1.40"
+  expect parse("€1.8, €1.9, ..., €1.12", 99) fails :misses_end(_)
+}
+
+test "a brace is a bracket" { expect expand(`{a}.9, ..., {a}.11`) == `{a}.9 {a}.10 {a}.11` }
+
 type Width = Int where 0 <= it <= 6
 
 test "any counter is continued in its label, with its padding" (

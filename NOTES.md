@@ -43,6 +43,8 @@
   to `v2.0` or to `v1.10`. The endpoint decides, or else the list is ambiguous.
 - A point just before a label's digits is part of its number, as in `$.50`, unless it ends a word or a
   bracket, as in `log.1` and `(a).1`.
+- Names and words are made of the letters and numerals of any script, and `§`, `¶` and `№`. Any other
+  symbol, such as `€` or an emoji, is read as `$` is.
 - A cycle has no priority over other cycles, letters, labels or numbers. Readings that give the same
   terms count as one.
 - A cycle's words may be written as given, all in lower case or all in upper case. With no step shown,

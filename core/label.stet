@@ -1,5 +1,6 @@
 // Finds the number that changes among labels such as "img007.png" and "0.5 mm".
 import big { power }
+import unicode
 import ./amount { spells }
 import ./number { Notation, Numeral }
 
@@ -39,12 +40,31 @@ pub fn find_labels(terms: [Text]) -> List<Labels> {
 
 // A version or a section has a name before it, and counts with the digits after its point.
 fn may_be_version(decimal: Labels, counter: Labels) -> Bool {
-  decimal.frame.prefix.bytes.any(byte => is_in_word(byte))
+  decimal.frame.prefix.chars.any(char => is_in_word(char))
     and decimal.numerals[0].notation.places > 0
     and counter.frame.suffix == decimal.frame.suffix
 }
 
-fn is_in_word(byte: u8) -> Bool { byte.is_letter() or byte.is_digit() or byte >= 0x80 }
+// A letter or a numeral of any script, or a sign that stands for a word.
+fn is_in_word(char: Char) -> Bool {
+  unicode.is_letter(char)
+    or unicode.category(char) is :decimal_number | :letter_number | :other_number
+    or char is '§' | '¶' | '№'
+}
+
+// Returns the last character that isn't an accent or invisible.
+fn last_base_char(text: Str) -> Char? {
+  var rest = text
+  while rest.next_back() is some(char) {
+    if not is_mark(char) { return char }
+  }
+
+  none
+}
+
+fn is_mark(char: Char) -> Bool {
+  unicode.category(char) is :nonspacing_mark | :spacing_mark | :enclosing_mark | :format
+}
 
 // A counter has only digits, and is padded to one width or not at all.
 fn as_counter(terms: [Text]) -> Labels? {
@@ -105,7 +125,7 @@ fn decimal_spans(label: Str) -> List<Span> {
 
     // A dash that follows a word, as in "row-1", is more likely a hyphen.
     signed = Span { ..unsigned, start: start - 1 }
-    follows_word = start > 1 and is_in_word(label[start - 2])
+    follows_word = last_base_char(label[..start - 1]) is some(char) and is_in_word(char)
     spans.extend(if follows_word { [unsigned, signed] } else { [signed, unsigned] })
   }
 
@@ -114,9 +134,9 @@ fn decimal_spans(label: Str) -> List<Span> {
 
 // The point in "$.50" is part of the number that follows it, and the one in "log.1" isn't.
 fn has_leading_point(label: Str, start: Size) -> Bool {
-  before = label.bytes[..start].strip_suffix(".") else return false
-  previous = before.last() else return true
-  not is_in_word(previous) and previous is not ')' | ']'
+  before = label[..start].strip_suffix(".") else return false
+  previous = last_base_char(before) else return true
+  not is_in_word(previous) and unicode.category(previous) is not :close_punctuation
 }
 
 // Returns the span of each run of the set's bytes that begins with a digit.

@@ -58,8 +58,16 @@ test "two cycles are only ambiguous where they differ" {
 
   // These have the same length, so only their words tell them apart.
   cycles = [cycle("warm", "black red white"), cycle("cool", "black blue white")]
-  expect ellipses.parse("black, ..., white", 3, cycles) fails :ambiguous([_, _])
-  expect ellipses.parse("black, ..., white", 1, cycles) fails :too_long(_)
+  expect ellipses.parse("black, ..., white", each(1, 3), cycles) fails :ambiguous([_, _])
+}
+
+test "the limit hides no interpretation" {
+  cycles = [
+    cycle("warm", "black red white"),
+    cycle("cool", "black blue white"),
+    cycle("plain", "black white"),
+  ]
+  expect ellipses.parse("black, ..., white", 1, cycles) fails :ambiguous([_, _, _])
 }
 
 test "a cycle competes with letters and labels" {

@@ -81,6 +81,12 @@ test "a fraction and a counter that agree aren't compared term by term" {
   ).size == 666_666_666_666_666
 }
 
+test "nor are a fraction and a counter that only differ at the end" {
+  set_time_limit(10s)
+  start = "v1.000000000000003, v1.000000000000006, v1.000000000000005, v1.000000000000008"
+  expect parse("{start}, ..., v1.999999999999999", each(99, 1 << 50)) fails :ambiguous([_, _])
+}
+
 test "with no name before it, a point is always a decimal point" {
   expect parse(each("1.7, 1.8, ..., 1.11", "1.7x, 1.8x, ..., 1.11x"), 99) fails :misses_end(_)
   expect parse(".7x, .8x, ..., .11x", 99) fails :misses_end(_)

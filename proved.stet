@@ -197,3 +197,10 @@ pub proof fn only_rivals_are_ambiguous(text: Str, max_length: Size, cycles: [Cyc
       and shown == ways
   }
 }
+
+// A list that's ambiguous at one limit is so at every other, and has the same interpretations.
+pub proof fn limit_hides_no_ambiguity(text: Str, max_length: Size, other: Size, cycles: [Cycle]) {
+  claim if parse(text, max_length, cycles) fails :ambiguous(ways) {
+    parse(text, other, cycles) fails :ambiguous(shown) and shown == ways
+  }
+}

@@ -23,7 +23,7 @@ pub fn Fit.text(self, index: Size) -> Text {
   @term_at(Integer.from_int(index)) else panic("a fit has a term at every index")
 }
 
-fn Fit.term_at(self, index: Integer) -> Text? { @scale.text(try @rule.at(index)) }
+pub fn Fit.term_at(self, index: Integer) -> Text? { @scale.text(try @rule.at(index)) }
 
 // A pattern that goes up and down can leave the scale and come back. Each lap is further along than
 // the one before, and the first is written, so only the last needs a look.

@@ -23,7 +23,7 @@ pub fn choose(list: Written, fits: [Fit], max_length: Size) -> Fit fails Error {
   claim if succeeds {
     every fit in fits {
       if is_simplest(fit, fits) {
-        same_terms(list, result, fit, max_length) and shares_terms(list, result, fit, max_length)
+        same_terms(list, result, fit) and shares_terms(list, result, fit)
       }
     }
   }
@@ -32,7 +32,7 @@ pub fn choose(list: Written, fits: [Fit], max_length: Size) -> Fit fails Error {
   claim if fails {
     any a in fits {
       any b in fits {
-        is_simplest(a, fits) and is_simplest(b, fits) and not same_terms(list, a, b, max_length)
+        is_simplest(a, fits) and is_simplest(b, fits) and not same_terms(list, a, b)
       }
     }
   }
@@ -46,7 +46,7 @@ pub fn choose(list: Written, fits: [Fit], max_length: Size) -> Fit fails Error {
 
   claim if fails :ambiguous(ways) {
     every fit in fits {
-      if is_simplest(fit, fits) { is_pictured(ways, list, fit, max_length) }
+      if is_simplest(fit, fits) { is_pictured(ways, list, fit) }
     }
   }
 
@@ -58,7 +58,7 @@ pub fn choose(list: Written, fits: [Fit], max_length: Size) -> Fit fails Error {
   others = simplest[1..]
   rival = others.find_where(fit => not agree(list, first, fit, max_length)) else return first
   prove is_simplest(first, fits) and is_simplest(others[rival], fits)
-  prove not same_terms(list, first, others[rival], max_length)
+  prove not same_terms(list, first, others[rival])
   prove (any fit in fits { identical(fit, first) })
     and any fit in fits { identical(fit, others[rival]) }
 
@@ -146,8 +146,8 @@ pub fn all_fits(list: Written, cycles: [Cycle]) -> List<Fit> fails Error {
 // Whether two fits give the same terms. Fits that go on past the limit are refused whether or not
 // they do, so they're only compared that far.
 fn agree(list: Written, a: Fit, b: Fit, max_length: Size) -> Bool {
-  claim result == same_terms(list, a, b, max_length)
-  claim if result { shares_terms(list, a, b, max_length) }
+  claim result == same_terms(list, a, b)
+  claim if result { shares_terms(list, a, b) }
 
   proof a.length.equals_by_value(b.length)
   if a.length != b.length { return false }
@@ -170,7 +170,7 @@ fn interpretations(list: Written, fits: [Fit], max_length: Size) -> List<Interpr
     any fit in fits { pictures(way, list, fit) }
   }
 
-  claim every fit in fits { is_pictured(result, list, fit, max_length) }
+  claim every fit in fits { is_pictured(result, list, fit) }
 
   var distinct = List<Fit>()
   for at, fit in fits {
@@ -179,9 +179,7 @@ fn interpretations(list: Written, fits: [Fit], max_length: Size) -> List<Interpr
     }
 
     invariant every done in fits[..at] {
-      any kept in distinct {
-        identical(kept, done) or same_terms(list, kept, done, max_length)
-      }
+      any kept in distinct { identical(kept, done) or same_terms(list, kept, done) }
     }
 
     if not distinct.any(other => agree(list, other, fit, max_length)) { distinct.push(fit) }
@@ -225,11 +223,14 @@ pub spec fn is_simplest(fit: Fit, fits: [Fit]) -> Bool {
   every other in fits { fit.rule.complexity() <= other.rule.complexity() }
 }
 
-pub spec fn same_terms(list: Written, a: Fit, b: Fit, max_length: Size) -> Bool {
-  a.length.value() == b.length.value()
-    and every index in list.head.size..min(a.length.value() - list.tail.size, max_length) {
-      a.text(index) == b.text(index)
-    }
+pub spec fn same_terms(list: Written, a: Fit, b: Fit) -> Bool {
+  a.length.value() == b.length.value() and every index: Integer {
+    if is_inferred(list, a, index.value()) { a.term_at(index) == b.term_at(index) }
+  }
+}
+
+spec fn is_inferred(list: Written, fit: Fit, index: Int) -> Bool {
+  list.head.size <= index < fit.length.value() - list.tail.size
 }
 
 // Whether the candidate completes the list, as it's read in this way. That leaves out a counter
@@ -242,9 +243,9 @@ pub spec fn fits_list(candidate: Candidate, way: Reading, list: Written) -> Bool
 }
 
 // Whether each term that `a` infers also stands for `b`'s value there.
-pub spec fn shares_terms(list: Written, a: Fit, b: Fit, max_length: Size) -> Bool {
-  every index in list.head.size..min(a.length.value() - list.tail.size, max_length) {
-    if a.text(index) returns term { b.has_term(index, term) }
+pub spec fn shares_terms(list: Written, a: Fit, b: Fit) -> Bool {
+  every index: Size {
+    if is_inferred(list, a, index) and a.text(index) returns term { b.has_term(index, term) }
   }
 }
 
@@ -275,13 +276,12 @@ spec fn previews(terms: [Text], list: Written, fit: Fit) -> Bool {
 }
 
 // Whether one of the interpretations is of this fit, or of one that has the same terms.
-spec fn is_pictured(ways: [Interpretation], list: Written, fit: Fit, max_length: Size) -> Bool {
+spec fn is_pictured(ways: [Interpretation], list: Written, fit: Fit) -> Bool {
   opaque
 
   any way in ways {
     any other: Fit {
-      pictures(way, list, other)
-        and (identical(other, fit) or same_terms(list, other, fit, max_length))
+      pictures(way, list, other) and (identical(other, fit) or same_terms(list, other, fit))
     }
   }
 }

@@ -1,5 +1,6 @@
 import ellipses { parse }
 import ./helpers { describe, expand }
+import ./model { walk_steps }
 
 test "a label's number is continued, with its padding" {
   expect expand("Room 8, ..., Room 11") == "Room 8 Room 9 Room 10 Room 11"
@@ -126,4 +127,30 @@ test "any counter is continued in its label, with its padding" (
   terms = if each(false, true) { rising.reversed() } else { rising }
   expect parse("{terms[..3].join(", ")}, ..., {terms[11]}", 12).terms().map(term => term.text)
     == terms
+}
+
+type Step = Int where -3 <= it <= 3
+type Offset = Int where 0 <= it <= 5
+
+// Counters near these gain or lose a digit, which is where they part from fractions.
+const edges: List<Int> = [0, 100_000_000_000_000, 999_999_999_999_994]
+
+test "a long list of versions is settled without going through it" (
+  pattern: [Step; 2],
+  first: Offset,
+  last: Offset,
+) {
+  start = edges[each(0..3)] + first
+  end = edges[each(0..3)] + last
+  counters = walk_steps(start, pattern, none)[..4] + [end]
+  if counters.any(counter => counter < 0) { return }
+  width = each(0, 15)
+  terms = counters.map(counter => "v1.{counter.zero_pad(width)}")
+  text = "{terms[..4].join(", ")}, ..., {terms[4]}"
+  sequence = parse(text, 1 << 56) catch error {
+    expect parse(text, 0) fails refusal and "{refusal}" == "{error}"
+    return
+  }
+
+  expect parse(text, 0) fails :too_long(it) and it.length.to_int() == sequence.size
 }

@@ -189,7 +189,7 @@ pub fn check(head: [Text], tail: [Text], kinds: [Kind]) {
       expect leads_through(sequence.description(), only, cycles)
       expect parse(text, only.size - 1, cycles) fails :too_long(_)
     }
-    else => expect parse(text, horizon, cycles) fails :ambiguous(ways)
+    else => expect parse(text, 0, cycles) fails :ambiguous(ways)
       and ways.size == expected.size
       and expected.all(terms => ways.any(way => shows(way, terms, head, tail, cycles)))
   }

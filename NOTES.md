@@ -49,5 +49,3 @@
   terms count as one.
 - A cycle's words may be written as given, all in lower case or all in upper case. With no step shown,
   it goes forward. A cycle that's empty or repeats a word is refused when it's made.
-- If equally simple rules give the same length and only differ past the limit, the list is refused as
-  too long and not as ambiguous.

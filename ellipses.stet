@@ -35,11 +35,7 @@ pub fn parse(text: Str, max_length: Size, cycles: [Cycle] = []) -> Sequence fail
   claim if succeeds { result.size <= max_length }
 
   list = Written.parse(text)
-  fit: Fit? = if list.has_ellipsis() {
-    choose(list, all_fits(list, cycles), max_length)
-  } else {
-    none
-  }
+  fit: Fit? = if list.has_ellipsis() { choose(list, all_fits(list, cycles)) } else { none }
 
   size = size_within(fit?.length else Integer.from_int(list.size()), max_length)
   Sequence { written: list, fit, size }

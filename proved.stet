@@ -24,16 +24,16 @@ pub proof fn keeps_written_terms(text: Str, max_length: Size, cycles: [Cycle], a
 }
 
 // The fit that `parse` chooses for a list with an ellipsis.
-fn chosen(text: Str, max_length: Size, cycles: [Cycle]) -> Fit? {
+fn chosen(text: Str, cycles: [Cycle]) -> Fit? {
   list = Written.parse(text) catch _ { return none }
   if not list.has_ellipsis() { return none }
-  choose(list, all_fits(list, cycles), max_length) catch _ { none }
+  choose(list, all_fits(list, cycles)) catch _ { none }
 }
 
 // Every term's text, written or inferred, stands for exactly the described rule's value there.
 pub proof fn terms_follow_the_rule(text: Str, max_length: Size, cycles: [Cycle], at: Size) {
   claim if parse(text, max_length, cycles) returns sequence
-      and chosen(text, max_length, cycles) returns some(fit)
+      and chosen(text, cycles) returns some(fit)
       and sequence.get(at) returns some(term) {
     fit.has_term(at, term.text)
   }
@@ -41,11 +41,11 @@ pub proof fn terms_follow_the_rule(text: Str, max_length: Size, cycles: [Cycle],
   claim if parse(text, max_length, cycles) succeeds
       and Written.parse(text) returns list
       and list.has_ellipsis() {
-    chosen(text, max_length, cycles) is not none
+    chosen(text, cycles) is not none
   }
 
   claim if parse(text, max_length, cycles) returns sequence
-      and chosen(text, max_length, cycles) returns some(fit)
+      and chosen(text, cycles) returns some(fit)
       and sequence.description() returns description {
     description == describe(fit.rule, fit.scale)
   }
@@ -55,7 +55,7 @@ pub proof fn terms_follow_the_rule(text: Str, max_length: Size, cycles: [Cycle],
 // every term has a `number`, and the same is true of those.
 pub proof fn terms_never_drift(text: Str, max_length: Size, cycles: [Cycle], at: Size) {
   claim if parse(text, max_length, cycles) returns sequence
-      and chosen(text, max_length, cycles) returns some(fit)
+      and chosen(text, cycles) returns some(fit)
       and sequence.get(at) returns some(term)
       and sequence.get(at + 1) returns some(next) {
     fit.leads(at, term.text, next.text)
@@ -65,7 +65,7 @@ pub proof fn terms_never_drift(text: Str, max_length: Size, cycles: [Cycle], at:
   }
 
   if parse(text, max_length, cycles) returns sequence
-      and chosen(text, max_length, cycles) returns some(fit)
+      and chosen(text, cycles) returns some(fit)
       and sequence.get(at) returns some(term)
       and sequence.get(at + 1) returns some(next) {
     terms_follow_the_rule(text, max_length, cycles, at)
@@ -113,7 +113,7 @@ pub proof fn no_rival_is_missed(
   at: Size,
 ) {
   claim if parse(text, max_length, cycles) returns sequence
-      and chosen(text, max_length, cycles) returns some(fit)
+      and chosen(text, cycles) returns some(fit)
       and Written.parse(text) returns list
       and readings(list.terms(), cycles) returns ways
       and (any other in ways { identical(other, way) })
@@ -128,7 +128,7 @@ pub proof fn no_rival_is_missed(
   }
 
   if parse(text, max_length, cycles) returns sequence
-      and chosen(text, max_length, cycles) returns some(fit)
+      and chosen(text, cycles) returns some(fit)
       and Written.parse(text) returns list
       and readings(list.terms(), cycles) returns ways
       and (any other in ways { identical(other, way) })
@@ -179,7 +179,7 @@ pub proof fn accepts_what_fits(text: Str, max_length: Size, cycles: [Cycle]) {
   claim if Written.parse(text) returns list
       and list.has_ellipsis()
       and all_fits(list, cycles) returns fits
-      and choose(list, fits, max_length) returns fit {
+      and choose(list, fits) returns fit {
     if fit.length.value() <= max_length {
       parse(text, max_length, cycles) succeeds
     } else {
@@ -193,7 +193,7 @@ pub proof fn only_rivals_are_ambiguous(text: Str, max_length: Size, cycles: [Cyc
   claim if parse(text, max_length, cycles) fails :ambiguous(ways) {
     Written.parse(text) returns list
       and all_fits(list, cycles) returns fits
-      and choose(list, fits, max_length) fails :ambiguous(shown)
+      and choose(list, fits) fails :ambiguous(shown)
       and shown == ways
   }
 }

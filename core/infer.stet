@@ -1,4 +1,5 @@
-// Decides what an ellipsis stands for.
+// Decides what an ellipsis stands for. It knows nothing of the length limit, which would otherwise
+// settle some ambiguous lists.
 import big { Integer }
 import ./candidate { Candidate }
 import ./cycle { Cycle }
@@ -13,7 +14,7 @@ import ./written { Written }
 const preview_size = 3
 
 // Returns the simplest fit, if all that are as simple give the same terms.
-pub fn choose(list: Written, fits: [Fit], max_length: Size) -> Fit fails Error {
+pub fn choose(list: Written, fits: [Fit]) -> Fit fails Error {
   require not fits.is_empty()
   claim succeeds or fails :ambiguous(_)
   claim if succeeds {
@@ -56,7 +57,7 @@ pub fn choose(list: Written, fits: [Fit], max_length: Size) -> Fit fails Error {
 
   // Comparing the first with itself would work out every term of a list that has one meaning.
   others = simplest[1..]
-  rival = others.find_where(fit => not agree(list, first, fit, max_length)) else return first
+  rival = others.find_where(fit => not agree(list, first, fit)) else return first
   prove is_simplest(first, fits) and is_simplest(others[rival], fits)
   prove not same_terms(list, first, others[rival])
   prove (any fit in fits { identical(fit, first) })
@@ -66,11 +67,10 @@ pub fn choose(list: Written, fits: [Fit], max_length: Size) -> Fit fails Error {
     is_simplest(other, fits) and any fit in fits { identical(other, fit) }
   }
 
-  fail :ambiguous(interpretations(list, simplest, max_length))
+  fail :ambiguous(interpretations(list, simplest))
 }
 
-// Returns the fits of every rule in every reading, and fails if there are none. It knows nothing of
-// the length limit, which would otherwise settle some ambiguous lists.
+// Returns the fits of every rule in every reading, and fails if there are none.
 pub fn all_fits(list: Written, cycles: [Cycle]) -> List<Fit> fails Error {
   claim never fails :ambiguous(_)
   claim if fails :no_step { list.head.size + list.tail.size == 2 }
@@ -143,16 +143,31 @@ pub fn all_fits(list: Written, cycles: [Cycle]) -> List<Fit> fails Error {
   fits
 }
 
-// Whether two fits give the same terms. Fits that go on past the limit are refused whether or not
-// they do, so they're only compared that far.
-fn agree(list: Written, a: Fit, b: Fit, max_length: Size) -> Bool {
+// Whether two fits give the same terms. It starts from the end, which keeps it quick: the only long
+// fits that share many terms are a fraction and its counter, and those differ in their last lap.
+fn agree(list: Written, a: Fit, b: Fit) -> Bool {
   claim result == same_terms(list, a, b)
   claim if result { shares_terms(list, a, b) }
 
   proof a.length.equals_by_value(b.length)
   if a.length != b.length { return false }
-  for index in list.head.size..gap_end(list, a, max_length) {
-    if a.text(index) != b.text(index) { return false }
+  start = Integer.from_int(list.head.size)
+  var index = a.length.sub_int(list.tail.size)
+  while index.compare(start) > 0 {
+    invariant index.value() <= a.length.value() - list.tail.size
+    invariant every done: Integer {
+      if index.value() <= done.value() and is_inferred(list, a, done.value()) {
+        a.term_at(done) == b.term_at(done)
+      }
+    }
+
+    index = index.sub_int(1)
+    if a.term_at(index) != b.term_at(index) { return false }
+    prove every other: Integer {
+      if other.value() == index.value() { other == index }
+    } by {
+      other.equals_by_value(index)
+    }
   }
 
   true
@@ -165,7 +180,7 @@ fn gap_end(list: Written, fit: Fit, most: Size) -> Int {
 }
 
 // Fits that agree are shown once.
-fn interpretations(list: Written, fits: [Fit], max_length: Size) -> List<Interpretation> {
+fn interpretations(list: Written, fits: [Fit]) -> List<Interpretation> {
   claim every way in result {
     any fit in fits { pictures(way, list, fit) }
   }
@@ -182,7 +197,7 @@ fn interpretations(list: Written, fits: [Fit], max_length: Size) -> List<Interpr
       any kept in distinct { identical(kept, done) or same_terms(list, kept, done) }
     }
 
-    if not distinct.any(other => agree(list, other, fit, max_length)) { distinct.push(fit) }
+    if not distinct.any(other => agree(list, other, fit)) { distinct.push(fit) }
   }
 
   distinct.map(fit => interpretation(list, fit))

@@ -30,6 +30,12 @@ test "a malformed list is refused" {
   expect Written.parse("1..9") fails :bad_ellipsis("1..9")
 }
 
+test "a spaced ellipsis is noticed, whatever its spaces" {
+  space = each("  ", "\t", "\u{a0}", "\u{2009}", "\u{202f}")
+  dots = ".{space}.{space}."
+  expect Written.parse("1, 3, {dots}, 9") fails :bad_ellipsis(term) and term == dots
+}
+
 test "a term keeps a point that touches a one-character ellipsis" {
   expect Written.parse(each("2., 3.…6.", "2., 3.⋯6."))
     == Written { head: ["2.", "3."], tail: ["6."] }

@@ -25,7 +25,8 @@
   In a longer run of dots, the first three are the ellipsis.
 - A comma always separates terms, so `1,000` is two of them. Spaces around a term are dropped.
 - A list with no ellipsis is taken as written, within the limit, and a blank one has no terms. If it
-  has what looks like a mistyped ellipsis (`..` or `. .`, but not a path's `../`), it's refused.
+  has what looks like a mistyped ellipsis (`..`, or `. .` with any kind of space, but not a path's
+  `../`), it's refused.
 - Written terms keep their spelling. Inferred numbers get the padding and the decimal places that all
   of the written ones have, a plus sign if any has one, and an exponent if the first has one.
 - An exponent runs from -9999 to 9999, since a few bytes could otherwise ask for any amount of memory.

@@ -73,7 +73,7 @@ fn terms_of(pieces: [Text]) -> List<Text> fails Error {
 
 // Without this, "1, 2, .., 9" would pass as four terms. The dots of a path's "../" are left alone.
 fn is_mistyped_ellipsis(term: Str) -> Bool {
-  term.replace("../", "/").contains("..") or term.contains(". .")
+  term.replace("../", "/").contains("..") or unicode.words(term).join(" ").contains(". .")
 }
 
 // Whether the text is the head's terms, an ellipsis and the tail's terms, or else has no ellipsis

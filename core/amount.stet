@@ -126,7 +126,6 @@ pub proof fn with_exponent(
   claim spells(text, signed(sign, units), places - exponent)
 
   with_sign(sign, decimal, units, places)
-  int_reads_back(exponent, 0)
   end = sign.size + decimal.size
   prove text.find_in(ascii_set("eE")) == end
 }

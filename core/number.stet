@@ -152,7 +152,6 @@ pub fn Notation.write(self, number: Number) -> Text {
         kept = digits.bytes[..1 + fraction.size]
         units = value_of_digits(kept, 10)
         amount.zeros_after(kept, digits.bytes[kept.size..])
-        prove text == sign + mantissa + [u8(Int(letter))] + signed_decimal(exponent)
         amount.with_exponent(sign, mantissa, u8(Int(letter)), exponent, units, fraction.size)
         amount.in_finer_units(
           text,

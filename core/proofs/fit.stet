@@ -166,11 +166,7 @@ proof fn steps_make(
   :steps(steps) | :around(steps, _) = rule else return
   values = candidate.values
   if head.size == 1 {
-    if tail.size >= 2 {
-      has_one_step(values, circle, values.size - tail.size + 1)
-      prove values[values.size - tail.size + 1] == tail[1].value()
-        and values[values.size - tail.size + 0] == tail[0].value()
-    }
+    if tail.size >= 2 { has_one_step(values, circle, values.size - tail.size + 1) }
 
     walk.wraps_sums(
       steps.value_at(1) - steps.value_at(0),

@@ -110,6 +110,7 @@ proof fn Ratio.bounds_index(self, index: Int, target: Integer, term_bits: Int, r
       }
     }
   } by {
+    // The numerator's power has no factor in common with the denominator's, so it divides `last`.
     power_divides(up, down, x.value, y.value, first, last, index, index)
 
     // The same holds the other way around.

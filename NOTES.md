@@ -10,7 +10,18 @@
 - **Does `1, ..., 10` show a step?** We take it to count by one, as people do.
 - **Is a counter after a point as likely as a fraction?** We say yes, if a name comes before it. The
   price is that `v1.1, v1.2, ..., v1.8` and `x=1.2, x=1.4, ..., x=1.8` are ambiguous, since doubling
-  the counter fits them too.
+  the counter fits them too. So is `p=0.0, p=0.15, p=0.30, ..., p=0.75`, between `p=0.6` and `p=0.60`.
+- **How much of a pattern has to repeat?** We ask for one step. The price is that a dropped term can
+  pass for a pattern: `10, 20, 30, 50, 60, ..., 100` is accepted, and skips 80. Asking for two whole
+  laps would refuse that, and `1, 2, 4, 5, ..., 11` too.
+- **May a cycle settle two ends that are decimals?** We say no, so `f/1.4, ..., f/8` needs a step even
+  with a cycle of f-stops, which has no priority over labels.
+- **Is a pattern that gets to a cycle's endpoint twice in a row ambiguous?** We stop at the first, so
+  `Mon, Mon, Tue, Tue, ..., Wed` has one Wed, though `1, 1, 2, 2, ..., 3` is ambiguous.
+- **Should labels that only look decimal be refused?** We read them as decimal. So `0x08, ..., 0x10`
+  has three terms, and `part1.7z, ..., part4.7z` needs a step, since it seems to start at 1.7.
+- **Which typeset characters count?** Only `…` and `⋯`. So `−2` with a true minus sign is a label, and
+  `1, 3, ···, 9` is four terms as written.
 
 ## Rules that must always hold
 1. Every term that I wrote is in the sequence, in order, and the last one ends it.
@@ -28,7 +39,8 @@
   has what looks like a mistyped ellipsis (`..`, or `. .` with any kind of space, but not a path's
   `../`), it's refused.
 - Written terms keep their spelling. Inferred numbers get the padding and the decimal places that all
-  of the written ones have, a plus sign if any has one, and an exponent if the first has one.
+  of the written ones have, a plus sign if any has one, and an exponent if the first has one. That
+  isn't padded, so `1e-2` follows `1e-03`.
 - An exponent runs from -9999 to 9999, since a few bytes could otherwise ask for any amount of memory.
   A term with a larger one counts as a label. A number that's written out in full has no limit.
 - The rule comes from the terms before the ellipsis. If there's only one, the first two after it give
@@ -37,6 +49,7 @@
   endpoint.
 - Outside a cycle, a rule that lands on the endpoint twice is ambiguous, as in `1, 1, 2, 2, ..., 3`, and
   its two shortest sequences are shown. So is a step of 0 in a cycle.
+- Nothing is multiplied by 0, so `5, 0, ..., 0` is refused.
 - Letters are a to z or A to Z, all in one case.
 - Labels differ in exactly one number. The rest is copied, so `4th, ..., 24th` has a `21th`. A label
   only gets a negative number if a written one has one.
@@ -48,5 +61,6 @@
   symbol, such as `€` or an emoji, is read as `$` is.
 - A cycle has no priority over other cycles, letters, labels or numbers. Readings that give the same
   terms count as one.
-- A cycle's words may be written as given, all in lower case or all in upper case. With no step shown,
-  it goes forward. A cycle that's empty or repeats a word is refused when it's made.
+- A cycle's words may be written as given, all in lower case or all in upper case, but only as given
+  if two of them differ just in case. With no step shown, it goes forward. A cycle that's empty or
+  repeats a word is refused when it's made.

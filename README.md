@@ -50,8 +50,9 @@ demo/main.stet expands the lists that you give it, and `stet build demo/main.ste
 - A cycle stops the first time that it gets to the endpoint. The alphabet doesn't wrap.
 - Two terms often fit both a step and a ratio, as in `1, 10, ..., 1000`. Write a third to settle it.
 
-Parsing takes microseconds for a few written terms, whatever the sequence's length. The time can grow
-with the square of the text's size (a contrived 38 KB took 10 s), so limit text from strangers.
+Parsing takes microseconds for a few written terms, whatever the sequence's length, plus time for each
+word of your cycles (40 ms for 100,000). Contrived text can take far longer, at least the square of
+its size (2 KB took 3 s, and 4 KB took 8 s), so give text from strangers a limit on size and on time.
 
 ## What's proved
 
@@ -72,7 +73,8 @@ These hold for every call that returns. proved.stet joins them up, from `parse` 
   for others with the same terms. Each has its true length, and a preview with the written terms and
   the first three that it infers, or as many as it has.
 - **The limit holds.** A sequence never has more than `max_length` terms. Once a rule is chosen, the
-  list is refused only if it's longer than that.
+  list is refused only if it's longer than that. An ambiguous list is refused as ambiguous, with the
+  same interpretations, whatever the limit.
 
 ### Where the proofs stop
 
@@ -82,6 +84,7 @@ These hold for every call that returns. proved.stet joins them up, from `parse` 
   Finding the number in a label, and a cycle's words in another case, are only tested.
 - Those two proofs also suppose that `big`'s `gcd` is right, which its package only tests. They count
   in the list's smallest decimal place, and leave out:
+  - any rule but counting by one, if just two ends are written, and a ratio of 0
   - the reading of `v1.1, v1.2` as a counter, where all the written terms have as many digits after
     the point
   - a cycle's arrivals after its first, which only matter for a step of 0.
@@ -91,11 +94,12 @@ These hold for every call that returns. proved.stet joins them up, from `parse` 
 - **Against a slow model,** on every short list from a few terms and on generated longer ones: numbers,
   labels with and without decimals, letters and cycles, and lists that can be read in several ways (two
   cycles, a cycle and the alphabet or numbers, a fraction and a counter).
+- That a letter, a bracket, a symbol or a space before a label's number is read alike in any script.
 - **That descriptions are true.** A reader follows each one through the terms, for all of the model's
   sequences, interpretations and refusals, and for generated steps and ratios.
 - That well-formed text gets through the splitting, which pairs of ends need a step, the padding and
   style of inferred terms, `to_float()`, and the words of messages.
-- That parsing is lazy, and that no text causes a panic.
+- That parsing ends, that it's lazy, and that no text causes a panic.
 
 ## What's checked at run time
 

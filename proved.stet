@@ -1,10 +1,11 @@
 // The rules of NOTES.md, stated about `parse` and the sequence that it returns. This file is only
 // here for its proofs, and the package's users can't import it.
 import big { Integer }
-import ./core/candidate { Candidate }
+import ./core/candidate { Candidate, circle_of }
 import ./core/infer { all_fits, choose, fits_list, is_simplest }
 import ./core/reading { Reading, readings }
 import ./core/fit { Fit, is_found }
+import ./core/walk { is_even_but_for, values_of }
 import ./core/wording { describe }
 import ./core/written { Written }
 import ./ellipses { Cycle, parse }
@@ -171,6 +172,26 @@ pub proof fn no_completion_is_missed(
       and fits_list(candidate, way, list)
       and parse(text, max_length, cycles) fails error {
     error is :ambiguous(_) | :too_long(_) or (error is :no_step and list.size() == 2)
+  }
+}
+
+// A sequence only follows a pattern that's written out twice. As its terms are read, those before
+// the ellipsis are never an evenly stepped list with one slip.
+pub proof fn no_slip_is_a_pattern(text: Str, cycles: [Cycle], step: Int, slip: Int) {
+  claim if chosen(text, cycles) returns some(fit)
+      and fit.rule.complexity() > 1
+      and Written.parse(text) returns list
+      and readings(list.terms(), cycles) returns ways {
+    list.head.size >= 2 * fit.rule.complexity() + 1 and any way in ways {
+      identical(way.scale, fit.scale)
+        and way.is_of(list.terms())
+        and not is_even_but_for(
+          values_of(way.values[..list.head.size]),
+          step,
+          slip,
+          circle_of(way.scale),
+        )
+    }
   }
 }
 

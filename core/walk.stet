@@ -23,6 +23,14 @@ pub spec fn shows(values: [Int], period: Int, circle: Int) -> Bool {
     and every shorter in 1..period { not repeats(values, shorter, circle) }
 }
 
+// Whether every step is this one, apart from those into and out of the value at `slip`. That's what
+// dropping or mistyping one term leaves of an evenly stepped list.
+pub spec fn is_even_but_for(values: [Int], step: Int, slip: Int, circle: Int) -> Bool {
+  every at in 1..values.size {
+    at == slip or at == slip + 1 or wrap(values[at] - values[at - 1], circle) == wrap(step, circle)
+  }
+}
+
 // A whole number of any size. `every n: Int` would only cover 64 bits.
 pub spec data Whole { value: Int }
 

@@ -11,13 +11,10 @@
 - **Is a counter after a point as likely as a fraction?** We say yes, if a name comes before it. The
   price is that `v1.1, v1.2, ..., v1.8` and `x=1.2, x=1.4, ..., x=1.8` are ambiguous, since doubling
   the counter fits them too. So is `p=0.0, p=0.15, p=0.30, ..., p=0.75`, between `p=0.6` and `p=0.60`.
-- **How much of a pattern has to repeat?** We ask for one step. The price is that a dropped term can
-  pass for a pattern: `10, 20, 30, 50, 60, ..., 100` is accepted, and skips 80. Asking for two whole
-  laps would refuse that, and `1, 2, 4, 5, ..., 11` too.
 - **May a cycle settle two ends that are decimals?** We say no, so `f/1.4, ..., f/8` needs a step even
   with a cycle of f-stops, which has no priority over labels.
 - **Is a pattern that gets to a cycle's endpoint twice in a row ambiguous?** We stop at the first, so
-  `Mon, Mon, Tue, Tue, ..., Wed` has one Wed, though `1, 1, 2, 2, ..., 3` is ambiguous.
+  `Mon, Mon, Tue, Tue, Wed, ..., Thu` has one Thu, though `1, 1, 2, 2, 3, ..., 4` is ambiguous.
 - **Should labels that only look decimal be refused?** We read them as decimal. So `0x08, ..., 0x10`
   has three terms, and `part1.7z, ..., part4.7z` needs a step, since it seems to start at 1.7.
 - **Which typeset characters count?** Only `…` and `⋯`. So `−2` with a true minus sign is a label, and
@@ -30,6 +27,7 @@
 4. I never get more terms than my limit, and my limit never decides what a list means.
 5. If one simplest rule fits my list within my limit, I get its sequence.
 6. A long sequence costs nothing until I read it, and no text crashes the parser.
+7. If I drop or mistype one term of an evenly stepped list, it never passes as a pattern.
 
 ## Other rules
 - An ellipsis is `...`, `…` or `⋯`, and the commas beside it are optional. A list has at most one.
@@ -47,8 +45,8 @@
   the step or the ratio.
 - Only the shortest pattern that those terms show is tried, so that a longer one can't hide a mistyped
   endpoint.
-- Outside a cycle, a rule that lands on the endpoint twice is ambiguous, as in `1, 1, 2, 2, ..., 3`, and
-  its two shortest sequences are shown. So is a step of 0 in a cycle.
+- Outside a cycle, a rule that lands on the endpoint twice is ambiguous, as in `1, 1, 2, 2, 3, ..., 4`,
+  and its two shortest sequences are shown. So is a step of 0 in a cycle.
 - Nothing is multiplied by 0, so `5, 0, ..., 0` is refused.
 - Letters are a to z or A to Z, all in one case.
 - Labels differ in exactly one number. The rest is copied, so `4th, ..., 24th` has a `21th`. A label

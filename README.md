@@ -36,7 +36,7 @@ demo/main.stet expands the lists that you give it, and `stet build demo/main.ste
 |-|-|
 | `0.00, 0.25, ..., 1.00` | 0.00, 0.25, 0.50, 0.75, 1.00 |
 | `1e-4, 1e-3, 1e-2, ..., 1` | 1e-4, 1e-3, 1e-2, 1e-1, 1 |
-| `1, 2, 4, 5, ..., 11` | 1, 2, 4, 5, 7, 8, 10, 11 |
+| `1, 2, 4, 5, 7, ..., 11` | 1, 2, 4, 5, 7, 8, 10, 11 |
 | `0, ..., 15, 20` | 0, 5, 10, 15, 20 |
 | `Z, X, ..., R` | Z, X, V, T, R |
 | `img08.png, ..., img11.png` | img08.png, img09.png, img10.png, img11.png |
@@ -45,7 +45,8 @@ demo/main.stet expands the lists that you give it, and `stet build demo/main.ste
 
 - The rules are a constant step, a constant ratio and a repeating pattern of steps. The first two are
   equally simple, and a pattern is less so. Only numbers and labels have ratios.
-- A pattern has to have begun again before the ellipsis: `1, 2, 4, 5` shows one, and `1, 2, 4` doesn't.
+- A pattern has to be written out twice before the ellipsis, which takes five terms for two steps and
+  seven for three. So `1, 2, 4, 5, 7` shows one, and `1, 2, 4, 5` follows no rule.
 - With just two ends, a list counts by one. Decimals need a step to be shown.
 - A cycle stops the first time that it gets to the endpoint. The alphabet doesn't wrap.
 - Two terms often fit both a step and a ratio, as in `1, 10, ..., 1000`. Write a third to settle it.
@@ -64,6 +65,9 @@ These hold for every call that returns. proved.stet joins them up, from `parse` 
   at its position. So it's exactly the term before plus the step, or times the ratio, wrapping around
   in a cycle. A term has a `number` exactly if its text is one, and with that text's exact value.
   `terms()` gives what `get` does, in order.
+- **A slip isn't a pattern.** A sequence only follows a pattern that's written out twice. On the scale
+  that the pattern counts in, the terms before the ellipsis are never evenly stepped but for one
+  that's dropped or mistyped.
 - **No rule is missed.** Take any values, however many, that complete the list by a constant step, a
   constant ratio or the pattern that it shows. If you get a sequence, its rule is simpler than theirs,
   or else it's as simple and has just those values. So if two of the simplest differ, you get none.

@@ -5,7 +5,7 @@ import ./core/candidate { Candidate, circle_of }
 import ./core/infer { all_fits, choose, fits_list, is_simplest }
 import ./core/reading { Reading, readings }
 import ./core/fit { Fit, is_found }
-import ./core/walk { is_even_but_for, values_of }
+import ./core/walk { is_even_but_for, pattern_is_no_slip, shows, values_of }
 import ./core/wording { describe }
 import ./core/written { Written }
 import ./ellipses { Cycle, parse }
@@ -191,6 +191,21 @@ pub proof fn no_slip_is_a_pattern(text: Str, cycles: [Cycle], step: Int, slip: I
           slip,
           circle_of(way.scale),
         )
+    }
+  }
+
+  if chosen(text, cycles) returns some(fit)
+      and fit.rule.complexity() > 1
+      and Written.parse(text) returns list
+      and readings(list.terms(), cycles) returns ways {
+    period = fit.rule.complexity()
+    circle = circle_of(fit.scale)
+    prove every way in ways {
+      head = values_of(way.values[..list.head.size])
+      if shows(head, period, circle) { not is_even_but_for(head, step, slip, circle) }
+    } by {
+      head = values_of(way.values[..list.head.size])
+      if shows(head, period, circle) { pattern_is_no_slip(head, period, step, slip, circle) }
     }
   }
 }

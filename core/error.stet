@@ -40,7 +40,8 @@ pub Error is Shown {
         "\"{term}\" isn't a number, a letter, a numbered label or a word of a cycle"
       :mixed_terms => "the terms aren't all of one kind, or differ in more than one number"
       :no_step => "the list needs a second term before its ellipsis, to show the step"
-      :no_rule => "the terms before the ellipsis follow no rule"
+      :no_rule =>
+        "the terms before the ellipsis follow no rule (a pattern must be written out twice)"
       :misses_end(rules) => "the list doesn't land on its end (tried: {rules.join("; ")})"
       :ambiguous(ways) => "the list could be {ways.map(way => "{way}").join(" or ")}"
       :too_long(it) => "the list has {it.length} terms, and the limit is {it.max_length}"

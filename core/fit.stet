@@ -59,6 +59,7 @@ pub fn Fit.repeats_fraction(self) -> Bool {
 pub fn rules_for(scale: Scale, head: [Integer], tail: [Integer]) -> List<Rule> {
   require head.size > 0 and tail.size > 0
   claim every rule in result { rule.has_values(0, head) }
+  claim every rule in result { is_written_out(rule.complexity(), head, circle_of(scale)) }
   claim every candidate: Candidate {
     if gcd_is_right() and candidate.completes(scale, head, tail) {
       any rule in result { makes(rule, candidate, scale) }
@@ -100,6 +101,7 @@ pub fn rules_for(scale: Scale, head: [Integer], tail: [Integer]) -> List<Rule> {
 
 fn propose_steps(head: [Integer], tail: [Integer]) -> Steps? {
   require head.size > 0 and tail.size > 0
+  claim if result is some(steps) { is_written_out(steps.period(), head, 0) }
   claim every period: Whole {
     if shows(values_of(head), period.value, 0) {
       result is some(steps) and is_shown(steps, period.value, head, tail, 0)
@@ -114,6 +116,7 @@ fn propose_steps(head: [Integer], tail: [Integer]) -> Steps? {
 // With no step written, a cycle goes forward, as in "Fri, ..., Mon".
 fn propose_around(head: [Integer], tail: [Integer], size: CycleSize) -> Steps? {
   require head.size > 0 and tail.size > 0
+  claim if result is some(steps) { is_written_out(steps.period(), head, size) }
   claim every period: Whole {
     if shows(values_of(head), period.value, size) {
       result is some(steps) and is_shown(steps, period.value, head, tail, size)
@@ -178,6 +181,7 @@ fn propose_ratio(head: [Integer], tail: [Integer]) -> Ratio? {
 // which is all that it takes to make the list ambiguous.
 pub fn fits_of(scale: Scale, rule: Rule, head: [Integer], tail: [Integer]) -> List<Fit> {
   require tail.size > 0
+  claim every fit in result { identical(fit.rule, rule) }
   claim if rule.has_values(0, head) {
     every fit in result { fit.joins(scale, head, tail) }
   }
@@ -220,6 +224,11 @@ pub fn fits_of(scale: Scale, rule: Rule, head: [Integer], tail: [Integer]) -> Li
   }
 
   fits
+}
+
+// Whether a rule with this period is constant, or else is the pattern that the head shows.
+pub spec fn is_written_out(period: Int, head: [Integer], circle: Int) -> Bool {
+  period == 1 or shows(values_of(head), period, circle)
 }
 
 // Whether the fit's rule starts with the head's values, and later ends with the tail's.

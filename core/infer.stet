@@ -1,10 +1,10 @@
 // Decides what an ellipsis stands for. It knows nothing of the length limit, which would otherwise
 // settle some ambiguous lists.
 import big { Integer }
-import ./candidate { Candidate }
+import ./candidate { Candidate, circle_of }
 import ./cycle { Cycle }
 import ./error { Error, Interpretation }
-import ./fit { Fit, fits_of, is_found, makes, rules_for }
+import ./fit { Fit, fits_of, is_found, is_written_out, makes, rules_for }
 import ./ratio { gcd_is_right }
 import ./reading { Reading, readings }
 import ./wording { describe }
@@ -225,12 +225,14 @@ fn interpretation(list: Written, fit: Fit) -> Interpretation {
   }
 }
 
-// Whether the fit passes through the written terms' values, in one of the ways to read them.
+// Whether the fit passes through the written terms' values, in one of the ways to read them, and
+// by a rule that they show.
 pub spec fn completes(fit: Fit, list: Written, ways: [Reading]) -> Bool {
   any way in ways {
     way.values.size == list.head.size + list.tail.size
       and way.is_of(list.terms())
       and fit.joins(way.scale, way.values[..list.head.size], way.values[list.head.size..])
+      and is_written_out(fit.rule.complexity(), way.values[..list.head.size], circle_of(way.scale))
   }
 }
 

@@ -12,8 +12,8 @@ pub fn Steps.constant(first: Integer, step: Integer) -> Steps {
   Steps { starts: [first], gain: step }
 }
 
-// Returns the shortest pattern that the values follow. One of several steps has to have begun
-// again, since any values at all follow a pattern that hasn't.
+// Returns the shortest pattern that the values follow. One of several steps has to be there twice
+// in full, or a dropped or mistyped term could pass as part of it.
 pub fn Steps.infer(values: [Integer]) -> Steps? {
   require values.size >= 2
   claim every period in 1..values.size {
@@ -31,7 +31,7 @@ pub fn Steps.infer(values: [Integer]) -> Steps? {
     repeats(values_of(values), length, 0) == has_period(steps, steps.size, length)
   }
 
-  if period > 1 and period == steps.size { return none }
+  if period > 1 and 2 * period > steps.size { return none }
   Steps { starts: copy values[..period], gain: values[period].sub(values[0]) }
 }
 

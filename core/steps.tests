@@ -8,14 +8,17 @@ fn pattern_of(values: [Int]) -> Text? {
 test "the shortest pattern is found" {
   expect pattern_of([5, 3]) == "-2"
   expect pattern_of([1, 2, 3, 4, 5]) == "1"
-  expect pattern_of([1, 2, 4, 5]) == "1 2"
-  expect pattern_of([0, 1, 2, 4, 5, 6]) == "1 1 2"
-  expect pattern_of([0, 1, 2, 4, 5, 6, 7, 9]) == "1 1 2 1"
+  expect pattern_of([1, 2, 4, 5, 7]) == "1 2"
+  expect pattern_of([0, 1, 2, 4, 5, 6, 8]) == "1 1 2"
+  expect pattern_of([0, 1, 2, 4, 5, 6, 7, 9, 10]) == "1 1 2 1"
 }
 
-test "a pattern that hasn't begun again isn't one" {
+test "a pattern that isn't there twice isn't one" {
   expect pattern_of([1, 2, 4]) is none
   expect pattern_of([1, 2, 4, 5, 8]) is none
+  expect pattern_of([1, 2, 4, 5]) is none
+  expect pattern_of([0, 1, 2, 4, 5, 6]) is none
+  expect pattern_of([0, 1, 2, 4, 5, 6, 7, 9]) is none
 }
 
 type Step = Int where -3 <= it <= 3

@@ -16,9 +16,9 @@ pub spec fn repeats(values: [Int], period: Int, circle: Int) -> Bool {
   }
 }
 
-// Whether that's the shortest pattern in the values, and if it has several steps, has begun again.
+// Whether that's the shortest pattern in the values, and if it has several steps, is there twice.
 pub spec fn shows(values: [Int], period: Int, circle: Int) -> Bool {
-  (period == 1 or period + 2 <= values.size)
+  (period == 1 or 2 * period + 1 <= values.size)
     and repeats(values, period, circle)
     and every shorter in 1..period { not repeats(values, shorter, circle) }
 }
@@ -28,6 +28,24 @@ pub spec fn shows(values: [Int], period: Int, circle: Int) -> Bool {
 pub spec fn is_even_but_for(values: [Int], step: Int, slip: Int, circle: Int) -> Bool {
   every at in 1..values.size {
     at == slip or at == slip + 1 or wrap(values[at] - values[at - 1], circle) == wrap(step, circle)
+  }
+}
+
+// Each of a pattern's steps is there twice, too far apart for one slip to have made both.
+pub proof fn pattern_is_no_slip(values: [Int], period: Int, step: Int, slip: Int, circle: Int) {
+  require period > 1, shows(values, period, circle)
+  claim not is_even_but_for(values, step, slip, circle)
+
+  if is_even_but_for(values, step, slip, circle) {
+    prove every at in 1..values.size {
+      wrap(values[at] - values[at - 1], circle) == wrap(step, circle)
+    } by {
+      twin = if at > period { at - period } else { at + period }
+      prove wrap(values[twin] - values[twin - 1], circle)
+        == wrap(values[at] - values[at - 1], circle)
+    }
+
+    prove repeats(values, 1, circle)
   }
 }
 

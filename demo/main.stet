@@ -6,7 +6,7 @@ const max_length = 1000
 const samples: List<Text> = [
   "1, 2, 4, ..., 1024",
   "0, 0.1, ..., 0.7",
-  "1, 2, 4, 5, ..., 11",
+  "1, 2, 4, 5, 7, ..., 11",
   "A, C, ..., K",
   "img08.png, ..., img11.png",
   "Mon, Wed, ..., Sun",

@@ -16,11 +16,13 @@ fn all_lists<T: Copy>(choices: [T], size: Int) -> List<List<T>> {
   all_lists(choices, size - 1).flat_map(list => choices.map(choice => list + [choice]))
 }
 
-// Checks every short list of these terms.
+// Checks every short list of these terms. A pattern takes five before the ellipsis, and there are
+// too many of those to check any that show none.
 fn check_all(choices: [Text], kinds: [Kind]) {
-  (head_size, tail_size) = each((1, 1), (1, 2), (2, 1), (2, 2), (3, 1), (4, 1))
-  for terms in all_lists(choices, head_size + tail_size) {
-    check(terms[..head_size], terms[head_size..], kinds)
+  (head_size, tail_size) = each((1, 1), (1, 2), (2, 1), (2, 2), (3, 1), (4, 1), (5, 1))
+  for head in all_lists(choices, head_size) {
+    if head_size == 5 and not kinds.any(kind => kind.sees_pattern(head)) { continue }
+    for tail in all_lists(choices, tail_size) { check(head, tail, kinds) }
   }
 }
 
@@ -97,13 +99,14 @@ test "every short list of versions agrees with the model" {
 
 type Step = Int where -3 <= it <= 3
 type Count = Int where 1 <= it <= 8
+type HeadSize = Int where 1 <= it <= 12
 type Gap = Int where 0 <= it <= 12
 
 test "a walk with a gap in it agrees with the model" (
   first: i8,
   pattern: [Step; 3],
   period: Count,
-  head_size: Count,
+  head_size: HeadSize,
   gap: Gap,
   tail_size: Count,
 ) {
@@ -121,7 +124,7 @@ test "a walk through versions agrees with the model" (
   first: Minor,
   pattern: [Step; 3],
   period: Count,
-  head_size: Count,
+  head_size: HeadSize,
   gap: Gap,
   tail_size: Count,
 ) {
@@ -136,7 +139,7 @@ test "a walk through letters and cycles agrees with the model" (
   first: u8,
   pattern: [Step; 3],
   period: Count,
-  head_size: Count,
+  head_size: HeadSize,
   gap: Gap,
   tail_size: Count,
 ) {

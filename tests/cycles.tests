@@ -31,8 +31,8 @@ test "a cycle wraps, and stops the first time that it gets to its end" {
 }
 
 test "a pattern of steps goes around a cycle too" {
-  expect expand("Sat, Sun, Sat, Sun, ..., Sun") == "Sat Sun Sat Sun Sat Sun"
-  expect expand("Oct, Nov, Jan, Feb, ..., Aug") == "Oct Nov Jan Feb Apr May Jul Aug"
+  expect expand("Sat, Sun, Sat, Sun, Sat, ..., Sun") == "Sat Sun Sat Sun Sat Sun"
+  expect expand("Oct, Nov, Jan, Feb, Apr, ..., Aug") == "Oct Nov Jan Feb Apr May Jul Aug"
 }
 
 test "a step that never gets to the end is refused" {

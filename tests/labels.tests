@@ -50,8 +50,8 @@ test "a dash is a hyphen or a minus sign, as the terms show" {
 }
 
 test "a pattern can't take a label below zero" {
-  expect expand("6, 3, 4, 1, ..., 0") == "6 3 4 1 2 -1 0"
-  expect parse("row-6, row-3, row-4, row-1, ..., row-0", 99) fails :misses_end(_)
+  expect expand("6, 3, 4, 1, 2, ..., 0") == "6 3 4 1 2 -1 0"
+  expect parse("row-6, row-3, row-4, row-1, row-2, ..., row-0", 99) fails :misses_end(_)
 }
 
 test "the part after a point may be a fraction or a counter" {
@@ -68,7 +68,7 @@ test "it may be a counter even if the written terms have one width" {
   expect parse("v1.1, v1.2, ..., v1.8", 99) fails :ambiguous([adding, doubling])
     and adding.description == "in \"v#\", add 0.1 each time"
     and doubling.preview == "v1.1, v1.2, v1.4, v1.8"
-  expect parse("v1.3, v1.6, v1.5, v1.8, ..., v1.9", 99) fails :ambiguous([decimal, counter])
+  expect parse("v1.3, v1.6, v1.5, v1.8, v1.7, ..., v1.9", 99) fails :ambiguous([decimal, counter])
     and decimal.preview == "v1.3, v1.6, v1.5, v1.8, v1.7, v2.0, v1.9"
     and counter.preview == "v1.3, v1.6, v1.5, v1.8, v1.7, v1.10, v1.9"
 }
@@ -77,14 +77,14 @@ test "a fraction and a counter that agree aren't compared term by term" {
   start = "v1.000000000000001, v1.000000000000002"
   expect parse("{start}, ..., v1.999999999999999", 1 << 50).size == 999_999_999_999_999
   expect parse(
-    "{start}, v1.000000000000004, v1.000000000000005, ..., v1.999999999999998",
+    "{start}, v1.000000000000004, v1.000000000000005, v1.000000000000007, ..., v1.999999999999998",
     1 << 50,
   ).size == 666_666_666_666_666
 }
 
 test "nor are a fraction and a counter that only differ at the end" {
   set_time_limit(10s)
-  start = "v1.000000000000003, v1.000000000000006, v1.000000000000005, v1.000000000000008"
+  start = [3, 6, 5, 8, 7].map(digit => "v1.00000000000000{digit}").join(", ")
   expect parse("{start}, ..., v1.999999999999999", each(99, 1 << 50)) fails :ambiguous([_, _])
 }
 
@@ -142,11 +142,11 @@ test "a long list of versions is settled without going through it" (
 ) {
   start = edges[each(0..3)] + first
   end = edges[each(0..3)] + last
-  counters = walk_steps(start, pattern, none)[..4] + [end]
+  counters = walk_steps(start, pattern, none)[..5] + [end]
   if counters.any(counter => counter < 0) { return }
   width = each(0, 15)
   terms = counters.map(counter => "v1.{counter.zero_pad(width)}")
-  text = "{terms[..4].join(", ")}, ..., {terms[4]}"
+  text = "{terms[..5].join(", ")}, ..., {terms[5]}"
   sequence = parse(text, 1 << 56) catch error {
     expect parse(text, 0) fails refusal and "{refusal}" == "{error}"
     return

@@ -4,7 +4,7 @@ import ./helpers { describe, expand, refusal }
 test "letters go either way through the alphabet" {
   expect expand("a, ..., e") == "a b c d e"
   expect expand("Z, X, ..., R") == "Z X V T R"
-  expect expand("a, b, d, e, ..., k") == "a b d e g h j k"
+  expect expand("a, b, d, e, g, ..., k") == "a b d e g h j k"
   expect describe("Z, X, ..., R") == "in the alphabet, go back 2 each time"
   expect parse("a, ..., z", 26).size == 26
 }
@@ -17,8 +17,8 @@ test "letters aren't multiplied" {
 test "the alphabet doesn't wrap around" { expect parse("x, y, ..., c", 99) fails :misses_end(_) }
 
 test "a pattern can't pass through what isn't a letter" {
-  expect expand("s, v, u, x, ..., y") == "s v u x w z y"
-  expect parse(each("t, w, v, y, ..., z", "g, d, e, b, ..., a"), 99) fails :misses_end(_)
+  expect expand("s, v, u, x, w, ..., y") == "s v u x w z y"
+  expect parse(each("t, w, v, y, x, ..., z", "g, d, e, b, c, ..., a"), 99) fails :misses_end(_)
 }
 
 test "the terms have to be of one kind" {

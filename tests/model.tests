@@ -52,7 +52,8 @@ fn Kind.term_for(self, value: Int, written: [Text]) -> Text? {
   }
 }
 
-// Returns the steps that the written terms show. A pattern of several has to have begun again.
+// Returns the steps that the written terms show. A pattern of several has to be there twice in
+// full.
 fn shown_steps(head: [Int], tail: [Int], circle: Int?, one: Int) -> List<Int>? {
   if head.size == 1 and tail.size == 1 {
     return [if circle is none and tail[0] < head[0] { -one } else { one }]
@@ -61,11 +62,23 @@ fn shown_steps(head: [Int], tail: [Int], circle: Int?, one: Int) -> List<Int>? {
   if head.size == 1 { return [tail[1] - tail[0]] }
 
   steps = List.filled_by(head.size - 1, at => wrap(head[at + 1] - head[at], circle))
-  for period in 1..max(steps.size, 2) {
+  for period in 1..=max(steps.size / 2, 1) {
     if every at in 0..steps.size { steps[at] == steps[at % period] } { return copy steps[..period] }
   }
 
   none
+}
+
+// Whether the terms are all of this kind, and show a pattern of several steps.
+pub fn Kind.sees_pattern(self, head: [Text]) -> Bool {
+  values = head.filter_map(term => @value_of(term))
+  values.size == head.size
+    and shown_steps(values, [], @circle(), 1) is some(steps)
+    and steps.size > 1
+}
+
+fn Kind.circle(self) -> Int? {
+  if self is :word(cycle) { cycle.words.size } else { none }
 }
 
 fn wrap(value: Int, circle: Int?) -> Int {
@@ -110,7 +123,7 @@ fn meanings_as(kind: Kind, head: [Text], tail: [Text]) -> List<Meaning> {
   if values.size < written.size { return [] }
   before = values[..head.size]
   after = values[head.size..]
-  circle: Int? = if kind is :word(cycle) { cycle.words.size } else { none }
+  circle = kind.circle()
   one = if kind is :amount(amount) { Int(10).pow(amount.places) } else { 1 }
 
   var rules = List<(List<Int>, Int, Int)>()

@@ -44,10 +44,11 @@ test "an ellipsis may stand for nothing, but no written term is counted twice" {
 }
 
 test "a pattern of steps is continued, and may end partway through" {
-  expect expand("1, 2, 4, 5, ..., 11") == "1 2 4 5 7 8 10 11"
-  expect expand("0, 3, 2, 5, ..., 6") == "0 3 2 5 4 7 6"
-  expect expand("1, 1, 2, 2, ..., 4, 4") == "1 1 2 2 3 3 4 4"
-  expect describe("0, 3, 2, 5, ..., 6") == "add 3, then subtract 1, and repeat"
+  expect expand("1, 2, 4, 5, 7, ..., 11") == "1 2 4 5 7 8 10 11"
+  expect expand("0, 3, 2, 5, 4, ..., 6") == "0 3 2 5 4 7 6"
+  expect expand("1, 1, 2, 2, 3, ..., 4, 4") == "1 1 2 2 3 3 4 4"
+  expect expand("10, 20, 30, 50, 60, 70, 90, ..., 130") == "10 20 30 50 60 70 90 100 110 130"
+  expect describe("0, 3, 2, 5, 4, ..., 6") == "add 3, then subtract 1, and repeat"
 }
 
 test "a list that misses its end is refused" {
@@ -55,20 +56,21 @@ test "a list that misses its end is refused" {
     == "the list doesn't land on its end (tried: add 2 each time; multiply by 3 each time)"
   expect parse(each("1, 3, ..., -5", "0, 0.3, ..., 1", "7, 7, ..., 8"), 99) fails :misses_end(_)
 
-  // The steps 1, 1, 2, 1 would land, but the written terms show a shorter pattern.
-  expect parse("0, 1, 2, 4, 5, 6, ..., 11", 99) fails :misses_end(_)
+  // The steps 1, 1, 2, 1, 1, 2, 1 would land, but the written terms show a shorter pattern.
+  expect parse("0, 1, 2, 4, 5, 6, 8, 9, 10, ..., 11", 99) fails :misses_end(_)
 }
 
 test "terms that follow no rule are refused" {
-  expect refusal("1, 2, 5, ..., 13") == "the terms before the ellipsis follow no rule"
+  expect refusal("1, 2, 5, ..., 13")
+    == "the terms before the ellipsis follow no rule (a pattern must be written out twice)"
   expect parse("1, two, ..., 9", 99) fails :unknown_term("two")
 }
 
 test "a rule that lands twice is ambiguous" {
-  expect refusal("1, 1, 2, 2, ..., 3")
-    == "the list could be 1, 1, 2, 2, 3 (add 0, then add 1, and repeat: 5 terms)"
-      + " or 1, 1, 2, 2, 3, 3 (add 0, then add 1, and repeat: 6 terms)"
-  expect parse(each("7, 7, ..., 7", "0, 1, 0, 1, ..., 0"), 99) fails :ambiguous([_, _])
+  expect refusal("1, 1, 2, 2, 3, ..., 4")
+    == "the list could be 1, 1, 2, 2, 3, 3, 4 (add 0, then add 1, and repeat: 7 terms)"
+      + " or 1, 1, 2, 2, 3, 3, 4, 4 (add 0, then add 1, and repeat: 8 terms)"
+  expect parse(each("7, 7, ..., 7", "0, 1, 0, 1, 0, ..., 0"), 99) fails :ambiguous([_, _])
 }
 
 test "the limit is exact, however long the list" {

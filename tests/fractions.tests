@@ -1,4 +1,5 @@
 // In a label, a number such as 0.8 is only a fraction, unless a letter comes directly before it.
+import decimal
 import ellipses { parse }
 import ./helpers { expand }
 
@@ -26,4 +27,56 @@ test "a letter, a whole part or a second point still makes a version" {
   expect parse("T=1.1, T=1.2, ..., T=1.95", 1000).size == 95
   expect expand("build 1.0.8, ..., build 1.0.12")
     == "build 1.0.8 build 1.0.9 build 1.0.10 build 1.0.11 build 1.0.12"
+}
+
+// Returns the terms and the description, or else the refusal, with the label left out of them.
+fn outcome(label: Str, head: [Text], tail: [Text]) -> Text {
+  terms = head.map(term => label + term) + ["..."] + tail.map(term => label + term)
+  answer = {
+    sequence = parse(terms.join(", "), 1000)
+    "{sequence.terms().map(term => term.text).join(" ")}: {sequence.description()}"
+  } catch error {
+    "{error}"
+  }
+
+  answer.replace("in \"lr=#\", ", "").replace("lr=", "")
+}
+
+// Tries the terms rising and falling, with the ellipsis in each place.
+fn expect_label_changes_nothing(rising: [Text]) {
+  for terms in [copy rising, rising.reversed()] {
+    for at in 1..terms.size {
+      expect outcome("lr=", terms[..at], terms[at..]) == outcome("", terms[..at], terms[at..])
+    }
+  }
+}
+
+test "a label changes no short list of decimals from 0 to 1" {
+  choices = each(
+    "0 0.05 0.1 0.125 0.2 0.25 0.4 0.5 0.8 1",
+    "0.0 0.1 0.10 0.15 0.2 0.30 0.4 0.75 0.95 1.0",
+    ".0 .1 .2 .25 .3 .4 .50 .7 .8 .95",
+    "+0.1 +0.2 +0.4 +0.8 +0.95",
+    "00.1 00.2 00.4 00.8 00.95",
+  )
+  var subsets: List<List<Text>> = [[]]
+  for choice in choices.words() { subsets += subsets.map(subset => subset + [Text(choice)]) }
+  for subset in subsets { expect_label_changes_nothing(subset) }
+}
+
+type Thousandths = Int where 0 <= it <= 1000
+type Stride = Int where 1 <= it <= 250
+type Padding = Int where 0 <= it <= 3
+
+test "a label changes no sweep from 0 to 1" (
+  first: Stride,
+  step: Stride,
+  end: Thousandths,
+  padding: Padding,
+) {
+  values: List<Int> = [first, first + step, first + 2 * step, end]
+  expect_label_changes_nothing(values.sorted().map(value => {
+    digits = decimal.text(value, 3)
+    (digits[..2 + padding] + digits[2 + padding..].trim_end_chars("0")).trim_suffix(".")
+  }))
 }

@@ -8,9 +8,6 @@
 - **When does a cycle stop?** It passes its endpoint on every lap. We stop at the first arrival, or
   the spec's `Mon, Wed, ..., Sun` would be ambiguous.
 - **Does `1, ..., 10` show a step?** We take it to count by one, as people do.
-- **Is a counter after a point as likely as a fraction?** We say yes, if a name comes before it. The
-  price is that `v1.1, v1.2, ..., v1.8` and `x=1.2, x=1.4, ..., x=1.8` are ambiguous, since doubling
-  the counter fits them too. So is `p=0.0, p=0.15, p=0.30, ..., p=0.75`, between `p=0.6` and `p=0.60`.
 - **May a cycle settle two ends that are decimals?** We say no, so `f/1.4, ..., f/8` needs a step even
   with a cycle of f-stops, which has no priority over labels.
 - **Is a pattern that gets to a cycle's endpoint twice in a row ambiguous?** We stop at the first, so
@@ -28,6 +25,8 @@
 5. If one simplest rule fits my list within my limit, I get its sequence.
 6. A long sequence costs nothing until I read it, and no text crashes the parser.
 7. If I drop or mistype one term of an evenly stepped list, it never passes as a pattern.
+8. If my plain decimals lie between 0 and 1, and only rise or only fall, putting `lr=` before each
+   doesn't change which values I get, or whether I'm refused.
 
 ## Other rules
 - An ellipsis is `...`, `…` or `⋯`, and the commas beside it are optional. A list has at most one.
@@ -52,7 +51,11 @@
 - Labels differ in exactly one number. The rest is copied, so `4th, ..., 24th` has a `21th`. A label
   only gets a negative number if a written one has one.
 - After a name, the digits that follow a point may be a fraction or a counter, so `v1.8, v1.9` can lead
-  to `v2.0` or to `v1.10`. The endpoint decides, or else the list is ambiguous.
+  to `v2.0` or to `v1.10`. The endpoint decides, or else the list is ambiguous, as
+  `x=1.2, x=1.4, ..., x=1.8` is, since doubling the counter fits it too.
+- With a whole part of 0 they're only a fraction, unless a letter of any script comes directly before
+  the number. `.8`, `00.8` and `-0.8` have that whole part too. A hyphen, a space and `§` aren't
+  letters, so `app-0.8, app-0.9, ..., app-0.12` misses its end.
 - A point just before a label's digits is part of its number, as in `$.50`, unless it ends a word or a
   bracket, as in `log.1` and `(a).1`.
 - Names and words are made of the letters and numerals of any script, and `§`, `¶` and `№`. Any other

@@ -2,7 +2,7 @@
 import big { power }
 import unicode
 import ./amount { spells }
-import ./number { Notation, Numeral }
+import ./number { Notation, Number, Numeral }
 
 const digits = ascii_set("0123456789")
 const digits_and_points = ascii_set("0123456789.")
@@ -43,6 +43,13 @@ fn may_be_version(decimal: Labels, counter: Labels) -> Bool {
   decimal.frame.prefix.chars.any(char => is_in_word(char))
     and decimal.numerals[0].notation.places > 0
     and counter.frame.suffix == decimal.frame.suffix
+    and not is_only_fraction(decimal.frame.prefix, decimal.numerals[0].number)
+}
+
+// "lr=0.8" is an amount, though "v0.8" may be a version.
+fn is_only_fraction(prefix: Str, number: Number) -> Bool {
+  follows_letter = last_base_char(prefix) is some(char) and unicode.is_letter(char)
+  not number.has_whole_part() and not follows_letter
 }
 
 // A letter or a numeral of any script, or a sign that stands for a word.

@@ -44,6 +44,9 @@ pub fn Number.to_int(self) -> Int? {
 // Returns the nearest float, or none if that would be infinite.
 pub fn Number.to_float(self) -> F64? { @units.divide_to_float(power_of_ten(@places)) }
 
+// Whether it's at least 1 away from zero.
+internal fn Number.has_whole_part(self) -> Bool { @units.abs().compare(power_of_ten(@places)) >= 0 }
+
 // Returns the number in units of `1 / 10^places`.
 internal fn Number.units_at(self, places: Size) -> Integer {
   require places >= @places

@@ -97,7 +97,7 @@ test "a label's number may begin with its point" {
   expect expand("$.1, $.2, ..., $.50") == "$.1 $.2 $.3 $.4 $.50"
   expect expand(".25 mm, .5 mm, .75 mm, ..., 1.5 mm") == ".25 mm .5 mm .75 mm 1.0 mm 1.25 mm 1.5 mm"
   expect expand("-.2 V, -.1 V, ..., .2 V") == "-.2 V -.1 V 0.0 V .1 V .2 V"
-  expect parse("x=.1, x=.2, x=.3, ..., x=.50", 99) fails :ambiguous([_, _])
+  expect expand("x=.1, x=.2, x=.3, ..., x=.50") == "x=.1 x=.2 x=.3 x=.4 x=.50"
 }
 
 test "a point that ends a word or a bracket isn't the number's" {

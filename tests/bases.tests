@@ -35,3 +35,28 @@ test "a cycle's words may be in another base, and then have no decimal rival" {
   sequence = parse("0x08, ..., 0x10", 1000, [Cycle("registers", words)])
   expect sequence.terms().map(term => term.text) == words
 }
+
+// Whether a run of ASCII letters and digits begins with a base here, and goes on to the end.
+fn has_base_at(text: [u8], at: Size) -> Bool {
+  is_in_run = text.map(byte => byte.is_letter() or byte.is_digit())
+  text[at..] is ['0', 'x' | 'X' | 'b' | 'B' | 'o' | 'O', ..]
+    and (at == 0 or not is_in_run[at - 1])
+    and not is_in_run[at..].has(false)
+}
+
+test "a counter is refused exactly if it's in a run that begins with a base" {
+  before = each("", "reg_", "at ", "-", "é", "v1.", "a", "1", "0", "0x1_")
+  base = each("0x", "0X", "0b", "0B", "0o", "0O", "0d", "1x", "x")
+  for between in ["", "FF", "1e", "z", "_", "F_run", " ", "é", "F-"] {
+    prefix = "{before}{base}{between}"
+    for suffix in ["", "F", ".bin"] {
+      terms = ["08", "09", "10"].map(digits => "{prefix}{digits}{suffix}")
+      text = "{terms[0]}, ..., {terms[2]}"
+      if any at in 0..prefix.size { has_base_at(prefix, at) } {
+        expect is_refused_for_base(text)
+      } else {
+        expect expand(text) == terms.join(" ")
+      }
+    }
+  }
+}

@@ -12,8 +12,8 @@
   with a cycle of f-stops, which has no priority over labels.
 - **Is a pattern that gets to a cycle's endpoint twice in a row ambiguous?** We stop at the first, so
   `Mon, Mon, Tue, Tue, Wed, ..., Thu` has one Thu, though `1, 1, 2, 2, 3, ..., 4` is ambiguous.
-- **Should labels that only look decimal be refused?** We read them as decimal. So `0x08, ..., 0x10`
-  has three terms, and `part1.7z, ..., part4.7z` needs a step, since it seems to start at 1.7.
+- **Should labels that only look decimal be refused?** We read them as decimal. So
+  `part1.7z, ..., part4.7z` needs a step, since it seems to start at 1.7.
 - **Which typeset characters count?** Only `…` and `⋯`. So `−2` with a true minus sign is a label, and
   `1, 3, ···, 9` is four terms as written.
 
@@ -58,6 +58,7 @@
   letters, so `app-0.8, app-0.9, ..., app-0.12` misses its end.
 - A point just before a label's digits is part of its number, as in `$.50`, unless it ends a word or a
   bracket, as in `log.1` and `(a).1`.
+- `0x08, ..., 0x0F` is refused as mixed terms, and not for its base, since no one run of digits changes.
 - Names and words are made of the letters and numerals of any script, and `§`, `¶` and `№`. Any other
   symbol, such as `€` or an emoji, is read as `$` is.
 - A cycle has no priority over other cycles, letters, labels or numbers. Readings that give the same

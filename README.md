@@ -50,6 +50,9 @@ demo/main.stet expands the lists that you give it, and `stet build demo/main.ste
 - In a label, a number with one point and a whole part of 0 is only a fraction, as in `lr=0.8`, unless
   a letter comes directly before it, as in `v0.8`. Any other decimal after a name may also count like a
   version. So `T=1.1, T=1.2, ..., T=1.95` still counts, and has 95 terms, with `T=1.10` after `T=1.9`.
+- Only decimal numbers are counted. Labels are refused if the number that changes is in a run of ASCII
+  letters and digits that begins with `0x`, `0b` or `0o`, in either case, as in `0x08, ..., 0x10`. Such
+  terms are fine with no ellipsis, as a cycle's words, and in the part of a label that doesn't change.
 - With just two ends, a list counts by one. Decimals need a step to be shown.
 - A cycle stops the first time that it gets to the endpoint. The alphabet doesn't wrap.
 - Two terms often fit both a step and a ratio, as in `1, 10, ..., 1000`. Write a third to settle it.
@@ -102,6 +105,7 @@ These hold for every call that returns. proved.stet joins them up, from `parse` 
   labels with and without decimals, letters and cycles, and lists that can be read in several ways (two
   cycles, a cycle and the alphabet or numbers, a fraction and a counter).
 - That `lr=` before decimals that rise or fall between 0 and 1 changes no value and no refusal.
+- Which labels are refused for being in another base.
 - That a letter, a bracket, a symbol or a space before a label's number is read alike in any script.
 - **That descriptions are true.** A reader follows each one through the terms, for all of the model's
   sequences, interpretations and refusals, and for generated steps and ratios.

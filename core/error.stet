@@ -11,6 +11,8 @@ pub type Error =
   // A term isn't of any kind that can be continued.
   | unknown_term(Text)
   | mixed_terms
+  // The number that changes in the labels comes after 0x, 0b or 0o.
+  | not_decimal
   // Only the two ends are written, and they aren't of a kind that counts by one.
   | no_step
   | no_rule
@@ -39,6 +41,7 @@ pub Error is Shown {
       :unknown_term(term) =>
         "\"{term}\" isn't a number, a letter, a numbered label or a word of a cycle"
       :mixed_terms => "the terms aren't all of one kind, or differ in more than one number"
+      :not_decimal => "only decimal numbers are counted, and not those after 0x, 0b or 0o"
       :no_step => "the list needs a second term before its ellipsis, to show the step"
       :no_rule =>
         "the terms before the ellipsis follow no rule (a pattern must be written out twice)"

@@ -5,6 +5,7 @@ import ./candidate { Candidate, circle_of }
 import ./cycle { Cycle }
 import ./error { Error, Interpretation }
 import ./fit { Fit, fits_of, is_found, is_written_out, makes, rules_for }
+import ./label { find_labels, is_in_other_base }
 import ./ratio { gcd_is_right }
 import ./reading { Reading, readings }
 import ./wording { describe }
@@ -93,7 +94,8 @@ pub fn all_fits(list: Written, cycles: [Cycle]) -> List<Fit> fails Error {
   terms = list.terms()
   ways = readings(terms, cycles)
   if ways.is_empty() {
-    unknown = terms.first_where(term => readings([term], cycles).is_empty()) else fail :mixed_terms
+    if is_in_other_base(find_labels(terms)) { fail :not_decimal }
+    unknown = terms.first_where(term => is_unknown(term, cycles)) else fail :mixed_terms
     fail :unknown_term(unknown)
   }
 
@@ -141,6 +143,11 @@ pub fn all_fits(list: Written, cycles: [Cycle]) -> List<Fit> fails Error {
   if tried.is_empty() { fail :no_rule }
   if fits.is_empty() { fail :misses_end(tried) }
   fits
+}
+
+// A label in another base has no reading, but is still a label.
+fn is_unknown(term: Text, cycles: [Cycle]) -> Bool {
+  readings([term], cycles).is_empty() and find_labels([term]).is_empty()
 }
 
 // Whether two fits give the same terms. It starts from the end, which keeps it quick: the only long

@@ -6,6 +6,7 @@ import ./number { Notation, Number, Numeral }
 
 const digits = ascii_set("0123456789")
 const digits_and_points = ascii_set("0123456789.")
+const letters_and_digits = ascii_set_where(byte => byte.is_letter() or byte.is_digit())
 
 // The text that all of the labels have on each side of their number.
 pub data Frame { prefix: Text = "", suffix: Text = "" }
@@ -36,6 +37,18 @@ pub fn find_labels(terms: [Text]) -> List<Labels> {
   places = decimal.numerals[0].notation.places
   is_also_fraction = decimal.numerals.all(numeral => numeral.notation.places == places)
   [decimal, Labels { ..version, is_also_fraction }]
+}
+
+// Whether the number that changes is in another base, however the labels are read. That of "0x10.1"
+// needn't be, since it may be a counter after the point.
+pub fn is_in_other_base(ways: [Labels]) -> Bool {
+  not ways.is_empty() and ways.all(labels => labels.frame.names_base())
+}
+
+// Whether the number is in a run of letters and digits that begins with 0x, 0b or 0o.
+fn Frame.names_base(self) -> Bool {
+  run = @prefix[@prefix.trim_end_chars(letters_and_digits).size..]
+  run.bytes is ['0', letter, ..] and letter.lower_ascii() is 'x' | 'b' | 'o'
 }
 
 // A version or a section has a name before it, and counts with the digits after its point.

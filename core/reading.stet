@@ -2,7 +2,7 @@
 import big { Integer }
 import ./amount { amount_of }
 import ./cycle { Cycle }
-import ./label { Frame, Labels, find_labels }
+import ./label { Frame, Labels, find_labels, is_in_other_base }
 import ./number { Notation, Numeral }
 import ./scale { Case, Numbering, Scale }
 
@@ -42,7 +42,8 @@ pub fn readings(terms: [Text], cycles: [Cycle]) -> List<Reading> {
   var found: List<Reading> = if numerals.size == terms.size {
     [as_numbers(Labels { frame: Frame {}, numerals })]
   } else {
-    find_labels(terms).map(labels => as_numbers(labels))
+    ways = find_labels(terms)
+    if is_in_other_base(ways) { [] } else { ways.map(labels => as_numbers(labels)) }
   }
 
   for at, case in Case.all {

@@ -15,7 +15,7 @@ test "a number in another base isn't counted in decimal" {
     "0x1, 0x2, 0x4, ..., 0x16",
     "0x1.8, 0x1.9, ..., 0x2.1",
   )
-  expect is_refused_for_base(text)
+  expect is_refused_for_base(text) and parse(text, 1000) fails :not_decimal
 }
 
 test "a run that doesn't begin with a base is counted" {
@@ -28,6 +28,10 @@ test "a number in another base may stay the same, or be in a list with no ellips
   expect expand("run8_0x10, ..., run10_0x10") == "run8_0x10 run9_0x10 run10_0x10"
   expect expand("0x10.1, 0x10.3, ..., 0x10.7") == "0x10.1 0x10.3 0x10.5 0x10.7"
   expect expand("0x08, 0x10") == "0x08 0x10"
+}
+
+test "a label with a base isn't blamed for another term" {
+  expect parse("{each("0x08", "1.0.0b1")}, ..., last", 1000) fails :unknown_term("last")
 }
 
 test "a cycle's words may be in another base, and then have no decimal rival" {

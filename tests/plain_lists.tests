@@ -28,4 +28,10 @@ test "a malformed list is refused in plain words" {
   expect refusal("1, ...") == "the list needs a term after its ellipsis"
 }
 
+test "typeset dots are a mistyped ellipsis, and a single middle dot isn't" {
+  dots = each("···", "· · ·", "・・・", "‥")
+  expect parse("1, 3, {dots}, 9", 1000) fails :bad_ellipsis(term) and term == dots
+  expect parse("1 N·m, 5 kg·m·s", 1000).terms().map(term => term.text) == ["1 N·m", "5 kg·m·s"]
+}
+
 test "a term prints as it was written" { expect "{try parse("+1.50", 1).get(0)}" == "+1.50" }

@@ -36,6 +36,23 @@ test "a spaced ellipsis is noticed, whatever its spaces" {
   expect Written.parse("1, 3, {dots}, 9") fails :bad_ellipsis(term) and term == dots
 }
 
+const middle_dot_pairs: List<Text> = ["·@·", "·@・", "・@·", "・@・"]
+
+test "typeset dots are noticed anywhere in a term, whatever their spaces" {
+  space = each("", " ", "  ", "\t", "\u{a0}", "\u{2009}", "\u{202f}", "\u{3000}")
+  place = each("#", "3#9", "#/a", "N·m # x")
+  for dots in middle_dot_pairs + ["‥"] {
+    written = place.replace("#", dots.replace("@", space))
+    expect Written.parse("1, {written}, 9") fails :bad_ellipsis(term) and term == written
+    expect Written.parse("{written}, ..., 9") == Written { head: [written], tail: ["9"] }
+  }
+}
+
+test "middle dots with more than spaces between them are no ellipsis" {
+  between = each("m", " m ", "ン", "1", "-", ", ")
+  for dots in middle_dot_pairs { expect Written.parse(dots.replace("@", between)) succeeds }
+}
+
 test "a term keeps a point that touches a one-character ellipsis" {
   expect Written.parse(each("2., 3.…6.", "2., 3.⋯6."))
     == Written { head: ["2.", "3."], tail: ["6."] }

@@ -14,8 +14,7 @@
   `Mon, Mon, Tue, Tue, Wed, ..., Thu` has one Thu, though `1, 1, 2, 2, 3, ..., 4` is ambiguous.
 - **Should labels that only look decimal be refused?** We read them as decimal. So
   `part1.7z, ..., part4.7z` needs a step, since it seems to start at 1.7.
-- **Which typeset characters count?** Only `…` and `⋯`. So `−2` with a true minus sign is a label, and
-  `1, 3, ···, 9` is four terms as written.
+- **Which typeset characters count?** Only `…` and `⋯`. So `−2` with a true minus sign is a label.
 
 ## Rules that must always hold
 1. Every term that I wrote is in the sequence, in order, and the last one ends it.
@@ -32,9 +31,9 @@
 - An ellipsis is `...`, `…` or `⋯`, and the commas beside it are optional. A list has at most one.
   In a longer run of dots, the first three are the ellipsis.
 - A comma always separates terms, so `1,000` is two of them. Spaces around a term are dropped.
-- A list with no ellipsis is taken as written, within the limit, and a blank one has no terms. If it
-  has what looks like a mistyped ellipsis (`..`, or `. .` with any kind of space, but not a path's
-  `../`), it's refused.
+- A list with no ellipsis is taken as written, within the limit, and a blank one has no terms. It's
+  refused if a term has what looks like a mistyped ellipsis: `‥`, or two points or two middle dots (`·`
+  or `・`) with nothing or only spaces of any kind between them. A path's `../` is fine, and so is `N·m`.
 - Written terms keep their spelling. Inferred numbers get the padding and the decimal places that all
   of the written ones have, a plus sign if any has one, and an exponent if the first has one. That
   isn't padded, so `1e-2` follows `1e-03`.

@@ -3,6 +3,7 @@ import unicode
 import ./error { Error }
 
 const ellipses: List<Text> = ["...", "…", "⋯"]
+const typeset_dots: List<Text> = [". .", "··", "· ·", "‥"]
 
 // A list that has no ellipsis is all head.
 pub data Written { head: List<Text>, tail: List<Text> }
@@ -73,7 +74,8 @@ fn terms_of(pieces: [Text]) -> List<Text> fails Error {
 
 // Without this, "1, 2, .., 9" would pass as four terms. The dots of a path's "../" are left alone.
 fn is_mistyped_ellipsis(term: Str) -> Bool {
-  term.replace("../", "/").contains("..") or unicode.words(term).join(" ").contains(". .")
+  plain = unicode.words(term).join(" ").replace("・", "·")
+  term.replace("../", "/").contains("..") or typeset_dots.any(dots => plain.contains(dots))
 }
 
 // Whether the text is the head's terms, an ellipsis and the tail's terms, or else has no ellipsis

@@ -1,21 +1,5 @@
 # Notes
 
-## Open questions
-- **Which rules are equally simple?** We count the numbers that a rule needs. A constant step and a
-  constant ratio need one each, so `2, 4, ..., 64` is ambiguous. A pattern needs one for each step.
-- **May an ellipsis stand for nothing?** We say yes, so `1, 2, ..., 3` is accepted. The price is that
-  `1, 2, ..., 4` is ambiguous, since doubling fits it too.
-- **When does a cycle stop?** It passes its endpoint on every lap. We stop at the first arrival, or
-  the spec's `Mon, Wed, ..., Sun` would be ambiguous.
-- **Does `1, ..., 10` show a step?** We take it to count by one, as people do.
-- **May a cycle settle two ends that are decimals?** We say no, so `f/1.4, ..., f/8` needs a step even
-  with a cycle of f-stops, which has no priority over labels.
-- **Is a pattern that gets to a cycle's endpoint twice in a row ambiguous?** We stop at the first, so
-  `Mon, Mon, Tue, Tue, Wed, ..., Thu` has one Thu, though `1, 1, 2, 2, 3, ..., 4` is ambiguous.
-- **Should labels that only look decimal be refused?** We read them as decimal. So
-  `part1.7z, ..., part4.7z` needs a step, since it seems to start at 1.7.
-- **Which typeset characters count?** Only `…` and `⋯`. So `−2` with a true minus sign is a label.
-
 ## Rules that must always hold
 1. Every term that I wrote is in the sequence, in order, and the last one ends it.
 2. The terms in between follow the described rule exactly. Nothing is rounded, however long the list.
@@ -30,6 +14,8 @@
 ## Other rules
 - An ellipsis is `...`, `…` or `⋯`, and the commas beside it are optional. A list has at most one.
   In a longer run of dots, the first three are the ellipsis.
+- An ellipsis may stand for nothing, so `1, 2, ..., 3` is accepted, and `1, 2, ..., 4` is ambiguous,
+  since doubling fits it too.
 - A comma always separates terms, so `1,000` is two of them. Spaces around a term are dropped.
 - A list with no ellipsis is taken as written, within the limit, and a blank one has no terms. It's
   refused if a term has what looks like a mistyped ellipsis: `‥`, or two points or two middle dots (`·`
@@ -41,10 +27,16 @@
   A term with a larger one counts as a label. A number that's written out in full has no limit.
 - The rule comes from the terms before the ellipsis. If there's only one, the first two after it give
   the step or the ratio.
+- A rule is simpler if it needs fewer numbers. A constant step and a constant ratio need one each, so
+  `2, 4, ..., 64` is ambiguous. A pattern needs one for each step.
+- Two bare ends count by one, unless they can be read as decimals. So `part1.7z, ..., part4.7z` needs a
+  step, and so does `f/1.4, ..., f/8`, even with a cycle of f-stops.
 - Only the shortest pattern that those terms show is tried, so that a longer one can't hide a mistyped
   endpoint.
 - Outside a cycle, a rule that lands on the endpoint twice is ambiguous, as in `1, 1, 2, 2, 3, ..., 4`,
   and its two shortest sequences are shown. So is a step of 0 in a cycle.
+- A cycle stops at its first arrival, also under a pattern, so `Mon, Mon, Tue, Tue, Wed, ..., Thu` has
+  one Thu.
 - Nothing is multiplied by 0, so `5, 0, ..., 0` is refused.
 - Letters are a to z or A to Z, all in one case.
 - Labels differ in exactly one number. The rest is copied, so `4th, ..., 24th` has a `21th`. A label

@@ -53,6 +53,8 @@ demo/main.stet expands the lists that you give it, and `stet build demo/main.ste
 - Only decimal numbers are counted. Labels are refused if the number that changes is in a run of ASCII
   letters and digits that begins with `0x`, `0b` or `0o`, in either case, as in `0x08, ..., 0x10`. Such
   terms are fine with no ellipsis, as a cycle's words, and in the part of a label that doesn't change.
+- A true minus sign (`−`, U+2212) makes a label, so `−2` has no `number`, and `−2, ..., 2` is refused.
+  Write a negative number with `-`.
 - With just two ends, a list counts by one. Decimals need a step to be shown.
 - A cycle stops the first time that it gets to the endpoint. The alphabet doesn't wrap.
 - Two terms often fit both a step and a ratio, as in `1, 10, ..., 1000`. Write a third to settle it.

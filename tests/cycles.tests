@@ -35,6 +35,15 @@ test "a pattern of steps goes around a cycle too" {
   expect expand("Oct, Nov, Jan, Feb, Apr, ..., Aug") == "Oct Nov Jan Feb Apr May Jul Aug"
 }
 
+test "a pattern stops at its first arrival too" {
+  expect expand("Mon, Mon, Tue, Tue, Wed, ..., Thu") == "Mon Mon Tue Tue Wed Wed Thu"
+}
+
+test "a cycle doesn't settle two ends that are decimals" {
+  stops = cycle("f-stops", "f/1.4 f/2 f/2.8 f/4 f/5.6 f/8")
+  expect ellipses.parse("f/1.4, ..., f/8", 99, [stops]) fails :no_step
+}
+
 test "a step that never gets to the end is refused" {
   expect parse("Jan, Apr, ..., Dec") fails :misses_end(["in months, go forward 3 each time"])
 }

@@ -49,6 +49,17 @@ test "a dash is a hyphen or a minus sign, as the terms show" {
   expect expand("UTC-2, ..., UTC+2") == "UTC-2 UTC-1 UTC0 UTC+1 UTC+2"
 }
 
+test "a true minus sign makes a label" {
+  expect describe("−2, ..., −5") == "in \"−#\", add 1 each time"
+  expect parse("−2, ..., −5", 99).terms().all(term => term.number is none)
+  expect parse("−2, ..., 2", 99) fails :mixed_terms
+}
+
+test "a label that only looks like a decimal needs a step" {
+  expect parse("part1.7z, ..., part4.7z", 99) fails :no_step
+  expect expand("part1.7z, part2.7z, ..., part4.7z") == "part1.7z part2.7z part3.7z part4.7z"
+}
+
 test "a pattern can't take a label below zero" {
   expect expand("6, 3, 4, 1, 2, ..., 0") == "6 3 4 1 2 -1 0"
   expect parse("row-6, row-3, row-4, row-1, row-2, ..., row-0", 99) fails :misses_end(_)

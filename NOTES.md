@@ -1,5 +1,13 @@
 # Notes
 
+## Open questions
+- **May a slip in one reading be a full pattern in another?** Rules 5 and 7 clash there, and we keep 5.
+  `v1.0, v1.5, v1.10, v1.6, v1.20, ..., v1.30` may have 6 for 15, but as fractions it shows a pattern
+  twice, and is accepted. It takes terms with two readings, such as versions or words of two cycles.
+- **Is the rule for other bases meant this literally?** We follow its words. So `1.0.0b1, ..., 1.0.0b4`
+  is refused. A `_` or a point ends the run, so `0b0000_0000, ..., 0b0000_0011` and
+  `0x1.8, 0x1.9, ..., 0x1.12` still count in decimal.
+
 ## Rules that must always hold
 1. Every term that I wrote is in the sequence, in order, and the last one ends it.
 2. The terms in between follow the described rule exactly. Nothing is rounded, however long the list.
@@ -7,7 +15,8 @@
 4. I never get more terms than my limit, and my limit never decides what a list means.
 5. If one simplest rule fits my list within my limit, I get its sequence.
 6. A long sequence costs nothing until I read it, and no text crashes the parser.
-7. If I drop or mistype one term of an evenly stepped list, it never passes as a pattern.
+7. If I drop or mistype one term of an evenly stepped list, it never passes as a pattern, in the
+   reading in which it was even.
 8. If my plain decimals lie between 0 and 1, and only rise or only fall, putting `lr=` before each
    doesn't change which values I get, or whether I'm refused.
 
@@ -45,8 +54,8 @@
   to `v2.0` or to `v1.10`. The endpoint decides, or else the list is ambiguous, as
   `x=1.2, x=1.4, ..., x=1.8` is, since doubling the counter fits it too.
 - With a whole part of 0 they're only a fraction, unless a letter of any script comes directly before
-  the number. `.8`, `00.8` and `-0.8` have that whole part too. A hyphen, a space and `§` aren't
-  letters, so `app-0.8, app-0.9, ..., app-0.12` misses its end.
+  the number. `.8`, `00.8` and `-0.8` have that whole part too. `app-0.8`, `log.0.8` and `§0.8` are
+  only fractions.
 - A point just before a label's digits is part of its number, as in `$.50`, unless it ends a word or a
   bracket, as in `log.1` and `(a).1`.
 - `0x08, ..., 0x0F` is refused as mixed terms, and not for its base, since no one run of digits changes.

@@ -47,6 +47,7 @@ demo/main.stet expands the lists that you give it, and `stet build demo/main.ste
   equally simple, and a pattern is less so. Only numbers and labels have ratios.
 - A pattern has to be written out twice before the ellipsis, which takes five terms for two steps and
   seven for three. So `1, 2, 4, 5, 7` shows one, and `1, 2, 4, 5` follows no rule.
+  Steps and ratios need fewer, so `10, 20, 40, ..., 80` doubles, even if you only left out 30.
 - In a label, a number with one point and a whole part of 0 is only a fraction, as in `lr=0.8`, unless
   a letter comes directly before it, as in `v0.8`. Any other decimal after a name may also count like a
   version. So `T=1.1, T=1.2, ..., T=1.95` still counts, and has 95 terms, with `T=1.10` after `T=1.9`.
@@ -90,6 +91,8 @@ These hold for every call that returns. proved.stet joins them up, from `parse` 
 
 ### Where the proofs stop
 
+- Terms with two readings, such as versions, can have a slip in one and show a full pattern in the
+  other. That pattern counts.
 - A description is proved to be made from the rule that the terms follow, but not to word it rightly.
 - That no rule is missed, and that a list with a completion isn't refused, are proved for each way in
   which the terms were read. Numbers, letters and a cycle's words as given are proved to be read.
@@ -111,8 +114,8 @@ These hold for every call that returns. proved.stet joins them up, from `parse` 
 - That a letter, a bracket, a symbol or a space before a label's number is read alike in any script.
 - **That descriptions are true.** A reader follows each one through the terms, for all of the model's
   sequences, interpretations and refusals, and for generated steps and ratios.
-- That well-formed text gets through the splitting, which pairs of ends need a step, the padding and
-  style of inferred terms, `to_float()`, and the words of messages.
+- That well-formed text gets through the splitting, what's a mistyped ellipsis, which pairs of ends
+  need a step, the padding and style of inferred terms, `to_float()`, and the words of messages.
 - That parsing ends, that it's lazy, and that no text causes a panic.
 
 ## What's checked at run time

@@ -53,3 +53,8 @@ test "no slip in an evenly stepped list is read as a pattern" {
     for head in slips_of(even[..size], line) { expect not is_read_as_pattern(head, even[8], cycle) }
   }
 }
+
+test "a pattern that's written out twice counts, even if it's a slip in another reading" {
+  expect parse("v1.0, v1.5, v1.10, v1.6, v1.20, ..., v1.30", 1000).description()
+    == "in \"v#\", add 0.5, then subtract 0.4, and repeat"
+}

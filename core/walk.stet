@@ -36,17 +36,7 @@ pub proof fn pattern_is_no_slip(values: [Int], period: Int, step: Int, slip: Int
   require period > 1, shows(values, period, circle)
   claim not is_even_but_for(values, step, slip, circle)
 
-  if is_even_but_for(values, step, slip, circle) {
-    prove every at in 1..values.size {
-      wrap(values[at] - values[at - 1], circle) == wrap(step, circle)
-    } by {
-      twin = if at > period { at - period } else { at + period }
-      prove wrap(values[twin] - values[twin - 1], circle)
-        == wrap(values[at] - values[at - 1], circle)
-    }
-
-    prove repeats(values, 1, circle)
-  }
+  if is_even_but_for(values, step, slip, circle) { prove repeats(values, 1, circle) }
 }
 
 // A whole number of any size. `every n: Int` would only cover 64 bits.

@@ -1,12 +1,7 @@
 # Notes
 
 ## Open questions
-- **May a slip in one reading be a full pattern in another?** Rules 5 and 7 clash there, and we keep 5.
-  `v1.0, v1.5, v1.10, v1.6, v1.20, ..., v1.30` may have 6 for 15, but as fractions it shows a pattern
-  twice, and is accepted. It takes terms with two readings, such as versions or words of two cycles.
-- **Is the rule for other bases meant this literally?** We follow its words. So `1.0.0b1, ..., 1.0.0b4`
-  is refused. A `_` or a point ends the run, so `0b0000_0000, ..., 0b0000_0011` and
-  `0x1.8, 0x1.9, ..., 0x1.12` still count in decimal.
+None.
 
 ## Rules that must always hold
 1. Every term that I wrote is in the sequence, in order, and the last one ends it.
@@ -19,9 +14,13 @@
    reading in which it was even.
 8. If my plain decimals lie between 0 and 1, and only rise or only fall, putting `lr=` before each
    doesn't change which values I get, or whether I'm refused.
+9. Putting a semicolon between two lists that aren't blank never changes what either means.
+10. If my chain can be completed in two ways, I'm given neither, whatever my limit.
+11. However many stretches I write, I never get more terms than my limit, and long ones cost nothing
+    until I read them.
 
 ## Other rules
-- An ellipsis is `...`, `…` or `⋯`, and the commas beside it are optional. A list has at most one.
+- An ellipsis is `...`, `…` or `⋯`, and the commas beside it are optional.
   In a longer run of dots, the first three are the ellipsis.
 - An ellipsis may stand for nothing, so `1, 2, ..., 3` is accepted, and `1, 2, ..., 4` is ambiguous,
   since doubling fits it too.
@@ -42,6 +41,8 @@
   step, and so does `f/1.4, ..., f/8`, even with a cycle of f-stops.
 - Only the shortest pattern that those terms show is tried, so that a longer one can't hide a mistyped
   endpoint.
+- A slip in one reading may be a full pattern in another. `v1.0, v1.5, v1.10, v1.6, v1.20, ..., v1.30`
+  may have 6 for 15, but as fractions it shows a pattern twice, and is accepted.
 - Outside a cycle, a rule that lands on the endpoint twice is ambiguous, as in `1, 1, 2, 2, 3, ..., 4`,
   and its two shortest sequences are shown. So is a step of 0 in a cycle.
 - A cycle stops at its first arrival, also under a pattern, so `Mon, Mon, Tue, Tue, Wed, ..., Thu` has
@@ -58,6 +59,8 @@
   only fractions.
 - A point just before a label's digits is part of its number, as in `$.50`, unless it ends a word or a
   bracket, as in `log.1` and `(a).1`.
+- The rule for other bases is literal, so `1.0.0b1, ..., 1.0.0b4` is refused. A `_` or a point ends the
+  run, so `0b0000_0000, ..., 0b0000_0011` and `0x1.8, 0x1.9, ..., 0x1.12` count in decimal.
 - `0x08, ..., 0x0F` is refused as mixed terms, and not for its base, since no one run of digits changes.
 - Names and words are made of the letters and numerals of any script, and `§`, `¶` and `№`. Any other
   symbol, such as `€` or an emoji, is read as `$` is.
@@ -66,3 +69,26 @@
 - A cycle's words may be written as given, all in lower case or all in upper case, but only as given
   if two of them differ just in case. With no step shown, it goes forward. A cycle that's empty or
   repeats a word is refused when it's made.
+
+### Parts and chains
+- A semicolon always separates parts. Each is read as a list of its own, and the sequence is their terms
+  in order, repeats included. A blank part is refused as an empty term.
+- A part with several ellipses is a chain, with a stretch for each. Neighbors share one written term,
+  which may be any between their ellipses but the last, and appears once.
+- A stretch means what it would alone, spelling included. Every choice of shared terms counts equally,
+  however simple its rules, and the chain is ambiguous if two results differ, even as `1` and `1.0` do.
+- A stretch or a part that lands on its end again and again counts as its two shortest sequences.
+- A chain is refused, with a message that suggests a semicolon, for the first of these:
+  1. It has an empty term.
+  2. No choice gets past an ellipsis, or fewer than two terms stand between it and the next. The first
+     such ellipsis is named. That covers a chain that begins or ends with an ellipsis.
+  3. A term has no digit from 0 to 9.
+  4. Only one term stands before its first ellipsis.
+  5. It has one meaning, and an ellipsis stands for nothing in that.
+- A list is refused for its first part with no meaning, or else as ambiguous, or else as too long. Parts
+  count from 1, and so do the ellipses of each part. The last two refusals are about the whole list.
+- With parts or a chain, up to eight interpretations are shown, no two with the same terms. A preview
+  keeps the semicolons, and writes out up to three terms for each ellipsis.
+- With parts or a chain, a description has `from FIRST to LAST, RULE` for each ellipsis and `the terms as
+  written` for each part with none, joined by `; `. Of choices that give the same terms, it's of the one
+  whose shared terms come earliest, from the left. So is an interpretation's.

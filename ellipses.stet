@@ -7,11 +7,11 @@ import big { Integer }
 import ./core/amount { amount_of }
 import ./core/cycle
 import ./core/error
-import ./core/fit { Fit }
 import ./core/infer { all_fits, choose }
 import ./core/number { Numeral }
-import ./core/wording { describe }
+import ./core/stretch { Meaning, Stretch }
 import ./core/written { Written }
+import ./core/fit { Fit }
 
 pub type BadCycle = cycle.BadCycle
 pub type Cycle = cycle.Cycle
@@ -27,8 +27,9 @@ pub Term is Shown {
   fn text(self) -> Text { @text }
 }
 
-// A list's terms. Each is worked out when it's asked for.
-pub type Sequence { written: Written, fit: Fit?, pub readonly size: Size }
+// A list's terms. Each is worked out when it's asked for. `starts` has the index of the first term
+// that each stretch adds.
+pub type Sequence { meaning: Meaning, starts: List<Size>, pub readonly size: Size }
 
 // Parses terms that are separated by commas, with at most one ellipsis among them.
 pub fn parse(text: Str, max_length: Size, cycles: [Cycle] = []) -> Sequence fails Error {
@@ -36,9 +37,10 @@ pub fn parse(text: Str, max_length: Size, cycles: [Cycle] = []) -> Sequence fail
 
   list = Written.parse(text)
   fit: Fit? = if list.has_ellipsis() { choose(list, all_fits(list, cycles)) } else { none }
+  meaning = Meaning { stretches: [Frozen.of(Stretch { written: list, fit })] }
 
-  size = size_within(fit?.length else Integer.from_int(list.size()), max_length)
-  Sequence { written: list, fit, size }
+  size = size_within(meaning.length(), max_length)
+  Sequence { starts: meaning.starts(), meaning, size }
 }
 
 fn size_within(length: Integer, max_length: Size) -> Size fails Error {
@@ -63,17 +65,13 @@ pub fn Sequence.get(self, index: Int) -> Term? {
 }
 
 fn Sequence.text_at(self, index: Size) -> Text {
-  tail_start = @size - @written.tail.size
-  if index < @written.head.size { return @written.head[index] }
-  if index >= tail_start { return @written.tail[index - tail_start] }
-  fit = @fit else panic("only an ellipsis leaves terms unwritten")
-  fit.text(index)
+  at = @starts.partition_point(start => start <= index) - 1
+  stretch = @meaning.stretches[at]
+  stretch.term(Integer.from_int(index - @starts[at] + stretch.overlap()))
 }
 
 // Says in plain words how each term follows from the one before, as in "add 2 each time".
-pub fn Sequence.description(self) -> Text {
-  if @fit is some(fit) { describe(fit.rule, fit.scale) } else { "the terms as written" }
-}
+pub fn Sequence.description(self) -> Text { @meaning.description() }
 
 // Returns an iterator over the terms.
 pub fn Sequence.terms(self) -> Terms {

@@ -1,0 +1,104 @@
+import ./cycle { Cycle }
+import ./infer { all_fits }
+import ./label { Frame }
+import ./number { Notation }
+import ./ratio { Ratio }
+import ./scale { Numbering }
+import ./steps { Steps }
+import ./written { Written }
+
+fn agree(a: Fit, b: Fit, count: Int) -> Bool {
+  start = Integer.from_int(0)
+  runs_agree(Run { fit: a, start }, Run { fit: b, start }, Integer.from_int(count))
+}
+
+// Expects the answer that going through the terms gives, at each count where it could change.
+fn check(a: Fit, b: Fit, counts: [Int]) {
+  most = counts.max() else never
+  same = List.filled_by(most, at => a.text(at) == b.text(at)).find(false) else most
+  for count in counts {
+    expect agree(a, b, count) == (count <= same) and agree(b, a, count) == (count <= same)
+  }
+}
+
+fn spelled(rule: Rule, places: Size, notation: Notation, prefix: Str = "") -> Fit {
+  numbering = Numbering {
+    places,
+    notation,
+    is_whole: false,
+    has_negatives: true,
+    is_also_fraction: false,
+    frame: Frame { prefix },
+  }
+
+  Fit { scale: :numbers(numbering), rule, length: Integer.from_int(0) }
+}
+
+fn stepping(first: Int, step: Int, next_step: Int) -> Rule {
+  values = List.filled_by(5, at => first + (at + 1) / 2 * step + at / 2 * next_step)
+  :steps(Steps.infer(values.map(value => Integer.from_int(value))) else panic("it's shown twice"))
+}
+
+// Pairs of notations that spell most numbers alike.
+fn near_notations() -> List<(Notation, Notation)> {
+  [
+    (Notation { places: 0 }, Notation { places: 1 }),
+    (Notation { places: 1 }, Notation { places: 2 }),
+    (Notation { whole_digits: 0 }, Notation { whole_digits: 1 }),
+    (Notation { whole_digits: 1 }, Notation { whole_digits: 2 }),
+    (Notation { shows_plus: true }, Notation {}),
+    (Notation { exponent_letter: 'e' }, Notation { exponent_letter: 'e', places: 1 }),
+  ]
+}
+
+test "steps agree just if all of their terms do" (seed: u16, step: i8, other_step: i8) {
+  (a, b) = near_notations()[each(0..6)]
+  places = each(0, 3)
+
+  // Most of these cross zero partway through.
+  next_step = each(step, other_step)
+  rule = stepping(Int(seed) % 7 - Int(seed) % 199 * (Int(step) + next_step), step, next_step)
+  check(spelled(rule, places, a), spelled(rule, places, b), [1, 7, 13, 45, 130, 400])
+}
+
+test "ratios agree just if all of their terms do" {
+  (a, b) = near_notations()[each(0..6)]
+  (up, down) = each((5, 2), (2, 5), (-5, 2), (10, 1), (1, 10), (-10, 1), (2, 1), (3, 2))
+  first = Integer.from_int(down).pow(20).mul_int(each(1, 13))
+  ratio = try Ratio.between(first, Integer.from_int(down), Integer.from_int(up))
+  places = each(0, 10, 11, 25)
+  check(spelled(:ratio(ratio), places, a), spelled(:ratio(ratio), places, b), [2, 9, 15, 21])
+}
+
+test "a fraction and its counter agree just if all of their terms do" {
+  (first, step) = (each(0, 1, 995, 1001, 1005, 9001), each(1, 2, 5, 25))
+  fraction = spelled(stepping(10_000 + first, step, step), 4, Notation { places: each(1..5) }, "v")
+  counter = spelled(stepping(first, step, step), 0, Notation { whole_digits: each(1, 4) }, "v1.")
+  check(fraction, counter, [3, 8, 48, 198, 398])
+}
+
+fn fit_of(head: [Text], end: Text) -> Fit {
+  all_fits(Written { head: copy head, tail: [end] }, [])[0]
+}
+
+test "a step and a ratio part at their third term" {
+  check(fit_of(["1", "2", "3"], "9"), fit_of(["1", "2", "4"], "64"), [2, 3, 7])
+}
+
+test "one term in a trillion is found to be spelled differently" {
+  head = [7, 8, 9].map(digit => "0.00000000000{digit}")
+  (padded, bare) = (fit_of(head, "2.0"), fit_of(head, "2"))
+  expect agree(padded, bare, 999_999_999_993)
+  expect not agree(padded, bare, each(999_999_999_994, 1_777_777_777_777))
+}
+
+test "a long run of powers of ten isn't gone through" {
+  head: List<Text> = ["0.1", "0.01", "0.001"]
+  expect agree(fit_of(head, "1e-9999"), fit_of(head, "1.0e-9999"), 9999)
+}
+
+test "one odd word in a cycle of numbers is found" {
+  words = List.filled_by(100, at => if at == 57 { "x" } else { "{at}" })
+  fits = all_fits(Written.parse("0, 1, 2, ..., 99"), [Cycle("floors", words)])
+  check(fits[0], fits[1], [57, 58, 100])
+}

@@ -1,6 +1,7 @@
 // What a list means, as a row of stretches that each follow one rule.
 import big { Integer }
 import ./fit { Fit }
+import ./run { Run, runs_agree }
 import ./wording { describe }
 import ./written { Written }
 
@@ -61,4 +62,54 @@ pub fn Meaning.starts(self) -> List<Size> {
 pub fn Meaning.description(self) -> Text {
   if @stretches is [only] { return only.describe_rule() }
   @stretches.map(stretch => stretch.describe_with_ends()).join("; ")
+}
+
+// Whether two meanings have the same terms, wherever their stretches begin and end.
+pub fn Meaning.agrees_with(self, other: Meaning) -> Bool {
+  var ours = Cursor(@stretches), theirs = Cursor(other.stretches)
+  while not ours.is_done() and not theirs.is_done() {
+    (our_gap, their_gap) = (ours.rest_of_gap(), theirs.rest_of_gap())
+    var count = if our_gap.compare(their_gap) < 0 { our_gap } else { their_gap }
+    if count.sign() > 0 {
+      if not runs_agree(ours.run(), theirs.run(), count) { return false }
+    } else {
+      if ours.term() != theirs.term() { return false }
+      count = Integer.from_int(1)
+    }
+
+    ours.skip(count)
+    theirs.skip(count)
+  }
+
+  ours.is_done() and theirs.is_done()
+}
+
+// A place among a meaning's terms. The index is in the first of the stretches that are left.
+type Cursor { rest: [Frozen<Stretch>], index: Integer }
+
+fn Cursor.new(stretches: [Frozen<Stretch>]) -> Cursor {
+  Cursor { rest: stretches, index: Integer.from_int(stretches.first()?.overlap() else 0) }
+}
+
+fn Cursor.is_done(self) -> Bool { @rest.is_empty() }
+
+fn Cursor.term(self) -> Text { @rest[0].term(@index) }
+
+// How many inferred terms there are before the next written one. At a written term, it isn't
+// positive.
+fn Cursor.rest_of_gap(self) -> Integer {
+  Written { head, tail } = @rest[0].written
+  if @index.to_int() is some(at) and at < head.size { return Integer.from_int(0) }
+  @rest[0].length().sub_int(tail.size).sub(@index)
+}
+
+fn Cursor.run(self) -> Run {
+  fit = @rest[0].fit else panic("only an ellipsis leaves terms unwritten")
+  Run { fit, start: @index }
+}
+
+// The count mustn't reach past the end of this stretch.
+fn Cursor.skip(edit self, count: Integer) {
+  @index = @index.add(count)
+  if @index == @rest[0].length() { self = Cursor(@rest[1..]) }
 }

@@ -1,0 +1,31 @@
+import ./infer { all_fits, choose }
+
+fn joined(lists: List<Text>) -> Meaning {
+  stretches = lists.map(text => {
+    written = Written.parse(text)
+    fit: Fit? = if written.has_ellipsis() { choose(written, all_fits(written, [])) } else { none }
+    Frozen.of(Stretch { written, fit })
+  })
+
+  Meaning { stretches }
+}
+
+test "meanings agree if their terms do, wherever their stretches end" {
+  cut = each(2..=8)
+  whole = joined([each("1, ..., 10", "1, 2, 3, ..., 9, 10", "1, 2, 3, 4, 5, 6, 7, 8, 9, 10")])
+  expect whole.agrees_with(joined(["1, ..., {cut}", "{cut + 1}, ..., 10"]))
+  expect not whole.agrees_with(joined(["1, ..., {cut}", "{cut}, ..., 9"]))
+  expect not whole.agrees_with(joined(["1, ..., {cut}"]))
+  expect not joined(["1, ..., {cut}"]).agrees_with(whole)
+}
+
+test "the same number in another spelling is another term" {
+  expect not joined(["1, ..., 9"]).agrees_with(joined(["1, ..., 4", "5.0", "6, ..., 9"]))
+}
+
+test "long meanings aren't gone through" {
+  (middle, end) = ("5".repeat(30), "9".repeat(30))
+  whole = joined(["1, ..., {end}"])
+  expect whole.agrees_with(joined(["1, ..., {middle}", "{middle[1..]}6, ..., {end}"]))
+  expect not whole.agrees_with(joined(["1, ..., {middle}", "{end}, ..., {middle[1..]}6"]))
+}

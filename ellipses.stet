@@ -7,11 +7,9 @@ import big { Integer }
 import ./core/amount { amount_of }
 import ./core/cycle
 import ./core/error
-import ./core/infer { all_fits, choose }
 import ./core/number { Numeral }
-import ./core/stretch { Meaning, Stretch }
-import ./core/written { Written }
-import ./core/fit { Fit }
+import ./core/parts { meaning_of }
+import ./core/stretch { Meaning }
 
 pub type BadCycle = cycle.BadCycle
 pub type Cycle = cycle.Cycle
@@ -31,14 +29,12 @@ pub Term is Shown {
 // that each stretch adds.
 pub type Sequence { meaning: Meaning, starts: List<Size>, pub readonly size: Size }
 
-// Parses terms that are separated by commas, with at most one ellipsis among them.
+// Parses terms that are separated by commas, with ellipses among them. A semicolon begins a new
+// part, which is read as a list of its own.
 pub fn parse(text: Str, max_length: Size, cycles: [Cycle] = []) -> Sequence fails Error {
   claim if succeeds { result.size <= max_length }
 
-  list = Written.parse(text)
-  fit: Fit? = if list.has_ellipsis() { choose(list, all_fits(list, cycles)) } else { none }
-  meaning = Meaning { stretches: [Frozen.of(Stretch { written: list, fit })] }
-
+  meaning = meaning_of(text, cycles)
   size = size_within(meaning.length(), max_length)
   Sequence { starts: meaning.starts(), meaning, size }
 }

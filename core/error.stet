@@ -18,6 +18,8 @@ pub type Error =
   | no_rule
   // These rules fit the terms before the ellipsis, but don't lead to those after it.
   | misses_end(List<Text>)
+  // The part with this number, from 1, has no meaning, and would be refused alone for this reason.
+  | bad_part(Size, Error)
   | ambiguous(List<Interpretation>)
   | too_long(TooLong)
 
@@ -46,6 +48,7 @@ pub Error is Shown {
       :no_rule =>
         "the terms before the ellipsis follow no rule (a pattern must be written out twice)"
       :misses_end(rules) => "the list doesn't land on its end (tried: {rules.join("; ")})"
+      :bad_part(number, reason) => "in part {number}, {reason}"
       :ambiguous(ways) => "the list could be {ways.map(way => "{way}").join(" or ")}"
       :too_long(it) => "the list has {it.length} terms, and the limit is {it.max_length}"
     }

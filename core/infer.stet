@@ -52,8 +52,7 @@ pub fn choose(list: Written, fits: [Fit]) -> Fit fails Error {
     }
   }
 
-  least = fits.map(fit => fit.rule.complexity()).min() else never
-  simplest = fits.filter(fit => fit.rule.complexity() == least)
+  simplest = simplest_of(fits)
   first = simplest[0]
 
   // Comparing the first with itself would work out every term of a list that has one meaning.
@@ -69,6 +68,13 @@ pub fn choose(list: Written, fits: [Fit]) -> Fit fails Error {
   }
 
   fail :ambiguous(interpretations(list, simplest))
+}
+
+pub fn simplest_of(fits: [Fit]) -> List<Fit> {
+  require not fits.is_empty()
+
+  least = fits.map(fit => fit.rule.complexity()).min() else never
+  fits.filter(fit => fit.rule.complexity() == least)
 }
 
 // Returns the fits of every rule in every reading, and fails if there are none.
@@ -195,23 +201,28 @@ fn interpretations(list: Written, fits: [Fit]) -> List<Interpretation> {
 
   claim every fit in fits { is_pictured(result, list, fit) }
 
-  var distinct = List<Fit>()
+  distinct(list, fits).map(fit => interpretation(list, fit))
+}
+
+// Returns the first of each set of fits that agree.
+pub fn distinct(list: Written, fits: [Fit]) -> List<Fit> {
+  var firsts = List<Fit>()
   for at, fit in fits {
-    invariant every kept in distinct {
+    invariant every kept in firsts {
       any other in fits { identical(kept, other) }
     }
 
     invariant every done in fits[..at] {
-      any kept in distinct { identical(kept, done) or same_terms(list, kept, done) }
+      any kept in firsts { identical(kept, done) or same_terms(list, kept, done) }
     }
 
-    if not distinct.any(other => agree(list, other, fit)) { distinct.push(fit) }
+    if not firsts.any(other => agree(list, other, fit)) { firsts.push(fit) }
   }
 
-  distinct.map(fit => interpretation(list, fit))
+  firsts
 }
 
-fn interpretation(list: Written, fit: Fit) -> Interpretation {
+pub fn interpretation(list: Written, fit: Fit) -> Interpretation {
   claim pictures(result, list, fit)
 
   var shown = copy list.head

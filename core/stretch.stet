@@ -1,6 +1,9 @@
 // What a list means, as a row of stretches that each follow one rule.
 import big { Integer }
+import ./cycle { Cycle }
+import ./error { Interpretation }
 import ./fit { Fit }
+import ./infer { all_fits, distinct, interpretation, simplest_of }
 import ./run { Run, runs_agree }
 import ./wording { describe }
 import ./written { Written }
@@ -11,6 +14,17 @@ pub data Stretch { written: Written, fit: Fit?, shares_first: Bool = false }
 
 // One way to complete a whole list.
 pub data Meaning { stretches: List<Frozen<Stretch>> }
+
+// Returns each meaning that the terms have as a list of their own, or nothing if they have none.
+pub fn completions(list: Written, cycles: [Cycle], shares_first: Bool) -> List<Frozen<Stretch>> {
+  if not list.has_ellipsis() {
+    return [Frozen.of(Stretch { written: list, fit: none, shares_first })]
+  }
+
+  fits = all_fits(list, cycles) catch _ { return [] }
+  distinct(list, simplest_of(fits))
+    .map(fit => Frozen.of(Stretch { written: list, fit, shares_first }))
+}
 
 // How many terms it has, counting any that it shares.
 pub fn Stretch.length(self) -> Integer { @fit?.length else Integer.from_int(@written.size()) }
@@ -42,6 +56,10 @@ fn Stretch.describe_with_ends(self) -> Text {
   "from {@written.head[0]} to {last}, {@describe_rule()}"
 }
 
+fn Stretch.preview(self) -> Text {
+  if @fit is some(fit) { interpretation(@written, fit).preview } else { @written.head.join(", ") }
+}
+
 pub fn Meaning.length(self) -> Integer {
   var length = Integer.from_int(0)
   for stretch in @stretches { length = length.add(stretch.added()) }
@@ -62,6 +80,11 @@ pub fn Meaning.starts(self) -> List<Size> {
 pub fn Meaning.description(self) -> Text {
   if @stretches is [only] { return only.describe_rule() }
   @stretches.map(stretch => stretch.describe_with_ends()).join("; ")
+}
+
+pub fn Meaning.interpretation(self) -> Interpretation {
+  preview = @stretches.map(stretch => stretch.preview()).join("; ")
+  Interpretation { description: @description(), length: @length(), preview }
 }
 
 // Whether two meanings have the same terms, wherever their stretches begin and end.

@@ -42,7 +42,7 @@ test "any closing bracket is read as ] is" {
 
 test "any other symbol or punctuation is read as $ is" {
   for symbol in samples(["Sc", "Sk", "Sm", "So", "Pc", "Pd", "Pf", "Pi", "Po", "Ps"]) {
-    if not "+-.,…⋯§¶№".contains(symbol) { expect_alike(symbol, "$") }
+    if not "+-.,;…⋯§¶№".contains(symbol) { expect_alike(symbol, "$") }
   }
 }
 

@@ -11,6 +11,7 @@ import ./core/number { Numeral }
 import ./core/parts { meaning_of }
 import ./core/stretch { Meaning }
 
+pub type BadChain = error.BadChain
 pub type BadCycle = cycle.BadCycle
 pub type Cycle = cycle.Cycle
 pub type Error = error.Error

@@ -5,7 +5,6 @@ pub type Error =
   | empty_term
   // A term looks like a mistyped ellipsis, such as "..".
   | bad_ellipsis(Text)
-  | several_ellipses
   | no_start
   | no_end
   // A term isn't of any kind that can be continued.
@@ -18,10 +17,39 @@ pub type Error =
   | no_rule
   // These rules fit the terms before the ellipsis, but don't lead to those after it.
   | misses_end(List<Text>)
+  | bad_chain(BadChain)
   // The part with this number, from 1, has no meaning, and would be refused alone for this reason.
   | bad_part(Size, Error)
   | ambiguous(List<Interpretation>)
   | too_long(TooLong)
+
+// Why a part with several ellipses has no meaning. A number is that of an ellipsis in it, from 1.
+pub type BadChain =
+  | empty_term
+  // Fewer than two terms stand between this ellipsis and the next.
+  | too_close(Size)
+  // No choice of shared terms gets past this ellipsis.
+  | dead_end(Size)
+  | no_digit(Text)
+  // Only one term stands before the first ellipsis.
+  | short_start
+  // The chain can be completed in one way, in which this ellipsis stands for nothing.
+  | empty_ellipsis(Size)
+
+pub BadChain is Shown {
+  fn text(self) -> Text {
+    match self {
+      :empty_term => "the list has an empty term"
+      :too_close(number) =>
+        "the list needs two terms between ellipsis {number} and ellipsis {number + 1}"
+      :dead_end(number) => "no rule gets the list past ellipsis {number}"
+      :no_digit(term) =>
+        "a list with several ellipses needs a digit in each term, and \"{term}\" has none"
+      :short_start => "a list with several ellipses needs two terms before the first"
+      :empty_ellipsis(number) => "ellipsis {number} stands for nothing, and may hide a jump"
+    }
+  }
+}
 
 // One way to continue an ambiguous list. Its preview is the list with a few more terms written out.
 pub data Interpretation { description: Text, length: Integer, preview: Text }
@@ -37,7 +65,6 @@ pub Error is Shown {
     match self {
       :empty_term => "the list has an empty term"
       :bad_ellipsis(term) => "an ellipsis has three dots, but the list has \"{term}\""
-      :several_ellipses => "the list has more than one ellipsis"
       :no_start => "the list needs a term before its ellipsis"
       :no_end => "the list needs a term after its ellipsis"
       :unknown_term(term) =>
@@ -48,6 +75,7 @@ pub Error is Shown {
       :no_rule =>
         "the terms before the ellipsis follow no rule (a pattern must be written out twice)"
       :misses_end(rules) => "the list doesn't land on its end (tried: {rules.join("; ")})"
+      :bad_chain(reason) => "{reason} (to begin a new stretch anywhere, put a semicolon before it)"
       :bad_part(number, reason) => "in part {number}, {reason}"
       :ambiguous(ways) => "the list could be {ways.map(way => "{way}").join(" or ")}"
       :too_long(it) => "the list has {it.length} terms, and the limit is {it.max_length}"

@@ -48,6 +48,9 @@ pub fn Search.add(edit self, ends: Size, between: pure fn(Size, Size) -> List<Fr
   @paths.append(next)
 }
 
+// Whether the stretches so far can't be completed at all.
+pub fn Search.is_stuck(self) -> Bool { @latest == @paths.size }
+
 // Returns the meanings of the stretches so far, or eight if there are more. No two have the same
 // terms, and each has the earliest shared terms that give them.
 pub fn Search.meanings(self) -> List<Meaning> {

@@ -83,7 +83,13 @@ pub fn Meaning.description(self) -> Text {
 }
 
 pub fn Meaning.interpretation(self) -> Interpretation {
-  preview = @stretches.map(stretch => stretch.preview()).join("; ")
+  var preview = ""
+  for at, stretch in @stretches {
+    if at > 0 and not stretch.shares_first { preview.add("; ") }
+    shown_already = if stretch.shares_first { stretch.written.head[0].size } else { 0 }
+    preview.add(stretch.preview()[shown_already..])
+  }
+
   Interpretation { description: @description(), length: @length(), preview }
 }
 

@@ -1,4 +1,4 @@
-// Splits a list into the terms on each side of its ellipsis.
+// Splits a list into the terms on each side of its ellipses.
 import unicode
 import ./error { Error }
 
@@ -8,6 +8,7 @@ const typeset_dots: List<Text> = [". .", "··", "· ·", "‥"]
 // A list that has no ellipsis is all head.
 pub data Written { head: List<Text>, tail: List<Text> }
 
+// The text is one part, and isn't a chain.
 pub fn Written.parse(text: Str) -> Written fails Error {
   // No term is lost, changed, added or moved.
   claim if succeeds { result.is_split_of(text) }
@@ -19,10 +20,6 @@ pub fn Written.parse(text: Str) -> Written fails Error {
     }
 
     return Written { head, tail: [] }
-  }
-
-  if cut_at_ellipsis(before) is not none or cut_at_ellipsis(after) is not none {
-    fail :several_ellipses
   }
 
   // A comma beside the ellipsis leaves a blank piece, which is no term.
@@ -40,6 +37,31 @@ pub fn Written.has_ellipsis(self) -> Bool { not @tail.is_empty() }
 pub fn Written.terms(self) -> List<Text> { @head + @tail }
 
 pub fn Written.size(self) -> Int { @head.size + @tail.size }
+
+// Whether a part has several ellipses.
+pub fn is_chain(text: Str) -> Bool {
+  (before, after) = cut_at_ellipsis(text) else return false
+  cut_at_ellipsis(before) is not none or cut_at_ellipsis(after) is not none
+}
+
+// Returns a part's terms before its first ellipsis, between each two, and after the last. It only
+// fails if one is empty.
+pub fn groups_of(text: Str) -> List<List<Text>> fails Error {
+  var sections: List<Str> = [text]
+  for mark in ellipses {
+    sections = sections.flat_map(section => section.split_text(mark))
+  }
+
+  var groups = List<List<Text>>()
+  for at, section in sections {
+    var pieces = pieces_of(section)
+    if at > 0 and pieces is ["", ..] { _ = pieces.remove(0) }
+    if at < sections.size - 1 and pieces is [.., ""] { _ = pieces.pop() }
+    groups.push(terms_of(pieces))
+  }
+
+  groups
+}
 
 // Each spelling is looked for as it is. If "…" became "..." first, "3.…6." would lose a point.
 fn cut_at_ellipsis(text: Str) -> (Str, Str)? {

@@ -24,7 +24,6 @@ test "a malformed list is refused" {
   expect Written.parse(each("1,,2", "1, 2,", ",", "1,, ..., 9", "1, ..., 9,")) fails :empty_term
   expect Written.parse(each("...", "..., 9", ", ..., 9")) fails :no_start
   expect Written.parse(each("1, 2, ...", "1, 2, ...,")) fails :no_end
-  expect Written.parse("1, ..., 5, …, 9") fails :several_ellipses
   expect Written.parse("1, 2, .., 9") fails :bad_ellipsis("..")
   expect Written.parse("1, 2, . . ., 9") fails :bad_ellipsis(". . .")
   expect Written.parse("1..9") fails :bad_ellipsis("1..9")
@@ -61,7 +60,16 @@ test "a term keeps a point that touches a one-character ellipsis" {
 
 test "a second ellipsis is noticed on either side, in any spelling" {
   text = "1, {each("...", "…", "⋯")}, 5, {each("...", "…", "⋯")}, 9"
-  expect Written.parse(text) fails :several_ellipses
+  expect is_chain(text) and groups_of(text) == [["1"], ["5"], ["9"]]
+  expect not is_chain(each("", "1, 2", "1, …, 5", "1.....5"))
+}
+
+test "a chain's ellipses need no commas, and no other comma may be spare" {
+  expect groups_of("1,2...5, 6.….8 ,9 ⋯, 12") == [["1", "2"], ["5", "6."], [".8", "9"], ["12"]]
+  expect groups_of(each("1......9", "1, ..., ..., 9")) == [["1"], [], ["9"]]
+  expect groups_of(
+    each(",1...5...9", "1,,...5...9", "1...,,5...9", "1...5,,...9", "1...5...9,")
+  ) fails :empty_term
 }
 
 table Sample | text: Str {
@@ -82,5 +90,7 @@ test "terms that are joined come apart again" (before: Samples, after: Samples) 
   comma = each(",", " ,\u{a0}\n")
   gap = each(", ..., ", ",...,", " ... ", "…", ",⋯", "\t⋯ , ")
   expect Written.parse(" {head.join(comma)}{gap}{tail.join(comma)} ") == Written { head, tail }
+  groups: List<List<Text>> = [head, tail, head]
+  expect groups_of(groups.map(group => group.join(comma)).join(gap)) == groups
   expect Written.parse(head.join(comma)) == Written { head, tail: [] }
 }

@@ -150,7 +150,7 @@ fn meanings_as(kind: Kind, head: [Text], tail: [Text]) -> List<Meaning> {
 }
 
 // Returns the different sequences that the simplest rules give, in any kind.
-fn meanings(head: [Text], tail: [Text], kinds: [Kind]) -> List<List<Text>> {
+pub fn meanings(head: [Text], tail: [Text], kinds: [Kind]) -> List<List<Text>> {
   all = kinds.flat_map(kind => meanings_as(kind, head, tail))
   var found = List<List<Text>>()
   for meaning in all {

@@ -1,8 +1,14 @@
 // A caller's own words, which start again after the last, such as the days of the week.
 import unicode
 
-pub type Cycle { pub readonly name: Text, pub readonly words: List<Text>, places: Map<Text, Size> }
-  where words.size > 0
+// `other_cases` has the words' other spellings, so that a stretch of other terms, of which a list
+// may have hundreds, needn't go through the words.
+pub type Cycle {
+  pub readonly name: Text,
+  pub readonly words: List<Text>,
+  places: Map<Text, Size>,
+  other_cases: Frozen<Set<Text>>,
+} where words.size > 0
   claim every word, place in @places { @words.get(place) == word }
   claim every word in @words { @places.has(word) }
 
@@ -23,13 +29,15 @@ pub fn Cycle.new(name: Str, words: [Text]) -> Cycle fails BadCycle {
   claim if succeeds { result.name == name and result.words == words }
 
   if words.is_empty() { fail :no_words }
-  var places = Map<Text, Size>()
+  var places = Map<Text, Size>(), other_cases = Set<Text>()
   for place, word in words {
     if places.has(word) { fail :repeated_word(word) }
     places[word] = place
+    other_cases.add(unicode.lower(word))
+    other_cases.add(unicode.upper(word))
   }
 
-  Cycle { name, words: copy words, places }
+  Cycle { name, words: copy words, places, other_cases: Frozen.of(other_cases) }
 }
 
 internal fn Cycle.place_of(self, word: Str) -> Size? {
@@ -44,6 +52,7 @@ internal fn Cycle.spelled_like(self, terms: [Text]) -> Cycle? {
   claim if result is some(spelled) { spelled.is_spelling_of(self) }
 
   if @has_all(terms) { return self }
+  if not terms.all(term => @other_cases.has(term)) { return none }
   for words in [@words.map(word => unicode.lower(word)), @words.map(word => unicode.upper(word))] {
     // If two words differ only in case, the terms have to keep it.
     respelled = Cycle(@name, words) catch _ { continue }

@@ -46,3 +46,9 @@ test "no label crashes it" (
   terms = [0, 1, Int(count)].map(at => label.replace("#", "{Int(first) + at * step}"))
   read_some("{terms[0]}, {terms[1]}, ..., {terms[2]}", 1 << 56)
 }
+
+test "no parts or chains crash it" (terms: List<(List<Piece>, u8)>, max_length: Size) {
+  separators: List<Text> = [",", "...", ",", "…", ",", ";"]
+  text = terms.map(((term, choice)) => spell(term.first_items(2)) + separators[choice % 6]).join("")
+  read_some("{text}9", max_length)
+}

@@ -1,0 +1,58 @@
+// Each of these would run out of time if choices were tried together, or terms were gone through.
+import ellipses { Cycle, parse }
+import ./helpers { lengths }
+
+// Counts from 10 by ones, with 200 ellipses that each span a trillion, and two choices between
+// them.
+fn long_chain() -> Text {
+  groups = List.filled_by(201, at => [10, 11, 12].map(n => "{at * 1_000_000_000_000 + n}"))
+  groups.map(group => group.join(", ")).join(", ..., ")
+}
+
+test "two choices of two billion terms are found to agree" {
+  text = "1, 2, ..., 1000000000, 1000000001, 1000000002, ..., 2000000000"
+  sequence = parse(text, 2_000_000_000)
+  expect sequence.size == 2_000_000_000 and sequence.get(1_999_999_998)?.text == "1999999999"
+}
+
+test "so are choices that read or pad the same terms differently" {
+  versions = ["100000000001", "100000000002", "999999999999", "1000000000000", "1000000000001"].map(
+    digits => "v1.{digits}"
+  )
+  text = "{versions[..2].join(", ")}, ..., {versions[2..].join(", ")}, ..., v1.2000000000000"
+  expect parse(text, 1 << 50).size == 1_900_000_000_000
+  expect parse("1, 2, ..., 1000000000, 1000000001.0, 1000000002, ..., 2e9", 1 << 50).size
+    == 2_000_000_000
+  expect parse("10, 11, ..., 1000000000, 01000000001, 1000000002, ..., 2e9", 1 << 50).size
+    == 1_999_999_991
+}
+
+test "choices that differ in one term of a trillion are ambiguous" {
+  text = "0.5, 0.500000000001, ..., 1.999999999999, 2, 2.000000000001, ..., 2.5"
+  expect lengths(text, each(0, 1 << 50)) == [2_000_000_000_001, 2_000_000_000_001]
+}
+
+test "any term of 200 long stretches is fetched by its position" {
+  sequence = parse(long_chain(), 1 << 50)
+  expect sequence.size == 200_000_000_000_003
+  for index in [0, 999_999_999_999, 1_000_000_000_000, 123_456_789_012_345, sequence.size - 1] {
+    expect sequence.get(index)?.text == "{index + 10}"
+  }
+}
+
+test "200 stretches are found to be ambiguous, in a few ways or in many" {
+  expect lengths("2, 4, ..., 16, 15, ..., {long_chain()}").size == 2
+  expect lengths("2, 4, ..., 16, 15, ..., ".repeat(100) + "2").size == 8
+  expect lengths("7, 7, 7, ..., ".repeat(200) + "7").size == 8
+}
+
+test "a large cycle doesn't slow the stretches that aren't in it" {
+  cycle = Cycle("names", List.filled_by(100_000, at => "Name {at}"))
+  expect parse(long_chain(), 1000, [cycle]) fails :too_long(_)
+}
+
+test "a whole length is reported even if it's too large for an Int" {
+  part = "1, ..., {Int.max_value()}"
+  expect parse("{part}; {part}; 0", 1 << 56) fails :too_long(it)
+    and "{it.length}" == "18446744073709551615"
+}

@@ -10,33 +10,34 @@ import ./written { Written }
 // An ambiguous list with parts or a chain shows no more interpretations than this.
 const max_meanings = 8
 
-// `paths` has all that were kept, and those from the index `latest` on take in every stretch so
-// far. Those are in the order of their ranks.
-pub type Search { paths: List<Path>, latest: Size }
+// `layers[n]` has the paths of n stretches that were kept, in the order of their ranks.
+pub type Search { pub readonly layers: List<List<Path>> } where layers.size > 0
 
-// The path at the index `before`, and then one more stretch, which ends at its choice number `end`.
-// The lower its rank, the earlier its shared terms come, from the left.
-data Path { before: Size, stretch: Frozen<Stretch>, end: Size, length: Integer, rank: Int }
+// The path at the index `before` in the layer before, and then one more stretch, which ends at its
+// choice number `end`. The lower its rank, the earlier its shared terms come, from the left.
+pub data Path { before: Size, stretch: Frozen<Stretch>, end: Size, length: Integer, rank: Int }
 
 pub fn Search.new() -> Search {
   nothing = Frozen.of(Stretch { written: Written { head: [], tail: [] }, fit: none })
   root = Path { before: 0, stretch: nothing, end: 0, length: Integer.from_int(0), rank: 0 }
-  Search { paths: [root], latest: 0 }
+  Search { layers: [[root]] }
 }
 
 // Adds a stretch that has `ends` choices of where to end. `between` returns its meanings, given
 // where the stretch before it ended and where it does.
 pub fn Search.add(edit self, ends: Size, between: pure fn(Size, Size) -> List<Frozen<Stretch>>) {
+  paths = @latest()
   var next = List<Path>()
   for end in 0..ends {
     var kept = List<Path>(), by_start = Map<Size, List<Frozen<Stretch>>>()
-    for before in @latest..@paths.size {
+    for before, path in paths {
       if kept.size == max_meanings { break }
-      path = @paths[before]
-      rank = @paths[@latest..].partition_point(other => other.rank < path.rank) * ends + end
+      rank = paths.partition_point(other => other.rank < path.rank) * ends + end
       for stretch in by_start.get_or_insert_by(path.end, () => between(path.end, end)) {
         longer = Path { before, stretch, end, length: path.length.add(stretch.added()), rank }
-        @keep_if_new(edit kept, longer)
+        if kept.size < max_meanings and not kept.any(other => @agree(other, longer)) {
+          kept.push(longer)
+        }
       }
     }
 
@@ -44,42 +45,43 @@ pub fn Search.add(edit self, ends: Size, between: pure fn(Size, Size) -> List<Fr
   }
 
   next.sort_by_int(path => path.rank)
-  @latest = @paths.size
-  @paths.append(next)
+  @layers.push(next)
 }
 
+fn Search.latest(self) -> [Path] { @layers[@layers.size - 1] }
+
 // Whether the stretches so far can't be completed at all.
-pub fn Search.is_stuck(self) -> Bool { @latest == @paths.size }
+pub fn Search.is_stuck(self) -> Bool { @latest().is_empty() }
 
 // Returns the meanings of the stretches so far, or eight if there are more. No two have the same
 // terms, and each has the earliest shared terms that give them.
 pub fn Search.meanings(self) -> List<Meaning> {
-  List.filled_by(@paths.size - @latest, at => @meaning(@latest + at))
+  List.filled_by(@latest().size, last => Meaning {
+    stretches: @trail(last).map(path => path.stretch),
+  })
 }
 
-fn Search.meaning(self, last: Size) -> Meaning {
-  var stretches = List<Frozen<Stretch>>(), at = last
-  while at > 0 {
-    stretches.push(@paths[at].stretch)
-    at = @paths[at].before
+// Returns the path in each layer after the first that leads to one of the latest.
+fn Search.trail(self, last: Size) -> List<Path> {
+  var backward = List<Path>(), at = last
+  for layer in reverse 1..@layers.size {
+    backward.push(@layers[layer][at])
+    at = @layers[layer][at].before
   }
 
-  Meaning { stretches: stretches.reversed() }
+  backward.reversed()
 }
 
-fn Search.keep_if_new(self, edit kept: List<Path>, take path: Path) {
-  if kept.size < max_meanings and not kept.any(other => @agree(other, path)) { kept.push(path) }
-}
-
-// Whether two paths to one written term have the same terms. It only looks back to where they
+// Whether two new paths to one written term have the same terms. It only looks back to where they
 // parted.
 fn Search.agree(self, a: Path, b: Path) -> Bool {
   if a.length != b.length { return false }
   var ours: List<Frozen<Stretch>> = [a.stretch], theirs: List<Frozen<Stretch>> = [b.stretch]
   var our_at = a.before, their_at = b.before
-  while our_at != their_at {
-    our_path = @paths[our_at]
-    their_path = @paths[their_at]
+  for paths in reverse @layers {
+    if our_at == their_at { break }
+    our_path = paths[our_at]
+    their_path = paths[their_at]
 
     // These were compared in their turn, and both were kept.
     if our_path.end == their_path.end and our_path.length == their_path.length { return false }

@@ -29,13 +29,29 @@ pub Term is Shown {
 // A list's terms. Each is worked out when it's asked for. `starts` has the index of the first term
 // that each stretch adds.
 pub type Sequence { meaning: Meaning, starts: List<Size>, pub readonly size: Size }
+  claim @meaning.has_starts(@starts) and @size == @meaning.start_of(@meaning.stretches.size)
 
 // Parses terms that are separated by commas, with ellipses among them. A semicolon begins a new
 // part, which is read as a list of its own.
 pub fn parse(text: Str, max_length: Size, cycles: [Cycle] = []) -> Sequence fails Error {
   claim if succeeds { result.size <= max_length }
 
+  // A list with one meaning is refused just if that's too long, and then with its whole length.
+  claim if meaning_of(text, cycles) returns whole {
+    length = whole.start_of(whole.stretches.size)
+    if length <= max_length {
+      succeeds
+    } else {
+      fails :too_long(it) and it.length.value() == length
+    }
+  }
+
   meaning = meaning_of(text, cycles)
+  prove every stretch in meaning.stretches { stretch.count() >= 0 } by {
+    unfold stretch.stands_alone(cycles)
+  }
+
+  prove meaning.start_of(meaning.stretches.size) >= -meaning.stretches.size
   size = size_within(meaning.length(), max_length)
   Sequence { starts: meaning.starts(), meaning, size }
 }
@@ -62,6 +78,8 @@ pub fn Sequence.get(self, index: Int) -> Term? {
 }
 
 fn Sequence.text_at(self, index: Size) -> Text {
+  claim if index < @size { @meaning.has_text(index, result) }
+
   at = @starts.partition_point(start => start <= index) - 1
   stretch = @meaning.stretches[at]
   stretch.term(Integer.from_int(index - @starts[at] + stretch.overlap()))

@@ -3,16 +3,78 @@
 import big { Integer }
 import ./core/candidate { Candidate, circle_of }
 import ./core/infer { all_fits, choose, fits_list, is_simplest }
+import ./core/parts { meaning_of, meanings_of_parts }
+import ./core/stretch { Meaning, Stretch }
 import ./core/reading { Reading, readings }
 import ./core/fit { Fit, is_found }
 import ./core/walk { is_even_but_for, pattern_is_no_slip, shows, values_of }
 import ./core/wording { describe }
-import ./core/written { Written }
+import ./core/written { Written, is_chain }
 import ./ellipses { Cycle, parse }
+
+// The sequence is the terms of the list's stretches in order, with each shared term once.
+pub proof fn gives_its_stretches(text: Str, max_length: Size, cycles: [Cycle], at: Size) {
+  claim if parse(text, max_length, cycles) returns sequence {
+    meaning_of(text, cycles) returns meaning
+      and sequence.size == meaning.start_of(meaning.stretches.size)
+      and (every stretch in meaning.stretches { stretch.stands_alone(cycles) })
+      and if sequence.get(at) returns some(term) { meaning.has_text(at, term.text) }
+  }
+}
+
+// A stretch has room for its written terms, and each of its terms stands for exactly its rule's
+// value.
+pub proof fn stretch_follows_its_rule(stretch: Stretch, cycles: [Cycle], at: Int, term: Text) {
+  require stretch.stands_alone(cycles)
+  claim stretch.count() >= stretch.written.head.size + stretch.written.tail.size
+  claim if stretch.fit is some(fit)
+      and all_fits(stretch.written, cycles) returns _
+      and stretch.has_text(at, term) {
+    fit.has_term(at, term)
+  }
+
+  unfold stretch.stands_alone(cycles)
+}
+
+// A list's stretches are just those that its parts have as lists of their own, in order.
+pub proof fn parts_keep_their_meanings(text: Str, cycles: [Cycle], at: Size) {
+  spec parts = text.split(';').list()
+  claim if text.has(';') and meaning_of(text, cycles) returns whole {
+    meanings_of_parts(parts, cycles) returns meanings
+      and identical(whole.stretches, meanings.flat_map(meaning => meaning.stretches))
+  }
+
+  claim if meanings_of_parts(parts, cycles) returns meanings
+      and at < parts.size
+      and meaning_of(parts[at], cycles) returns alone {
+    identical(meanings[at], alone)
+  }
+
+  prove if at < parts.size { not parts[at].has(';') }
+}
+
+// Whether the list has no semicolon and at most one ellipsis.
+fn is_single(text: Str) -> Bool { not text.has(';') and not is_chain(text) }
+
+// Such a list is one stretch.
+proof fn single_is_one_stretch(text: Str, max_length: Size, cycles: [Cycle], at: Size) {
+  claim if is_single(text) and parse(text, max_length, cycles) returns sequence {
+    meaning_of(text, cycles) returns meaning
+      and meaning.stretches is [stretch]
+      and Written.parse(text) returns list
+      and identical(stretch.written, list)
+      and identical(stretch.fit, chosen(text, cycles))
+      and stretch.stands_alone(cycles)
+      and sequence.size == stretch.count()
+      and if sequence.get(at) returns some(term) { stretch.has_text(at, term.text) }
+  }
+
+  gives_its_stretches(text, max_length, cycles, at)
+}
 
 // The sequence begins with the text's terms before the ellipsis, and ends with those after it.
 pub proof fn keeps_written_terms(text: Str, max_length: Size, cycles: [Cycle], at: Size) {
-  claim if parse(text, max_length, cycles) returns sequence {
+  claim if is_single(text) and parse(text, max_length, cycles) returns sequence {
     Written.parse(text) returns list
       and list.is_split_of(text)
       and sequence.size >= list.head.size + list.tail.size
@@ -24,8 +86,9 @@ pub proof fn keeps_written_terms(text: Str, max_length: Size, cycles: [Cycle], a
   }
 }
 
-// The fit that `parse` chooses for a list with an ellipsis.
+// The fit that `parse` chooses for a single list with an ellipsis.
 fn chosen(text: Str, cycles: [Cycle]) -> Fit? {
+  if not is_single(text) { return none }
   list = Written.parse(text) catch _ { return none }
   if not list.has_ellipsis() { return none }
   choose(list, all_fits(list, cycles)) catch _ { none }
@@ -39,7 +102,8 @@ pub proof fn terms_follow_the_rule(text: Str, max_length: Size, cycles: [Cycle],
     fit.has_term(at, term.text)
   }
 
-  claim if parse(text, max_length, cycles) succeeds
+  claim if is_single(text)
+      and parse(text, max_length, cycles) succeeds
       and Written.parse(text) returns list
       and list.has_ellipsis() {
     chosen(text, cycles) is not none
@@ -49,6 +113,14 @@ pub proof fn terms_follow_the_rule(text: Str, max_length: Size, cycles: [Cycle],
       and chosen(text, cycles) returns some(fit)
       and sequence.description() returns description {
     description == describe(fit.rule, fit.scale)
+  }
+
+  single_is_one_stretch(text, max_length, cycles, at)
+  if parse(text, max_length, cycles) returns sequence
+      and sequence.get(at) returns some(term)
+      and meaning_of(text, cycles) returns meaning
+      and meaning.stretches is [stretch] {
+    stretch_follows_its_rule(stretch, cycles, at, term.text)
   }
 }
 
@@ -87,7 +159,8 @@ pub proof fn follows_every_simplest_fit(
   fit: Fit,
   at: Size,
 ) {
-  claim if Written.parse(text) returns list
+  claim if is_single(text)
+      and Written.parse(text) returns list
       and list.has_ellipsis()
       and all_fits(list, cycles) returns fits
       and parse(text, max_length, cycles) returns sequence
@@ -98,6 +171,13 @@ pub proof fn follows_every_simplest_fit(
           and sequence.get(at) returns term {
             term?.text == fit.text(at) and fit.has_term(at, term?.text else "")
           }
+  }
+
+  single_is_one_stretch(text, max_length, cycles, at)
+  prove every index: Integer {
+    if index.value() == at { index == Integer.from_int(at) }
+  } by {
+    index.equals_by_value(Integer.from_int(at))
   }
 }
 
@@ -165,7 +245,8 @@ pub proof fn no_completion_is_missed(
   way: Reading,
   candidate: Candidate,
 ) {
-  claim if Written.parse(text) returns list
+  claim if is_single(text)
+      and Written.parse(text) returns list
       and list.has_ellipsis()
       and readings(list.terms(), cycles) returns ways
       and (any other in ways { identical(other, way) })
@@ -212,21 +293,32 @@ pub proof fn no_slip_is_a_pattern(text: Str, cycles: [Cycle], step: Int, slip: I
 
 // Once a fit is chosen, the list is refused exactly when that's longer than the limit.
 pub proof fn accepts_what_fits(text: Str, max_length: Size, cycles: [Cycle]) {
-  claim if Written.parse(text) returns list
+  claim if is_single(text)
+      and Written.parse(text) returns list
       and list.has_ellipsis()
       and all_fits(list, cycles) returns fits
       and choose(list, fits) returns fit {
-    if fit.length.value() <= max_length {
-      parse(text, max_length, cycles) succeeds
-    } else {
-      parse(text, max_length, cycles) fails :too_long(_)
-    }
+    (if parse(text, max_length, cycles) succeeds { fit.length.value() <= max_length })
+      and if parse(text, max_length, cycles) fails error {
+        error is :too_long(_) and fit.length.value() > max_length
+      }
+  }
+
+  if is_single(text)
+      and Written.parse(text) returns list
+      and list.has_ellipsis()
+      and all_fits(list, cycles) returns fits
+      and choose(list, fits) returns fit {
+    prove meaning_of(text, cycles) returns meaning
+      and meaning.stretches.size == 1
+      and meaning.start_of(1) == fit.length.value()
   }
 }
 
-// Only `choose` calls a list ambiguous, and its claims say that it has cause to, and what it shows.
+// Only `choose` calls a single list ambiguous, and its claims say that it has cause to, and what it
+// shows.
 pub proof fn only_rivals_are_ambiguous(text: Str, max_length: Size, cycles: [Cycle]) {
-  claim if parse(text, max_length, cycles) fails :ambiguous(ways) {
+  claim if is_single(text) and parse(text, max_length, cycles) fails :ambiguous(ways) {
     Written.parse(text) returns list
       and all_fits(list, cycles) returns fits
       and choose(list, fits) fails :ambiguous(shown)

@@ -3,12 +3,17 @@
 import big { Integer }
 import ./cycle { Cycle }
 import ./error { Error }
-import ./search { Search }
+import ./search { Path, Search }
 import ./stretch { Meaning, Stretch, completions }
 import ./written { Written, groups_of }
 
 // Returns the chain's one meaning, and fails if it has none or several.
 pub fn meaning_of_chain(text: Str, cycles: [Cycle]) -> Meaning fails Error {
+  claim succeeds or fails :bad_chain(_) or fails :ambiguous(_)
+  claim if succeeds {
+    groups_of(text) returns groups and is_chain_of(result, groups, cycles)
+  }
+
   groups = groups_of(text) catch _ { fail :bad_chain(:empty_term) }
   var search = Search()
   add_stretches(edit search, groups, cycles)
@@ -32,7 +37,17 @@ pub fn meaning_of_chain(text: Str, cycles: [Cycle]) -> Meaning fails Error {
 
 // Adds a stretch for each ellipsis between the groups, and fails at one that no choice gets past.
 pub fn add_stretches(edit search: Search, groups: [List<Text>], cycles: [Cycle]) fails Error {
+  spec was_new = (old search).layers is [[root]] and root.end == 0
+  claim succeeds or fails :bad_chain(_)
+  claim if succeeds and was_new and groups.size > 0 {
+    search.layers.size == groups.size and follows(search, groups, cycles)
+  }
+
   for ellipsis in 1..groups.size {
+    invariant if was_new {
+      search.layers.size == ellipsis and follows(search, groups, cycles)
+    }
+
     before = groups[ellipsis - 1]
     after = groups[ellipsis]
     is_last = ellipsis == groups.size - 1
@@ -54,4 +69,46 @@ fn has_digit(term: Str) -> Bool { term.bytes.any(byte => byte.is_digit()) }
 
 fn infers_nothing(stretch: Stretch) -> Bool {
   stretch.length() == Integer.from_int(stretch.written.size())
+}
+
+// Whether there's a stretch for each ellipsis, which begins with the term that the one before ends
+// with.
+pub spec fn is_chain_of(meaning: Meaning, groups: [List<Text>], cycles: [Cycle]) -> Bool {
+  meaning.stretches.size == groups.size - 1 and every at, stretch in meaning.stretches {
+    start = if at == 0 { 0 } else { meaning.stretches[at - 1].written.tail.size - 1 }
+    spans(stretch, groups, at, start) and stretch.stands_alone(cycles)
+  }
+}
+
+// Whether the stretch has the written terms of this group from `start` on, and the first of the
+// next group's. That's all of them just if it's the last stretch.
+spec fn spans(stretch: Stretch, groups: [List<Text>], at: Int, start: Int) -> Bool {
+  tail = stretch.written.tail
+  0 <= at < groups.size - 1
+    and 0 <= start < groups[at].size
+    and stretch.written.head == groups[at][start..]
+    and 0 < tail.size <= groups[at + 1].size
+    and tail == groups[at + 1][..tail.size]
+    and (tail.size == groups[at + 1].size) == (at + 2 == groups.size)
+    and stretch.shares_first == (at > 0)
+}
+
+// Whether each of the search's paths is the start of such a chain.
+spec fn follows(search: Search, groups: [List<Text>], cycles: [Cycle]) -> Bool {
+  (every root in search.layers[0] { root.end == 0 }) and every at in 1..search.layers.size {
+    every path in search.layers[at] { is_link(path, search.layers[at - 1], groups, at, cycles) }
+  }
+}
+
+spec fn is_link(
+  path: Path,
+  earlier: [Path],
+  groups: [List<Text>],
+  ellipsis: Int,
+  cycles: [Cycle],
+) -> Bool {
+  path.before < earlier.size
+    and spans(path.stretch, groups, ellipsis - 1, earlier[path.before].end)
+    and path.stretch.stands_alone(cycles)
+    and (ellipsis == groups.size - 1 or path.end == path.stretch.written.tail.size - 1)
 }

@@ -80,6 +80,7 @@ pub fn simplest_of(fits: [Fit]) -> List<Fit> {
 // Returns the fits of every rule in every reading, and fails if there are none.
 pub fn all_fits(list: Written, cycles: [Cycle]) -> List<Fit> fails Error {
   claim never fails :ambiguous(_)
+  claim never fails :too_long(_)
   claim if fails :no_step { list.head.size + list.tail.size == 2 }
   claim if succeeds { not result.is_empty() }
   claim if succeeds {

@@ -12,12 +12,55 @@ import ./written { Written, groups_of, is_chain }
 
 // Returns the list's one meaning, and fails if it has none or several.
 pub fn meaning_of(text: Str, cycles: [Cycle]) -> Meaning fails Error {
-  if not text.has(';') { return meaning_of_part(text, cycles) }
+  claim never fails :too_long(_)
+  claim if succeeds {
+    every stretch in result.stretches { stretch.stands_alone(cycles) }
+  }
 
-  parts = text.split(';').list()
-  var stretches = List<Frozen<Stretch>>(), is_ambiguous = false
+  if not text.has(';') { return meaning_of_part(text, cycles) }
+  meanings = meanings_of_parts(text.split(';').list(), cycles)
+  Meaning { stretches: meanings.flat_map(meaning => meaning.stretches) }
+}
+
+// Returns each part's one meaning.
+pub fn meanings_of_parts(parts: [Str], cycles: [Cycle]) -> List<Meaning> fails Error {
+  // No part changes what another means, or whether it's accepted.
+  claim succeeds == every part in parts {
+    not is_blank(part) and meaning_of_part(part, cycles) succeeds
+  }
+
+  claim if succeeds {
+    result.size == parts.size and every at, part in parts {
+      meaning_of_part(part, cycles) returns alone and identical(result[at], alone)
+    }
+  }
+
+  claim succeeds or fails :ambiguous(_) or fails :bad_part(_, _)
+  claim if fails :ambiguous(_) {
+    every part in parts { has_meaning(part, cycles) }
+  }
+
+  claim if fails :bad_part(number, reason) {
+    1 <= number <= parts.size
+      and (every part in parts[..number - 1] { has_meaning(part, cycles) })
+      and reason is not :ambiguous(_)
+      and if is_blank(parts[number - 1]) {
+        reason is :empty_term
+      } else {
+        meaning_of_part(parts[number - 1], cycles) fails alone and identical(alone, reason)
+      }
+  }
+
+  var meanings = List<Meaning>(), is_ambiguous = false
   for at, part in parts {
-    if unicode.trim(part).is_empty() { fail :bad_part(at + 1, :empty_term) }
+    invariant every done in parts[..at] { has_meaning(done, cycles) }
+    invariant is_ambiguous == any done in parts[..at] { meaning_of_part(done, cycles) fails _ }
+    invariant is_ambiguous
+      or (meanings.size == at and every done, meaning in meanings {
+        meaning_of_part(parts[done], cycles) returns alone and identical(meaning, alone)
+      })
+
+    if is_blank(part) { fail :bad_part(at + 1, :empty_term) }
     meaning = meaning_of_part(part, cycles) catch reason {
       if reason is not :ambiguous(_) { fail :bad_part(at + 1, reason) }
 
@@ -26,17 +69,24 @@ pub fn meaning_of(text: Str, cycles: [Cycle]) -> Meaning fails Error {
       continue
     }
 
-    stretches.append(meaning.stretches)
+    meanings.push(meaning)
   }
 
   if is_ambiguous {
     fail :ambiguous(all_meanings(parts, cycles).map(meaning => meaning.interpretation()))
   }
 
-  Meaning { stretches }
+  meanings
 }
 
-fn meaning_of_part(text: Str, cycles: [Cycle]) -> Meaning fails Error {
+fn is_blank(part: Str) -> Bool { unicode.trim(part).is_empty() }
+
+pub fn meaning_of_part(text: Str, cycles: [Cycle]) -> Meaning fails Error {
+  claim never fails :too_long(_)
+  claim if succeeds {
+    every stretch in result.stretches { stretch.stands_alone(cycles) }
+  }
+
   if is_chain(text) { return meaning_of_chain(text, cycles) }
   list = Written.parse(text)
   fit: Fit? = if list.has_ellipsis() { choose(list, all_fits(list, cycles)) } else { none }
@@ -57,4 +107,11 @@ fn add_part(edit search: Search, text: Str, cycles: [Cycle]) fails Error {
   if is_chain(text) { return add_stretches(edit search, groups_of(text), cycles) }
   list = Written.parse(text)
   search.add(1, (_, _) => completions(list, cycles, shares_first: false))
+}
+
+// Whether the part has a meaning, or several.
+spec fn has_meaning(part: Str, cycles: [Cycle]) -> Bool {
+  not is_blank(part)
+    and (meaning_of_part(part, cycles) succeeds
+      or meaning_of_part(part, cycles) fails :ambiguous(_))
 }

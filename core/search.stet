@@ -26,14 +26,27 @@ pub fn Search.new() -> Search {
 // Adds a stretch that has `ends` choices of where to end. `between` returns its meanings, given
 // where the stretch before it ended and where it does.
 pub fn Search.add(edit self, ends: Size, between: pure fn(Size, Size) -> List<Frozen<Stretch>>) {
+  claim @layers.size == old @layers.size + 1
+  claim every at, layer in old @layers { identical(@layers[at], layer) }
+  claim every path in @latest() {
+    path.end < ends and path.goes_on((old self).latest(), between)
+  }
+
   paths = @latest()
   var next = List<Path>()
   for end in 0..ends {
+    invariant every it in next { it.end < ends and it.goes_on(paths, between) }
+
     var kept = List<Path>(), by_start = Map<Size, List<Frozen<Stretch>>>()
     for before, path in paths {
+      invariant every it in kept { it.end < ends and it.goes_on(paths, between) }
+      invariant every start, stretches in by_start { identical(stretches, between(start, end)) }
+
       if kept.size == max_meanings { break }
       rank = paths.partition_point(other => other.rank < path.rank) * ends + end
       for stretch in by_start.get_or_insert_by(path.end, () => between(path.end, end)) {
+        invariant every it in kept { it.end < ends and it.goes_on(paths, between) }
+
         longer = Path { before, stretch, end, length: path.length.add(stretch.added()), rank }
         if kept.size < max_meanings and not kept.any(other => @agree(other, longer)) {
           kept.push(longer)
@@ -56,6 +69,12 @@ pub fn Search.is_stuck(self) -> Bool { @latest().is_empty() }
 // Returns the meanings of the stretches so far, or eight if there are more. No two have the same
 // terms, and each has the earliest shared terms that give them.
 pub fn Search.meanings(self) -> List<Meaning> {
+  claim every meaning in result {
+    any trail: List<Path> {
+      @has_trail(trail) and identical(meaning.stretches, trail.map(path => path.stretch))
+    }
+  }
+
   List.filled_by(@latest().size, last => Meaning {
     stretches: @trail(last).map(path => path.stretch),
   })
@@ -63,8 +82,17 @@ pub fn Search.meanings(self) -> List<Meaning> {
 
 // Returns the path in each layer after the first that leads to one of the latest.
 fn Search.trail(self, last: Size) -> List<Path> {
+  claim @has_trail(result)
+
   var backward = List<Path>(), at = last
   for layer in reverse 1..@layers.size {
+    invariant backward.size == @layers.size - layer
+    invariant if backward.size > 0 { at == backward[backward.size - 1].before } else { at == last }
+    invariant every back, path in backward {
+      index = if back == 0 { last } else { backward[back - 1].before }
+      identical(@layers[@layers.size - 1 - back].get(index), some(path))
+    }
+
     backward.push(@layers[layer][at])
     at = @layers[layer][at].before
   }
@@ -92,4 +120,22 @@ fn Search.agree(self, a: Path, b: Path) -> Bool {
   }
 
   Meaning { stretches: ours.reversed() }.agrees_with(Meaning { stretches: theirs.reversed() })
+}
+
+// Whether it's one of these paths, and then a stretch that `between` gives from there.
+pub spec fn Path.goes_on(
+  self,
+  paths: [Path],
+  between: pure fn(Size, Size) -> List<Frozen<Stretch>>,
+) -> Bool {
+  @before < paths.size
+    and any stretch in between(paths[@before].end, @end) { identical(stretch, @stretch) }
+}
+
+// Whether it has a path from each layer after the first, and each goes on from the one before.
+pub spec fn Search.has_trail(self, trail: [Path]) -> Bool {
+  trail.size == @layers.size - 1 and every at, path in trail {
+    (any other in @layers[at + 1] { identical(other, path) })
+      and (at == 0 or identical(@layers[at].get(path.before), some(trail[at - 1])))
+  }
 }

@@ -3,7 +3,7 @@ import big { Integer }
 import ./cycle { Cycle }
 import ./error { Interpretation }
 import ./fit { Fit }
-import ./infer { all_fits, distinct, interpretation, simplest_of }
+import ./infer { all_fits, distinct, interpretation, is_simplest, same_terms, simplest_of }
 import ./run { Run, runs_agree }
 import ./wording { describe }
 import ./written { Written }
@@ -17,6 +17,22 @@ pub data Meaning { stretches: List<Frozen<Stretch>> }
 
 // Returns each meaning that the terms have as a list of their own, or nothing if they have none.
 pub fn completions(list: Written, cycles: [Cycle], shares_first: Bool) -> List<Frozen<Stretch>> {
+  claim every stretch in result {
+    stretch.written == list
+      and stretch.shares_first == shares_first
+      and stretch.stands_alone(cycles)
+  }
+
+  claim if list.has_ellipsis() and all_fits(list, cycles) returns fits {
+    every fit in fits {
+      if is_simplest(fit, fits) {
+        any stretch in result {
+          stretch.fit is some(kept) and (identical(kept, fit) or same_terms(list, kept, fit))
+        }
+      }
+    }
+  }
+
   if not list.has_ellipsis() {
     return [Frozen.of(Stretch { written: list, fit: none, shares_first })]
   }
@@ -37,6 +53,8 @@ pub fn Stretch.added(self) -> Integer { @length().sub_int(@overlap()) }
 
 // A written term keeps its spelling.
 pub fn Stretch.term(self, index: Integer) -> Text {
+  claim if 0 <= index.value() < @count() { @has_text(index.value(), result) }
+
   Written { head, tail } = @written
   if index.to_int() is some(at) and at < head.size { return head[at] }
   fit = @fit else panic("only an ellipsis leaves terms unwritten")
@@ -61,17 +79,31 @@ fn Stretch.preview(self) -> Text {
 }
 
 pub fn Meaning.length(self) -> Integer {
+  claim result.value() == @start_of(@stretches.size)
+
   var length = Integer.from_int(0)
-  for stretch in @stretches { length = length.add(stretch.added()) }
+  for at, stretch in @stretches {
+    invariant length.value() == @start_of(at)
+
+    length = length.add(stretch.added())
+  }
+
   length
 }
 
 // Returns the index in the sequence of the first term that each stretch adds.
 pub fn Meaning.starts(self) -> List<Size> {
+  claim @has_starts(result)
+
   var starts = List<Size>(), start = 0
-  for stretch in @stretches {
+  for at, stretch in @stretches {
+    invariant starts.size == at and start == @start_of(at)
+    invariant every done in 0..at { starts[done] == @start_of(done) and starts[done] <= start }
+    invariant starts.is_sorted()
+
     starts.push(start)
-    start += stretch.added().to_int() else panic("the length was within a limit")
+    added: Size = stretch.added().to_int() else panic("the length was within a limit")
+    start += added
   }
 
   starts
@@ -141,4 +173,50 @@ fn Cursor.run(self) -> Run {
 fn Cursor.skip(edit self, count: Integer) {
   @index = @index.add(count)
   if @index == @rest[0].length() { self = Cursor(@rest[1..]) }
+}
+
+pub spec fn Stretch.count(self) -> Int {
+  if @fit is some(fit) { fit.length.value() } else { @written.head.size + @written.tail.size }
+}
+
+// Whether it's one of the meanings that its written terms have as a list of their own.
+pub spec fn Stretch.stands_alone(self, cycles: [Cycle]) -> Bool {
+  opaque
+
+  fit = @fit else return @written.tail.is_empty()
+  not @written.tail.is_empty()
+    and fit.length.value() >= @written.head.size + @written.tail.size
+    and all_fits(@written, cycles) returns fits
+    and is_simplest(fit, fits)
+    and any other in fits { identical(other, fit) }
+}
+
+// Whether the text is the written term at this index, or else the one that the fit infers there.
+pub spec fn Stretch.has_text(self, index: Int, text: Text) -> Bool {
+  tail_start = @count() - @written.tail.size
+  if not 0 <= index < @count() { return false }
+  if index < @written.head.size { return text == @written.head[index] }
+  if index >= tail_start { return text == @written.tail[index - tail_start] }
+  @fit is some(fit) and any at: Integer { at.value() == index and fit.term_at(at) == text }
+}
+
+// How many terms the stretches before this one give.
+pub spec fn Meaning.start_of(self, at: Int) -> Int {
+  require 0 <= at <= @stretches.size
+
+  @stretches[..at].sum(stretch => stretch.count() - Int(stretch.shares_first))
+}
+
+pub spec fn Meaning.has_starts(self, starts: [Size]) -> Bool {
+  starts.size == @stretches.size
+    and starts.is_sorted()
+    and every at, start in starts { start == @start_of(at) }
+}
+
+// Whether the text is that of the term at this index, in the stretch that gives it.
+pub spec fn Meaning.has_text(self, index: Int, text: Text) -> Bool {
+  any at, stretch in @stretches {
+    index >= @start_of(at)
+      and stretch.has_text(index - @start_of(at) + Int(stretch.shares_first), text)
+  }
 }

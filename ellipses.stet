@@ -47,11 +47,9 @@ pub fn parse(text: Str, max_length: Size, cycles: [Cycle] = []) -> Sequence fail
   }
 
   meaning = meaning_of(text, cycles)
-  prove every stretch in meaning.stretches { stretch.count() >= 0 } by {
-    unfold stretch.stands_alone(cycles)
-  }
 
-  prove meaning.start_of(meaning.stretches.size) >= -meaning.stretches.size
+  // So a length that doesn't fit in an Int is too large, and not too small.
+  prove every stretch in meaning.stretches { stretch.count() >= 0 }
   size = size_within(meaning.length(), max_length)
   Sequence { starts: meaning.starts(), meaning, size }
 }

@@ -32,8 +32,6 @@ pub proof fn stretch_follows_its_rule(stretch: Stretch, cycles: [Cycle], at: Int
       and stretch.has_text(at, term) {
     fit.has_term(at, term)
   }
-
-  unfold stretch.stands_alone(cycles)
 }
 
 // A list's stretches are just those that its parts have as lists of their own, in order.
@@ -49,8 +47,6 @@ pub proof fn parts_keep_their_meanings(text: Str, cycles: [Cycle], at: Size) {
       and meaning_of(parts[at], cycles) returns alone {
     identical(meanings[at], alone)
   }
-
-  prove if at < parts.size { not parts[at].has(';') }
 }
 
 // Whether the list has no semicolon and at most one ellipsis.
@@ -68,8 +64,6 @@ proof fn single_is_one_stretch(text: Str, max_length: Size, cycles: [Cycle], at:
       and sequence.size == stretch.count()
       and if sequence.get(at) returns some(term) { stretch.has_text(at, term.text) }
   }
-
-  gives_its_stretches(text, max_length, cycles, at)
 }
 
 // The sequence begins with the text's terms before the ellipsis, and ends with those after it.
@@ -302,16 +296,6 @@ pub proof fn accepts_what_fits(text: Str, max_length: Size, cycles: [Cycle]) {
       and if parse(text, max_length, cycles) fails error {
         error is :too_long(_) and fit.length.value() > max_length
       }
-  }
-
-  if is_single(text)
-      and Written.parse(text) returns list
-      and list.has_ellipsis()
-      and all_fits(list, cycles) returns fits
-      and choose(list, fits) returns fit {
-    prove meaning_of(text, cycles) returns meaning
-      and meaning.stretches.size == 1
-      and meaning.start_of(1) == fit.length.value()
   }
 }
 

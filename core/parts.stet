@@ -53,8 +53,6 @@ pub fn meanings_of_parts(parts: [Str], cycles: [Cycle]) -> List<Meaning> fails E
 
   var meanings = List<Meaning>(), is_ambiguous = false
   for at, part in parts {
-    invariant every done in parts[..at] { has_meaning(done, cycles) }
-    invariant is_ambiguous == any done in parts[..at] { meaning_of_part(done, cycles) fails _ }
     invariant is_ambiguous
       or (meanings.size == at and every done, meaning in meanings {
         meaning_of_part(parts[done], cycles) returns alone and identical(meaning, alone)

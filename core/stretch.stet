@@ -99,7 +99,6 @@ pub fn Meaning.starts(self) -> List<Size> {
   for at, stretch in @stretches {
     invariant starts.size == at and start == @start_of(at)
     invariant every done in 0..at { starts[done] == @start_of(done) and starts[done] <= start }
-    invariant starts.is_sorted()
 
     starts.push(start)
     added: Size = stretch.added().to_int() else panic("the length was within a limit")

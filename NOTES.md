@@ -8,7 +8,7 @@ None.
 2. The terms in between follow the described rule exactly. Nothing is rounded, however long the list.
 3. If two equally simple rules fit my list and give different terms, I'm shown both and given neither.
 4. I never get more terms than my limit, and my limit never decides what a list means.
-5. If one simplest rule fits my list within my limit, I get its sequence.
+5. If my list has one ellipsis, and one simplest rule fits it within my limit, I get its sequence.
 6. A long sequence costs nothing until I read it, and no text crashes the parser.
 7. If I drop or mistype one term of an evenly stepped list, it never passes as a pattern, in the
    reading in which it was even.
@@ -22,8 +22,8 @@ None.
 ## Other rules
 - An ellipsis is `...`, `…` or `⋯`, and the commas beside it are optional.
   In a longer run of dots, the first three are the ellipsis.
-- An ellipsis may stand for nothing, so `1, 2, ..., 3` is accepted, and `1, 2, ..., 4` is ambiguous,
-  since doubling fits it too.
+- Outside a chain, an ellipsis may stand for nothing, so `1, 2, ..., 3` is accepted, and `1, 2, ..., 4`
+  is ambiguous, since doubling fits it too.
 - A comma always separates terms, so `1,000` is two of them. Spaces around a term are dropped.
 - A list with no ellipsis is taken as written, within the limit, and a blank one has no terms. It's
   refused if a term has what looks like a mistyped ellipsis: `‥`, or two points or two middle dots (`·`

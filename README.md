@@ -1,7 +1,8 @@
 # ellipses
 
 A Stet package that parses lists like `1, 2, 4, ..., 1024` or `Mon, Wed, ..., Sun`. It infers the
-step from the written terms, and refuses a list that could continue in two ways.
+step from the written terms, and refuses a list that could continue in two ways. A list may have several
+stretches, as in `0; 1, 2, 4, ..., 64; inf` or `1, 2, ..., 10, 20, ..., 100`.
 
 Add it to your project with `stet add PATH/TO/THIS/FOLDER local/ellipses`, and then:
 
@@ -42,6 +43,8 @@ demo/main.stet expands the lists that you give it, and `stet build demo/main.ste
 | `img08.png, ..., img11.png` | img08.png, img09.png, img10.png, img11.png |
 | `Sat, ..., Tue` | Sat, Sun, Mon, Tue, if you pass that cycle |
 | `1, 5, auto` | 1, 5, auto |
+| `0; 1, 2, 4, ..., 16; inf` | 0, 1, 2, 4, 8, 16, inf |
+| `1, 2, ..., 5, 10, ..., 25` | 1, 2, 3, 4, 5, 10, 15, 20, 25 |
 
 - The rules are a constant step, a constant ratio and a repeating pattern of steps. The first two are
   equally simple, and a pattern is less so. Only numbers and labels have ratios.
@@ -60,13 +63,51 @@ demo/main.stet expands the lists that you give it, and `stet build demo/main.ste
 - A cycle stops the first time that it gets to the endpoint. The alphabet doesn't wrap.
 - Two terms often fit both a step and a ratio, as in `1, 10, ..., 1000`. Write a third to settle it.
 
-Parsing takes microseconds for a few written terms, whatever the sequence's length, plus time for each
-word of your cycles (40 ms for 100,000). Contrived text can take far longer, at least the square of
-its size (2 KB took 3 s, and 4 KB took 8 s), so give text from strangers a limit on size and on time.
+### Parts and chains
+
+- A semicolon always separates **parts**. Each is read as a list of its own, and the sequence is their
+  terms in order, repeats included.
+- A part with several ellipses is a **chain**, with a stretch for each. Neighboring stretches share one
+  written term, which may be any between their ellipses but the last. Each stretch means what it would
+  alone, and if the results differ, the chain is ambiguous: `1, 2, ..., 10, 20, ..., 80` may go on by
+  tens or double.
+- A jump, as from room 112 to 201, needs a semicolon. To keep one from passing as a step, a chain needs a
+  digit in every term, and two terms before its first ellipsis and between each two. None of its
+  ellipses may stand for nothing. **The text can't always tell:** `1, 2, ..., 12, 14, ..., 20` goes on by
+  twos. To skip just 13, write `1, ..., 12; 14, ..., 20`.
+- The first of several parts that has no meaning gives `:bad_part(number, reason)`, and a chain with none
+  gives `:bad_chain(reason)`. After those come `:ambiguous`, with up to eight interpretations, and then
+  `:too_long`. Both are about the whole list.
+- A description covers each stretch, as in `from 1 to 10, add 1 each time; from 10 to 100, add 10 each
+  time`.
+
+### Cost
+
+Parsing takes microseconds for a few written terms, whatever the sequence's length, and 200 stretches
+take from 3 to 200 ms with up to five terms between their ellipses, ambiguous or not. Every pair of
+neighboring shared terms is tried, so with ten terms that could all be shared, they take 0.4 to 1.5 s.
+A cycle takes time for each of its words, once when it's made and again for each stretch that's read in
+it. Contrived text can take far longer, at least the square of its size (2 KB took 3 s, and 4 KB took
+8 s), so give text from strangers a limit on size and on time.
 
 ## What's proved
 
 These hold for every call that returns. proved.stet joins them up, from `parse` to the terms.
+
+Of any list:
+- **The limit holds.** A sequence never has more than `max_length` terms. Once a list is found to have
+  one meaning, it's refused only if that's longer, and with its whole length. A list that's refused as
+  ambiguous is so at every limit, with the same interpretations.
+- **A sequence is its stretches' terms,** in order, with a shared term once. Each stretch follows one
+  of the simplest fits that its written terms have as a list of their own, keeps those terms as they're
+  written, and has exactly its rule's value at every position.
+- **A semicolon changes no meaning.** A list with parts has one meaning just if none is blank and each
+  has one alone, and then its stretches are theirs, in order. A refusal for a part names the first that
+  has no meaning, with the reason that it would get alone.
+- **A chain loses no written term.** It has a stretch for each ellipsis, and each begins with the term
+  that the one before ends with, which is never the last between their ellipses.
+
+Of a list with no semicolon and at most one ellipsis:
 - **Written terms are kept.** A sequence begins with the terms that the text has before its ellipsis,
   and ends with those after it. Splitting at commas loses, adds, moves and changes none, apart from
   the spaces around them.
@@ -85,12 +126,11 @@ These hold for every call that returns. proved.stet joins them up, from `parse` 
 - **An ambiguous list shows the simplest fits that were found, and nothing else.** One may stand
   for others with the same terms. Each has its true length, and a preview with the written terms and
   the first three that it infers, or as many as it has.
-- **The limit holds.** A sequence never has more than `max_length` terms. Once a rule is chosen, the
-  list is refused only if it's longer than that. An ambiguous list is refused as ambiguous, with the
-  same interpretations, whatever the limit.
 
 ### Where the proofs stop
 
+- A chain's sequence is proved to be one way to complete it. That there's no other is only tested, and
+  so are splitting a chain's text into terms, and the reasons for refusing one.
 - Terms with two readings, such as versions, can have a slip in one and show a full pattern in the
   other. That pattern counts.
 - A description is proved to be made from the rule that the terms follow, but not to word it rightly.
@@ -109,6 +149,9 @@ These hold for every call that returns. proved.stet joins them up, from `parse` 
 - **Against a slow model,** on every short list from a few terms and on generated longer ones: numbers,
   labels with and without decimals, letters and cycles, and lists that can be read in several ways (two
   cycles, a cycle and the alphabet or numbers, a fraction and a counter).
+- **Parts and chains, against a model** that writes out every choice of shared terms: which chains are
+  accepted, refused or ambiguous, which choice is described, and the interpretations that are shown.
+- That comparing two long stretches by a few of their terms gives what comparing all of them would.
 - That `lr=` before decimals that rise or fall between 0 and 1 changes no value and no refusal.
 - Which labels are refused for being in another base.
 - That a letter, a bracket, a symbol or a space before a label's number is read alike in any script.

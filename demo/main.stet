@@ -10,6 +10,8 @@ const samples: List<Text> = [
   "A, C, ..., K",
   "img08.png, ..., img11.png",
   "Mon, Wed, ..., Sun",
+  "0; 1, 2, 4, ..., 64; inf",
+  "1, 2, ..., 10, 20, ..., 100",
   "2, 4, ..., 64",
   "0, 0.3, 0.6, ..., 1",
 ]

@@ -2,14 +2,15 @@
 // here for its proofs, and the package's users can't import it.
 import big { Integer }
 import ./core/candidate { Candidate, circle_of }
+import ./core/chain { is_chain_of }
 import ./core/infer { all_fits, choose, fits_list, is_simplest }
-import ./core/parts { meaning_of, meanings_of_parts }
+import ./core/parts { meaning_of, meaning_of_part, meanings_of_parts }
 import ./core/stretch { Meaning, Stretch }
 import ./core/reading { Reading, readings }
 import ./core/fit { Fit, is_found }
 import ./core/walk { is_even_but_for, pattern_is_no_slip, shows, values_of }
 import ./core/wording { describe }
-import ./core/written { Written, is_chain }
+import ./core/written { Written, groups_of, is_chain }
 import ./ellipses { Cycle, parse }
 
 // The sequence is the terms of the list's stretches in order, with each shared term once.
@@ -46,6 +47,25 @@ pub proof fn parts_keep_their_meanings(text: Str, cycles: [Cycle], at: Size) {
       and at < parts.size
       and meaning_of(parts[at], cycles) returns alone {
     identical(meanings[at], alone)
+  }
+}
+
+// Unless it's too long, a list is refused as `meanings_of_parts` claims, or else as its one part
+// is.
+pub proof fn refusals_are_passed_on(text: Str, max_length: Size, cycles: [Cycle]) {
+  claim if parse(text, max_length, cycles) fails error and error is not :too_long(_) {
+    if text.has(';') {
+      meanings_of_parts(text.split(';').list(), cycles) fails reason and identical(reason, error)
+    } else {
+      meaning_of_part(text, cycles) fails reason and identical(reason, error)
+    }
+  }
+}
+
+// A chain's stretches take in all of its written terms, and each two neighbors share one.
+pub proof fn chain_keeps_written_terms(text: Str, cycles: [Cycle]) {
+  claim if not text.has(';') and is_chain(text) and meaning_of(text, cycles) returns meaning {
+    groups_of(text) returns groups and is_chain_of(meaning, groups, cycles)
   }
 }
 

@@ -18,7 +18,7 @@ pub fn meaning_of_chain(text: Str, cycles: [Cycle]) -> Meaning fails Error {
   var search = Search()
   add_stretches(edit search, groups, cycles)
 
-  // This refusal, the next and the last keep a jump from passing as a step.
+  // Each `bad_chain` from here on keeps a jump from passing as a step.
   for group in groups {
     if group.first_where(term => not has_digit(term)) is some(term) {
       fail :bad_chain(:no_digit(term))

@@ -1,13 +1,16 @@
 # Notes
 
 ## Open questions
-None.
+- Should a caller be able to pick an interpretation that's longer than the limit it was parsed with?
+  The ticket that added picking says "any interpretation", but rule 4 outranks that. So it's still
+  shown, and asking for its sequence is refused as too long.
 
 ## Rules that must always hold
 1. Every term that I wrote is in the sequence, in order, and the last one ends it.
 2. The terms in between follow the described rule exactly. Nothing is rounded, however long the list.
-3. If two equally simple rules fit my list and give different terms, I'm shown both and given neither.
-4. I never get more terms than my limit, and my limit never decides what a list means.
+3. If two equally simple rules fit my list and give different terms, I'm shown both, and given neither
+   until I pick one.
+4. I never get more terms than my limit, even by picking, and my limit never decides what a list means.
 5. If my list has one ellipsis, and one simplest rule fits it within my limit, I get its sequence.
 6. A long sequence costs nothing until I read it, and no text crashes the parser.
 7. If I drop or mistype one term of an evenly stepped list, it never passes as a pattern, in the
@@ -15,9 +18,12 @@ None.
 8. If my plain decimals lie between 0 and 1, and only rise or only fall, putting `lr=` before each
    doesn't change which values I get, or whether I'm refused.
 9. Putting a semicolon between two lists that aren't blank never changes what either means.
-10. If my chain can be completed in two ways, I'm given neither, whatever my limit.
+10. If my chain can be completed in two ways, I'm given neither until I pick one, whatever my limit.
 11. However many stretches I write, I never get more terms than my limit, and long ones cost nothing
     until I read them.
+12. The sequence that I get from an interpretation is the one that it showed me, with the same length,
+    the same description and the terms of its preview.
+13. Until I pick, an ambiguous list gives me no sequence.
 
 ## Other rules
 - An ellipsis is `...`, `…` or `⋯`, and the commas beside it are optional.
@@ -92,3 +98,11 @@ None.
 - With parts or a chain, a description has `from FIRST to LAST, RULE` for each ellipsis and `the terms as
   written` for each part with none, joined by `; `. Of choices that give the same terms, it's of the one
   whose shared terms come earliest, from the left. So is an interpretation's.
+
+### Picking an interpretation
+- An interpretation gives its sequence without the text or the cycles, at any time and as often as it's
+  asked. Asking one changes nothing about the others.
+- It keeps the limit that its list was parsed with, and a longer one is refused as too long when it's
+  asked. That's the only refusal, so in a chain that I pick, an ellipsis may stand for nothing.
+- Two interpretations are equal if they show the same description, length and preview, whatever their
+  limits.

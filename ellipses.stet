@@ -9,13 +9,12 @@ import ./core/cycle
 import ./core/error
 import ./core/number { Numeral }
 import ./core/parts { meaning_of }
-import ./core/stretch { Meaning }
+import ./core/stretch { Ambiguous, Meaning }
 
 pub type BadChain = error.BadChain
 pub type BadCycle = cycle.BadCycle
 pub type Cycle = cycle.Cycle
 pub type Error = error.Error
-pub type Interpretation = error.Interpretation
 pub type TooLong = error.TooLong
 pub type Number = number.Number
 
@@ -30,6 +29,21 @@ pub Term is Shown {
 // that each stretch adds.
 pub type Sequence { meaning: Meaning, starts: List<Size>, pub readonly size: Size }
   claim @meaning.has_starts(@starts) and @size == @meaning.start_of(@meaning.stretches.size)
+
+// One way to continue an ambiguous list. Its preview is the list with a few more terms written out.
+pub data Interpretation { description: Text, length: Integer, preview: Text }
+
+pub Interpretation is Shown {
+  fn text(self) -> Text { "{@preview} ({@description}: {@length} terms)" }
+}
+
+fn interpretation_of(meaning: Meaning) -> Interpretation {
+  Interpretation {
+    description: meaning.description(),
+    length: meaning.length(),
+    preview: meaning.preview(),
+  }
+}
 
 // Parses terms that are separated by commas, with ellipses among them. A semicolon begins a new
 // part, which is read as a list of its own.
@@ -46,7 +60,9 @@ pub fn parse(text: Str, max_length: Size, cycles: [Cycle] = []) -> Sequence fail
     }
   }
 
-  meaning = meaning_of(text, cycles)
+  meaning = meaning_of(text, cycles) catch Ambiguous { meanings } {
+    fail :ambiguous(meanings.map(it => interpretation_of(it)))
+  }
 
   // So a length that doesn't fit in an Int is too large, and not too small.
   prove every stretch in meaning.stretches { stretch.count() >= 0 }

@@ -5,13 +5,13 @@ import ./core/candidate { Candidate, circle_of }
 import ./core/chain { is_chain_of }
 import ./core/infer { all_fits, choose, fits_list, is_simplest }
 import ./core/parts { meaning_of, meaning_of_part, meanings_of_parts }
-import ./core/stretch { Meaning, Stretch }
+import ./core/stretch { Ambiguous, Meaning, Stretch }
 import ./core/reading { Reading, readings }
 import ./core/fit { Fit, is_found }
 import ./core/walk { is_even_but_for, pattern_is_no_slip, shows, values_of }
 import ./core/wording { describe }
 import ./core/written { Written, groups_of, is_chain }
-import ./ellipses { Cycle, parse }
+import ./ellipses { Cycle, Error, Interpretation, parse }
 
 // The sequence is the terms of the list's stretches in order, with each shared term once.
 pub proof fn gives_its_stretches(text: Str, max_length: Size, cycles: [Cycle], at: Size) {
@@ -53,12 +53,32 @@ pub proof fn parts_keep_their_meanings(text: Str, cycles: [Cycle], at: Size) {
 // Unless it's too long, a list is refused as `meanings_of_parts` claims, or else as its one part
 // is.
 pub proof fn refusals_are_passed_on(text: Str, max_length: Size, cycles: [Cycle]) {
-  claim if parse(text, max_length, cycles) fails error and error is not :too_long(_) {
+  claim if parse(text, max_length, cycles) fails error
+      and error is not :too_long(_) | :ambiguous(_) {
     if text.has(';') {
-      meanings_of_parts(text.split(';').list(), cycles) fails reason and identical(reason, error)
+      meanings_of_parts(text.split(';').list(), cycles) fails Error(reason)
+        and identical(reason, error)
     } else {
-      meaning_of_part(text, cycles) fails reason and identical(reason, error)
+      meaning_of_part(text, cycles) fails Error(reason) and identical(reason, error)
     }
+  }
+
+  claim if parse(text, max_length, cycles) fails :ambiguous(ways) {
+    if text.has(';') {
+      meanings_of_parts(text.split(';').list(), cycles) fails Ambiguous { meanings }
+        and are_shown(meanings, ways)
+    } else {
+      meaning_of_part(text, cycles) fails Ambiguous { meanings } and are_shown(meanings, ways)
+    }
+  }
+}
+
+// Whether the interpretations show just these meanings, in order.
+spec fn are_shown(meanings: [Meaning], ways: [Interpretation]) -> Bool {
+  ways.size == meanings.size and every at, way in ways {
+    way.length.value() == meanings[at].start_of(meanings[at].stretches.size)
+      and (if meanings[at].description() returns it { way.description == it })
+      and if meanings[at].preview() returns it { way.preview == it }
   }
 }
 
@@ -325,8 +345,8 @@ pub proof fn only_rivals_are_ambiguous(text: Str, max_length: Size, cycles: [Cyc
   claim if is_single(text) and parse(text, max_length, cycles) fails :ambiguous(ways) {
     Written.parse(text) returns list
       and all_fits(list, cycles) returns fits
-      and choose(list, fits) fails :ambiguous(shown)
-      and shown == ways
+      and choose(list, fits) fails Ambiguous { meanings }
+      and are_shown(meanings, ways)
   }
 }
 

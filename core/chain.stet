@@ -4,12 +4,12 @@ import big { Integer }
 import ./cycle { Cycle }
 import ./error { Error }
 import ./search { Path, Search }
-import ./stretch { Meaning, Stretch, completions }
+import ./stretch { Ambiguous, Meaning, Stretch, completions }
 import ./written { Written, groups_of }
 
 // Returns the chain's one meaning, and fails if it has none or several.
-pub fn meaning_of_chain(text: Str, cycles: [Cycle]) -> Meaning fails Error {
-  claim succeeds or fails :bad_chain(_) or fails :ambiguous(_)
+pub fn meaning_of_chain(text: Str, cycles: [Cycle]) -> Meaning fails Error | Ambiguous {
+  claim succeeds or fails :bad_chain(_) or fails Ambiguous(_)
   claim if succeeds {
     groups_of(text) returns groups and is_chain_of(result, groups, cycles)
   }
@@ -27,7 +27,7 @@ pub fn meaning_of_chain(text: Str, cycles: [Cycle]) -> Meaning fails Error {
 
   if groups[0].size < 2 { fail :bad_chain(:short_start) }
   meanings = search.meanings()
-  [only] = meanings else fail :ambiguous(meanings.map(meaning => meaning.interpretation()))
+  [only] = meanings else fail Ambiguous { meanings }
   if only.stretches.find_where(stretch => infers_nothing(stretch)) is some(at) {
     fail :bad_chain(:empty_ellipsis(at + 1))
   }

@@ -1,5 +1,6 @@
 // The reasons for refusing a list.
 import big { Integer }
+import ../ellipses { Interpretation }
 
 pub type Error =
   | empty_term
@@ -49,13 +50,6 @@ pub BadChain is Shown {
       :empty_ellipsis(number) => "ellipsis {number} stands for nothing, and may hide a jump"
     }
   }
-}
-
-// One way to continue an ambiguous list. Its preview is the list with a few more terms written out.
-pub data Interpretation { description: Text, length: Integer, preview: Text }
-
-pub Interpretation is Shown {
-  fn text(self) -> Text { "{@preview} ({@description}: {@length} terms)" }
 }
 
 pub data TooLong { length: Integer, max_length: Size }

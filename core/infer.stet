@@ -3,11 +3,12 @@
 import big { Integer }
 import ./candidate { Candidate, circle_of }
 import ./cycle { Cycle }
-import ./error { Error, Interpretation }
+import ./error { Error }
 import ./fit { Fit, fits_of, is_found, is_written_out, makes, rules_for }
 import ./label { find_labels, is_in_other_base }
 import ./ratio { gcd_is_right }
 import ./reading { Reading, readings }
+import ./stretch { Ambiguous, Meaning }
 import ./wording { describe }
 import ./written { Written }
 
@@ -15,9 +16,8 @@ import ./written { Written }
 const preview_size = 3
 
 // Returns the simplest fit, if all that are as simple give the same terms.
-pub fn choose(list: Written, fits: [Fit]) -> Fit fails Error {
+pub fn choose(list: Written, fits: [Fit]) -> Fit fails Ambiguous {
   require not fits.is_empty()
-  claim succeeds or fails :ambiguous(_)
   claim if succeeds {
     is_simplest(result, fits) and any fit in fits { identical(fit, result) }
   }
@@ -39,16 +39,16 @@ pub fn choose(list: Written, fits: [Fit]) -> Fit fails Error {
     }
   }
 
-  // Each of the simplest fits is shown, truly, and nothing else is.
-  claim if fails :ambiguous(ways) {
-    every way in ways {
-      any fit in fits { is_simplest(fit, fits) and pictures(way, list, fit) }
+  // Each of the simplest fits is offered, and nothing else is.
+  claim if fails Ambiguous { meanings } {
+    every meaning in meanings {
+      any fit in fits { is_simplest(fit, fits) and meaning.is_just(list, fit) }
     }
   }
 
-  claim if fails :ambiguous(ways) {
+  claim if fails Ambiguous { meanings } {
     every fit in fits {
-      if is_simplest(fit, fits) { is_pictured(ways, list, fit) }
+      if is_simplest(fit, fits) { is_offered(meanings, list, fit) }
     }
   }
 
@@ -67,7 +67,7 @@ pub fn choose(list: Written, fits: [Fit]) -> Fit fails Error {
     is_simplest(other, fits) and any fit in fits { identical(other, fit) }
   }
 
-  fail :ambiguous(interpretations(list, simplest))
+  fail Ambiguous { meanings: meanings_of(list, simplest) }
 }
 
 pub fn simplest_of(fits: [Fit]) -> List<Fit> {
@@ -194,15 +194,15 @@ fn gap_end(list: Written, fit: Fit, most: Size) -> Int {
   if end.compare(Integer.from_int(most)) < 0 { end.to_int() else never } else { most }
 }
 
-// Fits that agree are shown once.
-fn interpretations(list: Written, fits: [Fit]) -> List<Interpretation> {
-  claim every way in result {
-    any fit in fits { pictures(way, list, fit) }
+// Fits that agree are offered once.
+fn meanings_of(list: Written, fits: [Fit]) -> List<Meaning> {
+  claim every meaning in result {
+    any fit in fits { meaning.is_just(list, fit) }
   }
 
-  claim every fit in fits { is_pictured(result, list, fit) }
+  claim every fit in fits { is_offered(result, list, fit) }
 
-  distinct(list, fits).map(fit => interpretation(list, fit))
+  distinct(list, fits).map(fit => Meaning.of(list, fit))
 }
 
 // Returns the first of each set of fits that agree.
@@ -223,7 +223,7 @@ pub fn distinct(list: Written, fits: [Fit]) -> List<Fit> {
   firsts
 }
 
-pub fn interpretation(list: Written, fit: Fit) -> Interpretation {
+pub fn preview_of(list: Written, fit: Fit) -> Text {
   claim pictures(result, list, fit)
 
   var shown = copy list.head
@@ -238,11 +238,7 @@ pub fn interpretation(list: Written, fit: Fit) -> Interpretation {
   proof fit.length.equals_by_value(size)
   if fit.length != size { shown.push("...") }
   terms = shown + list.tail
-  Interpretation {
-    description: describe(fit.rule, fit.scale),
-    length: fit.length,
-    preview: terms.join(", "),
-  }
+  terms.join(", ")
 }
 
 // Whether the fit passes through the written terms' values, in one of the ways to read them, and
@@ -286,17 +282,13 @@ pub spec fn shares_terms(list: Written, a: Fit, b: Fit) -> Bool {
   }
 }
 
-// Whether the interpretation has the fit's length, its rule's description and a true preview.
-pub spec fn pictures(way: Interpretation, list: Written, fit: Fit) -> Bool {
+// Whether the text is a true preview of the fit.
+pub spec fn pictures(preview: Text, list: Written, fit: Fit) -> Bool {
   opaque
 
-  way.length.value() == fit.length.value()
-    and (if describe(fit.rule, fit.scale) returns description { way.description == description })
-    and if fit.length.value() >= list.head.size + list.tail.size {
-      any terms: List<Text> {
-        way.preview == terms.join(", ") and previews(terms, list, fit)
-      }
-    }
+  if fit.length.value() >= list.head.size + list.tail.size {
+    any terms: List<Text> { preview == terms.join(", ") and previews(terms, list, fit) }
+  }
 }
 
 // A preview has the written terms, and between them the fit's next three, or all that there are. It
@@ -312,13 +304,13 @@ spec fn previews(terms: [Text], list: Written, fit: Fit) -> Bool {
     and terms[terms.size - list.tail.size..] == list.tail
 }
 
-// Whether one of the interpretations is of this fit, or of one that has the same terms.
-spec fn is_pictured(ways: [Interpretation], list: Written, fit: Fit) -> Bool {
+// Whether one of the meanings is that of this fit, or of one that has the same terms.
+spec fn is_offered(meanings: [Meaning], list: Written, fit: Fit) -> Bool {
   opaque
 
-  any way in ways {
+  any meaning in meanings {
     any other: Fit {
-      pictures(way, list, other) and (identical(other, fit) or same_terms(list, other, fit))
+      meaning.is_just(list, other) and (identical(other, fit) or same_terms(list, other, fit))
     }
   }
 }

@@ -7,11 +7,12 @@ import ./error { Error }
 import ./fit { Fit }
 import ./infer { all_fits, choose }
 import ./search { Search }
-import ./stretch { Meaning, Stretch, completions }
+import ./stretch { Ambiguous, Meaning, completions }
 import ./written { Written, groups_of, is_chain }
 
 // Returns the list's one meaning, and fails if it has none or several.
-pub fn meaning_of(text: Str, cycles: [Cycle]) -> Meaning fails Error {
+pub fn meaning_of(text: Str, cycles: [Cycle]) -> Meaning fails Error | Ambiguous {
+  claim never fails :ambiguous(_)
   claim never fails :too_long(_)
   claim if succeeds {
     every stretch in result.stretches { stretch.stands_alone(cycles) }
@@ -23,7 +24,7 @@ pub fn meaning_of(text: Str, cycles: [Cycle]) -> Meaning fails Error {
 }
 
 // Returns each part's one meaning.
-pub fn meanings_of_parts(parts: [Str], cycles: [Cycle]) -> List<Meaning> fails Error {
+pub fn meanings_of_parts(parts: [Str], cycles: [Cycle]) -> List<Meaning> fails Error | Ambiguous {
   // No part changes what another means, or whether it's accepted.
   claim succeeds == every part in parts {
     not is_blank(part) and meaning_of_part(part, cycles) succeeds
@@ -35,8 +36,8 @@ pub fn meanings_of_parts(parts: [Str], cycles: [Cycle]) -> List<Meaning> fails E
     }
   }
 
-  claim succeeds or fails :ambiguous(_) or fails :bad_part(_, _)
-  claim if fails :ambiguous(_) {
+  claim succeeds or fails Ambiguous(_) or fails :bad_part(_, _)
+  claim if fails Ambiguous(_) {
     every part in parts { has_meaning(part, cycles) }
   }
 
@@ -47,7 +48,7 @@ pub fn meanings_of_parts(parts: [Str], cycles: [Cycle]) -> List<Meaning> fails E
       and if is_blank(parts[number - 1]) {
         reason is :empty_term
       } else {
-        meaning_of_part(parts[number - 1], cycles) fails alone and identical(alone, reason)
+        meaning_of_part(parts[number - 1], cycles) fails Error(alone) and identical(alone, reason)
       }
   }
 
@@ -59,8 +60,8 @@ pub fn meanings_of_parts(parts: [Str], cycles: [Cycle]) -> List<Meaning> fails E
       })
 
     if is_blank(part) { fail :bad_part(at + 1, :empty_term) }
-    meaning = meaning_of_part(part, cycles) catch reason {
-      if reason is not :ambiguous(_) { fail :bad_part(at + 1, reason) }
+    meaning = meaning_of_part(part, cycles) catch failure {
+      if failure is Error(reason) { fail :bad_part(at + 1, reason) }
 
       // A later part with no meaning is reported first.
       is_ambiguous = true
@@ -70,16 +71,14 @@ pub fn meanings_of_parts(parts: [Str], cycles: [Cycle]) -> List<Meaning> fails E
     meanings.push(meaning)
   }
 
-  if is_ambiguous {
-    fail :ambiguous(all_meanings(parts, cycles).map(meaning => meaning.interpretation()))
-  }
-
+  if is_ambiguous { fail Ambiguous { meanings: all_meanings(parts, cycles) } }
   meanings
 }
 
 fn is_blank(part: Str) -> Bool { unicode.trim(part).is_empty() }
 
-pub fn meaning_of_part(text: Str, cycles: [Cycle]) -> Meaning fails Error {
+pub fn meaning_of_part(text: Str, cycles: [Cycle]) -> Meaning fails Error | Ambiguous {
+  claim never fails :ambiguous(_)
   claim never fails :too_long(_)
   claim if succeeds {
     every stretch in result.stretches { stretch.stands_alone(cycles) }
@@ -88,7 +87,7 @@ pub fn meaning_of_part(text: Str, cycles: [Cycle]) -> Meaning fails Error {
   if is_chain(text) { return meaning_of_chain(text, cycles) }
   list = Written.parse(text)
   fit: Fit? = if list.has_ellipsis() { choose(list, all_fits(list, cycles)) } else { none }
-  Meaning { stretches: [Frozen.of(Stretch { written: list, fit })] }
+  Meaning.of(list, fit)
 }
 
 // The parts are searched together, since a term that one leaves out may be made up by the next.
@@ -110,6 +109,5 @@ fn add_part(edit search: Search, text: Str, cycles: [Cycle]) fails Error {
 // Whether the part has a meaning, or several.
 spec fn has_meaning(part: Str, cycles: [Cycle]) -> Bool {
   not is_blank(part)
-    and (meaning_of_part(part, cycles) succeeds
-      or meaning_of_part(part, cycles) fails :ambiguous(_))
+    and (meaning_of_part(part, cycles) succeeds or meaning_of_part(part, cycles) fails Ambiguous(_))
 }

@@ -1,9 +1,8 @@
 // What a list means, as a row of stretches that each follow one rule.
 import big { Integer }
 import ./cycle { Cycle }
-import ./error { Interpretation }
 import ./fit { Fit }
-import ./infer { all_fits, distinct, interpretation, is_simplest, same_terms, simplest_of }
+import ./infer { all_fits, distinct, is_simplest, preview_of, same_terms, simplest_of }
 import ./run { Run, runs_agree }
 import ./wording { describe }
 import ./written { Written }
@@ -14,6 +13,14 @@ pub data Stretch { written: Written, fit: Fit?, shares_first: Bool = false }
 
 // One way to complete a whole list.
 pub data Meaning { stretches: List<Frozen<Stretch>> }
+
+// The failure of a list that has several meanings. `parse` shows them as interpretations.
+pub data Ambiguous { meanings: List<Meaning> }
+
+// The meaning of a list that's one stretch.
+pub fn Meaning.of(take written: Written, take fit: Fit?) -> Meaning {
+  Meaning { stretches: [Frozen.of(Stretch { written, fit })] }
+}
 
 // Returns each meaning that the terms have as a list of their own, or nothing if they have none.
 pub fn completions(list: Written, cycles: [Cycle], shares_first: Bool) -> List<Frozen<Stretch>> {
@@ -75,7 +82,7 @@ fn Stretch.describe_with_ends(self) -> Text {
 }
 
 fn Stretch.preview(self) -> Text {
-  if @fit is some(fit) { interpretation(@written, fit).preview } else { @written.head.join(", ") }
+  if @fit is some(fit) { preview_of(@written, fit) } else { @written.head.join(", ") }
 }
 
 pub fn Meaning.length(self) -> Integer {
@@ -113,7 +120,7 @@ pub fn Meaning.description(self) -> Text {
   @stretches.map(stretch => stretch.describe_with_ends()).join("; ")
 }
 
-pub fn Meaning.interpretation(self) -> Interpretation {
+pub fn Meaning.preview(self) -> Text {
   var preview = ""
   for at, stretch in @stretches {
     if at > 0 and not stretch.shares_first { preview.add("; ") }
@@ -121,7 +128,7 @@ pub fn Meaning.interpretation(self) -> Interpretation {
     preview.add(stretch.preview()[shown_already..])
   }
 
-  Interpretation { description: @description(), length: @length(), preview }
+  preview
 }
 
 // Whether two meanings have the same terms, wherever their stretches begin and end.
@@ -197,6 +204,14 @@ pub spec fn Stretch.has_text(self, index: Int, text: Text) -> Bool {
   if index < @written.head.size { return text == @written.head[index] }
   if index >= tail_start { return text == @written.tail[index - tail_start] }
   @fit is some(fit) and any at: Integer { at.value() == index and fit.term_at(at) == text }
+}
+
+// Whether it's one stretch, in which the fit completes the list.
+pub spec fn Meaning.is_just(self, list: Written, fit: Fit) -> Bool {
+  @stretches is [only]
+    and identical(only.written, list)
+    and identical(only.fit, some(fit))
+    and not only.shares_first
 }
 
 // How many terms the stretches before this one give.

@@ -104,5 +104,5 @@
   asked. Asking one changes nothing about the others.
 - It keeps the limit that its list was parsed with, and a longer one is refused as too long when it's
   asked. That's the only refusal, so in a chain that I pick, an ellipsis may stand for nothing.
-- Two interpretations are equal if they show the same description, length and preview, whatever their
-  limits.
+- A list has equal interpretations (`==`) at every limit. Two that look alike but give different terms
+  aren't equal.

@@ -30,21 +30,6 @@ pub Term is Shown {
 pub type Sequence { meaning: Meaning, starts: List<Size>, pub readonly size: Size }
   claim @meaning.has_starts(@starts) and @size == @meaning.start_of(@meaning.stretches.size)
 
-// One way to continue an ambiguous list. Its preview is the list with a few more terms written out.
-pub data Interpretation { description: Text, length: Integer, preview: Text }
-
-pub Interpretation is Shown {
-  fn text(self) -> Text { "{@preview} ({@description}: {@length} terms)" }
-}
-
-fn interpretation_of(meaning: Meaning) -> Interpretation {
-  Interpretation {
-    description: meaning.description(),
-    length: meaning.length(),
-    preview: meaning.preview(),
-  }
-}
-
 // Parses terms that are separated by commas, with ellipses among them. A semicolon begins a new
 // part, which is read as a list of its own.
 pub fn parse(text: Str, max_length: Size, cycles: [Cycle] = []) -> Sequence fails Error {
@@ -61,9 +46,13 @@ pub fn parse(text: Str, max_length: Size, cycles: [Cycle] = []) -> Sequence fail
   }
 
   meaning = meaning_of(text, cycles) catch Ambiguous { meanings } {
-    fail :ambiguous(meanings.map(it => interpretation_of(it)))
+    fail :ambiguous(meanings.map(it => interpretation_of(it, max_length)))
   }
 
+  sequence_of(meaning, max_length)
+}
+
+fn sequence_of(take meaning: Meaning, max_length: Size) -> Sequence fails Error {
   // So a length that doesn't fit in an Int is too large, and not too small.
   prove every stretch in meaning.stretches { stretch.count() >= 0 }
   size = size_within(meaning.length(), max_length)
@@ -121,3 +110,35 @@ pub Terms is Iterator {
     term
   }
 }
+
+// One way to continue an ambiguous list. Its preview is the list with a few more terms written out.
+pub type Interpretation {
+  pub readonly description: Text,
+  pub readonly length: Integer,
+  pub readonly preview: Text,
+  meaning: Meaning,
+  max_length: Size,
+}
+
+pub Interpretation is Shown {
+  fn text(self) -> Text { "{@preview} ({@description}: {@length} terms)" }
+}
+
+// The limit doesn't count, so a list has equal interpretations at every limit.
+Interpretation is Equal {
+  fn equals(self, other: Interpretation) -> Bool { @meaning == other.meaning }
+}
+
+fn interpretation_of(take meaning: Meaning, max_length: Size) -> Interpretation {
+  Interpretation {
+    description: meaning.description(),
+    length: meaning.length(),
+    preview: meaning.preview(),
+    meaning,
+    max_length,
+  }
+}
+
+// Picks this interpretation. It fails with `:too_long` if that has more terms than the `max_length`
+// that its list was parsed with.
+pub fn Interpretation.sequence(self) -> Sequence fails Error { sequence_of(@meaning, @max_length) }

@@ -1,7 +1,7 @@
 // A slow model of parts and chains, which writes out every result of every choice of shared terms.
 import ellipses { BadChain, Cycle, parse }
 import ./descriptions { leads_through }
-import ./model { Amount, Kind, meanings }
+import ./model { Amount, Kind, gives, meanings }
 
 // A part's terms before its first ellipsis, between each two, and after the last.
 type Groups = List<List<Text>>
@@ -127,6 +127,7 @@ fn check(parts: [Groups], kinds: [Kind]) {
         outcome => way.length.to_int() == terms_of(outcome).size
           and way.preview == preview_of(outcome)
           and describes(way.description, outcome, cycles)
+          and gives(way, terms_of(outcome))
       )
       _ = unshown.remove(at else panic("{text} can't be {way}"))
     }

@@ -46,6 +46,15 @@ test "200 stretches are found to be ambiguous, in a few ways or in many" {
   expect lengths("7, 7, 7, ..., ".repeat(200) + "7").size == 8
 }
 
+test "any of their interpretations is picked at once" {
+  expect parse("2, 4, ..., 16, 15, ..., {long_chain()}", 1 << 50) fails :ambiguous(ways)
+    and ways.all(way => {
+      sequence = way.sequence()
+      sequence.size == way.length.to_int()
+        and sequence.get(sequence.size - 4)?.text == "200000000000009"
+    })
+}
+
 test "a large cycle doesn't slow the stretches that aren't in it" {
   cycle = Cycle("names", List.filled_by(100_000, at => "Name {at}"))
   expect parse(long_chain(), 1000, [cycle]) fails :too_long(_)

@@ -173,7 +173,16 @@ fn shows(way: Interpretation, terms: [Text], head: [Text], tail: [Text], cycles:
     and leads_through(way.description, terms, cycles)
 }
 
-// Expects the parser to give the model's one meaning, or to show each of several.
+// Whether picking an interpretation gives these terms, with the length and description it showed.
+pub fn gives(way: Interpretation, terms: [Text]) -> Bool {
+  sequence = way.sequence()
+  sequence.size == way.length.to_int()
+    and sequence.description() == way.description
+    and sequence.terms().map(term => term.text) == terms
+}
+
+// Expects the parser to give the model's one meaning, or to show each of several and let it be
+// picked.
 pub fn check(head: [Text], tail: [Text], kinds: [Kind]) {
   text = "{head.join(", ")}, ..., {tail.join(", ")}"
   cycles = kinds.filter_map(kind => if kind is :word(cycle) { cycle } else { none })
@@ -202,8 +211,15 @@ pub fn check(head: [Text], tail: [Text], kinds: [Kind]) {
       expect leads_through(sequence.description(), only, cycles)
       expect parse(text, only.size - 1, cycles) fails :too_long(_)
     }
-    else => expect parse(text, 0, cycles) fails :ambiguous(ways)
-      and ways.size == expected.size
-      and expected.all(terms => ways.any(way => shows(way, terms, head, tail, cycles)))
+    else => {
+      expect parse(text, 0, cycles) fails :ambiguous(ways)
+        and ways.size == expected.size
+        and expected.all(terms => ways.any(way => shows(way, terms, head, tail, cycles)))
+        and ways.all(way => way.sequence() fails :too_long(_))
+      expect parse(text, horizon, cycles) fails :ambiguous(ways)
+        and expected.all(
+          terms => ways.any(way => shows(way, terms, head, tail, cycles) and gives(way, terms))
+        )
+    }
   }
 }

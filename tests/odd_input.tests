@@ -1,4 +1,4 @@
-import ellipses { Cycle, parse }
+import ellipses { Cycle, Sequence, parse }
 
 table Piece | text: Str {
   zero      | "0"
@@ -16,13 +16,26 @@ table Piece | text: Str {
 
 fn spell(pieces: [Piece]) -> Text { pieces.map(piece => piece.text).join("") }
 
-// Reads the ends of the sequence, if there is one, and its description or else its refusal.
+// Reads the ends of the sequence, or else the refusal and any sequences that can be picked from it.
 fn read_some(text: Str, max_length: Size) {
   sequence = parse(text, max_length, [Cycle("mixed", ["a", "1", "é", "e", "0"])]) catch error {
     expect not "{error}".is_empty()
+    :ambiguous(ways) = error else return
+    for way in ways {
+      if way.length.to_int() is some(size) and size <= max_length {
+        read_ends(way.sequence(), max_length)
+      } else {
+        expect way.sequence() fails :too_long(_)
+      }
+    }
+
     return
   }
 
+  read_ends(sequence, max_length)
+}
+
+fn read_ends(sequence: Sequence, max_length: Size) {
   expect sequence.size <= max_length and not sequence.description().is_empty()
   for at in 0..min(sequence.size, 20) {
     expect sequence.get(at) is not none and sequence.get(sequence.size - 1 - at) is not none

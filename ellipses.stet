@@ -45,6 +45,13 @@ pub fn parse(text: Str, max_length: Size, cycles: [Cycle] = []) -> Sequence fail
     }
   }
 
+  // One with several gives no sequence, and has an interpretation for each.
+  claim if meaning_of(text, cycles) fails Ambiguous { meanings } {
+    fails :ambiguous(ways)
+      and ways.size == meanings.size
+      and every at, way in ways { way.offers(meanings[at], max_length) }
+  }
+
   meaning = meaning_of(text, cycles) catch Ambiguous { meanings } {
     fail :ambiguous(meanings.map(it => interpretation_of(it, max_length)))
   }
@@ -54,7 +61,8 @@ pub fn parse(text: Str, max_length: Size, cycles: [Cycle] = []) -> Sequence fail
 
 fn sequence_of(take meaning: Meaning, max_length: Size) -> Sequence fails Error {
   // So a length that doesn't fit in an Int is too large, and not too small.
-  prove every stretch in meaning.stretches { stretch.count() >= 0 }
+  proved require meaning.has_counts()
+
   size = size_within(meaning.length(), max_length)
   Sequence { starts: meaning.starts(), meaning, size }
 }
@@ -119,6 +127,9 @@ pub type Interpretation {
   meaning: Meaning,
   max_length: Size,
 }
+  claim @meaning.has_counts() and @length.value() == @meaning.start_of(@meaning.stretches.size)
+  claim @description == @meaning.description()
+  claim @preview == @meaning.preview() and @meaning.has_preview(@preview)
 
 pub Interpretation is Shown {
   fn text(self) -> Text { "{@preview} ({@description}: {@length} terms)" }
@@ -130,6 +141,8 @@ Interpretation is Equal {
 }
 
 fn interpretation_of(take meaning: Meaning, max_length: Size) -> Interpretation {
+  proved require meaning.has_counts()
+
   Interpretation {
     description: meaning.description(),
     length: meaning.length(),
@@ -141,4 +154,17 @@ fn interpretation_of(take meaning: Meaning, max_length: Size) -> Interpretation 
 
 // Picks this interpretation. It fails with `:too_long` if that has more terms than the `max_length`
 // that its list was parsed with.
-pub fn Interpretation.sequence(self) -> Sequence fails Error { sequence_of(@meaning, @max_length) }
+pub fn Interpretation.sequence(self) -> Sequence fails Error {
+  claim if @length.value() <= @max_length {
+    succeeds and result.size == @length.value() and result.description() == @description
+  } else {
+    fails :too_long(it) and it.length.value() == @length.value() and it.max_length == @max_length
+  }
+
+  sequence_of(@meaning, @max_length)
+}
+
+// Whether picking it gives this meaning, under this limit.
+internal spec fn Interpretation.offers(self, meaning: Meaning, max_length: Size) -> Bool {
+  identical(@meaning, meaning) and @max_length == max_length
+}

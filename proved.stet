@@ -3,7 +3,7 @@
 import big { Integer }
 import ./core/candidate { Candidate, circle_of }
 import ./core/chain { is_chain_of }
-import ./core/infer { all_fits, choose, fits_list, is_simplest }
+import ./core/infer { all_fits, choose, fits_list, is_simplest, pictures, previews }
 import ./core/parts { meaning_of, meaning_of_part, meanings_of_parts }
 import ./core/stretch { Ambiguous, Meaning, Stretch }
 import ./core/reading { Reading, readings }
@@ -11,7 +11,7 @@ import ./core/fit { Fit, is_found }
 import ./core/walk { is_even_but_for, pattern_is_no_slip, shows, values_of }
 import ./core/wording { describe }
 import ./core/written { Written, groups_of, is_chain }
-import ./ellipses { Cycle, Error, Interpretation, parse }
+import ./ellipses { Cycle, Error, Interpretation, Sequence, parse }
 
 // The sequence is the terms of the list's stretches in order, with each shared term once.
 pub proof fn gives_its_stretches(text: Str, max_length: Size, cycles: [Cycle], at: Size) {
@@ -86,6 +86,13 @@ spec fn are_shown(meanings: [Meaning], ways: [Interpretation]) -> Bool {
 pub proof fn chain_keeps_written_terms(text: Str, cycles: [Cycle]) {
   claim if not text.has(';') and is_chain(text) and meaning_of(text, cycles) returns meaning {
     groups_of(text) returns groups and is_chain_of(meaning, groups, cycles)
+  }
+
+  claim if not text.has(';')
+      and is_chain(text)
+      and meaning_of(text, cycles) fails Ambiguous { meanings } {
+    groups_of(text) returns groups
+      and every meaning in meanings { is_chain_of(meaning, groups, cycles) }
   }
 }
 
@@ -350,9 +357,159 @@ pub proof fn only_rivals_are_ambiguous(text: Str, max_length: Size, cycles: [Cyc
   }
 }
 
-// A list that's ambiguous at one limit is so at every other, and has the same interpretations.
+// A list that's ambiguous at one limit gives no sequence at any other, and no other refusal.
 pub proof fn limit_hides_no_ambiguity(text: Str, max_length: Size, other: Size, cycles: [Cycle]) {
-  claim if parse(text, max_length, cycles) fails :ambiguous(ways) {
-    parse(text, other, cycles) fails :ambiguous(shown) and shown == ways
+  claim if parse(text, max_length, cycles) fails :ambiguous(_) {
+    not (parse(text, other, cycles) succeeds)
   }
+
+  claim if parse(text, max_length, cycles) fails :ambiguous(_)
+      and parse(text, other, cycles) fails error {
+    error is :ambiguous(_)
+  }
+}
+
+// An ambiguous list has the same interpretations at every limit.
+pub proof fn limit_changes_no_interpretation(
+  text: Str,
+  max_length: Size,
+  other: Size,
+  cycles: [Cycle],
+) {
+  claim if parse(text, max_length, cycles) fails :ambiguous(ways)
+      and parse(text, other, cycles) fails :ambiguous(shown) {
+    shown == ways and every at, way in ways {
+      shown[at].description == way.description
+        and shown[at].length.value() == way.length.value()
+        and shown[at].preview == way.preview
+    }
+  }
+
+  if parse(text, max_length, cycles) fails :ambiguous(ways)
+      and parse(text, other, cycles) fails :ambiguous(shown)
+      and meaning_of(text, cycles) fails Ambiguous { meanings } {
+    prove shown.size == ways.size
+    prove every at, way in ways {
+      way.offers(meanings[at], max_length) and shown[at].offers(meanings[at], other)
+    }
+
+    prove every at, way in ways { shown[at] == way }
+    prove shown == ways
+  }
+}
+
+// A picked sequence has the length and the description that were shown, and is within the limit
+// that `parse` was given. A pick is only refused for being longer.
+pub proof fn pick_is_as_shown(text: Str, max_length: Size, cycles: [Cycle], choice: Size) {
+  claim if parse(text, max_length, cycles) fails :ambiguous(ways)
+      and ways.get(choice) is some(way)
+      and way.sequence() returns sequence {
+    sequence.size == way.length.value()
+      and sequence.size <= max_length
+      and if sequence.description() returns description { description == way.description }
+  }
+
+  claim if parse(text, max_length, cycles) fails :ambiguous(ways)
+      and ways.get(choice) is some(way)
+      and way.sequence() fails error {
+    way.length.value() > max_length
+      and error is :too_long(it)
+      and it.length.value() == way.length.value()
+      and it.max_length == max_length
+  }
+}
+
+// A picked sequence is the terms of the stretches that its preview was made from, and
+// `stretch_follows_its_rule` holds for each of them.
+pub proof fn pick_gives_its_stretches(
+  text: Str,
+  max_length: Size,
+  cycles: [Cycle],
+  choice: Size,
+  at: Size,
+) {
+  claim if parse(text, max_length, cycles) fails :ambiguous(ways)
+      and ways.get(choice) is some(way)
+      and way.sequence() returns sequence {
+    meaning_of(text, cycles) fails Ambiguous { meanings }
+      and meanings.get(choice) is some(meaning)
+      and way.preview == meaning.preview()
+      and sequence.size == meaning.start_of(meaning.stretches.size)
+      and (every stretch in meaning.stretches { stretch.stands_alone(cycles) })
+      and if sequence.get(at) returns some(term) { meaning.has_text(at, term.text) }
+  }
+}
+
+// A single list's preview is its picked sequence's own terms: those written before the ellipsis and
+// up to three more, then an ellipsis if that leaves any out, and then those written after it.
+pub proof fn pick_has_its_preview(text: Str, max_length: Size, cycles: [Cycle], choice: Size) {
+  claim if is_single(text)
+      and parse(text, max_length, cycles) fails :ambiguous(ways)
+      and ways.get(choice) is some(way)
+      and way.sequence() returns sequence {
+    Written.parse(text) returns list and is_preview_of(way.preview, sequence, list)
+  }
+
+  if is_single(text)
+      and parse(text, max_length, cycles) fails :ambiguous(ways)
+      and ways.get(choice) is some(way)
+      and way.sequence() returns sequence
+      and Written.parse(text) returns list
+      and meaning_of(text, cycles) fails Ambiguous { meanings } {
+    meaning = meanings[choice]
+    prove way.offers(meaning, max_length)
+    prove any fit: Fit { meaning.is_just(list, fit) }
+    if meaning.stretches is [stretch] and stretch.fit is some(fit) {
+      prove meaning.is_just(list, fit)
+      prove stretch.stands_alone(cycles)
+      prove sequence.size == fit.length.value()
+      prove sequence.size >= list.head.size + list.tail.size
+      prove pictures(way.preview, list, fit)
+      prove every at: Int {
+        if sequence.get(at) returns some(term) { stretch.has_text(at, term.text) }
+      }
+
+      preview_is_of_sequence(way.preview, sequence, stretch, fit)
+    }
+  }
+}
+
+proof fn preview_is_of_sequence(preview: Text, sequence: Sequence, stretch: Stretch, fit: Fit) {
+  spec list = stretch.written
+
+  require identical(stretch.fit, some(fit)), pictures(preview, list, fit)
+  require sequence.size == fit.length.value(), sequence.size >= list.head.size + list.tail.size
+  require every at: Int {
+    if sequence.get(at) returns some(term) { stretch.has_text(at, term.text) }
+  }
+
+  claim is_preview_of(preview, sequence, list)
+
+  prove every terms: List<Text> {
+    if previews(terms, list, fit) { abridges(terms, sequence, list) }
+  }
+}
+
+spec fn is_preview_of(preview: Text, sequence: Sequence, list: Written) -> Bool {
+  opaque
+
+  any terms: List<Text> {
+    preview == terms.join(", ") and abridges(terms, sequence, list)
+  }
+}
+
+spec fn abridges(terms: [Text], sequence: Sequence, list: Written) -> Bool {
+  gap = sequence.size - list.head.size - list.tail.size
+  end = list.head.size + min(gap, 3)
+  gap >= 0
+    and terms.size == end + Int(gap > 3) + list.tail.size
+    and terms[..list.head.size] == list.head
+    and terms[terms.size - list.tail.size..] == list.tail
+    and (gap <= 3 or terms[end] == "...")
+    and (every at in 0..end {
+      if sequence.get(at) returns term { term?.text == terms[at] }
+    })
+    and every back in 1..=list.tail.size {
+      if sequence.get(sequence.size - back) returns term { term?.text == terms[terms.size - back] }
+    }
 }

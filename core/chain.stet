@@ -14,6 +14,11 @@ pub fn meaning_of_chain(text: Str, cycles: [Cycle]) -> Meaning fails Error | Amb
     groups_of(text) returns groups and is_chain_of(result, groups, cycles)
   }
 
+  claim if fails Ambiguous { meanings } {
+    groups_of(text) returns groups
+      and every meaning in meanings { is_chain_of(meaning, groups, cycles) }
+  }
+
   groups = groups_of(text) catch _ { fail :bad_chain(:empty_term) }
   var search = Search()
   add_stretches(edit search, groups, cycles)
@@ -38,12 +43,19 @@ pub fn meaning_of_chain(text: Str, cycles: [Cycle]) -> Meaning fails Error | Amb
 // Adds a stretch for each ellipsis between the groups, and fails at one that no choice gets past.
 pub fn add_stretches(edit search: Search, groups: [List<Text>], cycles: [Cycle]) fails Error {
   spec was_new = (old search).layers is [[root]] and root.end == 0
+  spec was_sound = (old search).is_sound(1, cycles)
   claim succeeds or fails :bad_chain(_)
+  claim if succeeds and was_sound { search.is_sound(1, cycles) }
   claim if succeeds and was_new and groups.size > 0 {
     search.layers.size == groups.size and follows(search, groups, cycles)
   }
 
   for ellipsis in 1..groups.size {
+    invariant if was_sound {
+      is_inside = 1 < ellipsis < groups.size
+      search.is_sound(if is_inside { groups[ellipsis - 1].size } else { 1 }, cycles)
+    }
+
     invariant if was_new {
       search.layers.size == ellipsis and follows(search, groups, cycles)
     }

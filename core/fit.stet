@@ -18,7 +18,13 @@ pub fn Fit.text(self, index: Size) -> Text {
   claim @rule.at(Integer.from_int(index)) is some(value)
     and @rule.has_value(index, value.value())
     and @scale.text(value) == result
-  claim @has_term(index, result)
+  claim @spells(index, result)
+
+  prove every at: Integer {
+    if at.value() == index { at == Integer.from_int(index) }
+  } by {
+    at.equals_by_value(Integer.from_int(index))
+  }
 
   @term_at(Integer.from_int(index)) else panic("a fit has a term at every index")
 }
@@ -243,6 +249,13 @@ pub spec fn Fit.joins(self, scale: Scale, head: [Integer], tail: [Integer]) -> B
 pub spec fn Fit.has_term(self, index: Int, term: [u8]) -> Bool {
   any value: Integer {
     @rule.has_value(index, value.value()) and @scale.means(term, value.value())
+  }
+}
+
+// The same, and it's spelled as the fit infers it.
+pub spec fn Fit.spells(self, index: Int, term: Text) -> Bool {
+  @has_term(index, term) and every at: Integer {
+    if at.value() == index { @term_at(at) == term }
   }
 }
 

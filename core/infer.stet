@@ -229,7 +229,7 @@ pub fn preview_of(list: Written, fit: Fit) -> Text {
   var shown = copy list.head
   for index in list.head.size..gap_end(list, fit, list.head.size + preview_size) {
     invariant shown.size == index and shown[..list.head.size] == list.head
-    invariant every at in list.head.size..index { fit.has_term(at, shown[at]) }
+    invariant every at in list.head.size..index { fit.spells(at, shown[at]) }
 
     shown.push(fit.text(index))
   }
@@ -293,13 +293,13 @@ pub spec fn pictures(preview: Text, list: Written, fit: Fit) -> Bool {
 
 // A preview has the written terms, and between them the fit's next three, or all that there are. It
 // has an ellipsis exactly if it leaves some out.
-spec fn previews(terms: [Text], list: Written, fit: Fit) -> Bool {
+pub spec fn previews(terms: [Text], list: Written, fit: Fit) -> Bool {
   gap = fit.length.value() - list.head.size - list.tail.size
   end = list.head.size + min(gap, 3)
   gap >= 0
     and terms.size == end + Int(gap > 3) + list.tail.size
     and terms[..list.head.size] == list.head
-    and (every at in list.head.size..end { fit.has_term(at, terms[at]) })
+    and (every at in list.head.size..end { fit.spells(at, terms[at]) })
     and (gap <= 3 or terms[end] == "...")
     and terms[terms.size - list.tail.size..] == list.tail
 }

@@ -7,7 +7,7 @@ import ./error { Error }
 import ./fit { Fit }
 import ./infer { all_fits, choose }
 import ./search { Search }
-import ./stretch { Ambiguous, Meaning, completions }
+import ./stretch { Ambiguous, Meaning, all_stand_alone, completions }
 import ./written { Written, groups_of, is_chain }
 
 // Returns the list's one meaning, and fails if it has none or several.
@@ -17,6 +17,8 @@ pub fn meaning_of(text: Str, cycles: [Cycle]) -> Meaning fails Error | Ambiguous
   claim if succeeds {
     every stretch in result.stretches { stretch.stands_alone(cycles) }
   }
+
+  claim if fails Ambiguous { meanings } { all_stand_alone(meanings, cycles) }
 
   if not text.has(';') { return meaning_of_part(text, cycles) }
   meanings = meanings_of_parts(text.split(';').list(), cycles)
@@ -37,8 +39,8 @@ pub fn meanings_of_parts(parts: [Str], cycles: [Cycle]) -> List<Meaning> fails E
   }
 
   claim succeeds or fails Ambiguous(_) or fails :bad_part(_, _)
-  claim if fails Ambiguous(_) {
-    every part in parts { has_meaning(part, cycles) }
+  claim if fails Ambiguous { meanings } {
+    all_stand_alone(meanings, cycles) and every part in parts { has_meaning(part, cycles) }
   }
 
   claim if fails :bad_part(number, reason) {
@@ -84,6 +86,8 @@ pub fn meaning_of_part(text: Str, cycles: [Cycle]) -> Meaning fails Error | Ambi
     every stretch in result.stretches { stretch.stands_alone(cycles) }
   }
 
+  claim if fails Ambiguous { meanings } { all_stand_alone(meanings, cycles) }
+
   if is_chain(text) { return meaning_of_chain(text, cycles) }
   list = Written.parse(text)
   fit: Fit? = if list.has_ellipsis() { choose(list, all_fits(list, cycles)) } else { none }
@@ -92,8 +96,12 @@ pub fn meaning_of_part(text: Str, cycles: [Cycle]) -> Meaning fails Error | Ambi
 
 // The parts are searched together, since a term that one leaves out may be made up by the next.
 fn all_meanings(parts: [Str], cycles: [Cycle]) -> List<Meaning> {
+  claim all_stand_alone(result, cycles)
+
   var search = Search()
   for part in parts {
+    invariant search.is_sound(1, cycles)
+
     add_part(edit search, part, cycles) catch _ { panic("each part has a meaning") }
   }
 
@@ -101,6 +109,8 @@ fn all_meanings(parts: [Str], cycles: [Cycle]) -> List<Meaning> {
 }
 
 fn add_part(edit search: Search, text: Str, cycles: [Cycle]) fails Error {
+  claim if succeeds and (old search).is_sound(1, cycles) { search.is_sound(1, cycles) }
+
   if is_chain(text) { return add_stretches(edit search, groups_of(text), cycles) }
   list = Written.parse(text)
   search.add(1, (_, _) => completions(list, cycles, shares_first: false))

@@ -4,6 +4,7 @@
 // the same ways to go on, so only a few that differ are kept for each such term, however many there
 // are.
 import big { Integer }
+import ./cycle { Cycle }
 import ./stretch { Meaning, Stretch }
 import ./written { Written }
 
@@ -137,5 +138,12 @@ pub spec fn Search.has_trail(self, trail: [Path]) -> Bool {
   trail.size == @layers.size - 1 and every at, path in trail {
     (any other in @layers[at + 1] { identical(other, path) })
       and (at == 0 or identical(@layers[at].get(path.before), some(trail[at - 1])))
+  }
+}
+
+// Whether each stretch that was added stands alone, and the latest end at one of this many choices.
+pub spec fn Search.is_sound(self, ends: Int, cycles: [Cycle]) -> Bool {
+  (every path in @latest() { path.end < ends }) and every at in 1..@layers.size {
+    every path in @layers[at] { path.stretch.stands_alone(cycles) }
   }
 }

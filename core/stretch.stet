@@ -2,7 +2,7 @@
 import big { Integer }
 import ./cycle { Cycle }
 import ./fit { Fit }
-import ./infer { all_fits, distinct, is_simplest, preview_of, same_terms, simplest_of }
+import ./infer { all_fits, distinct, is_simplest, pictures, preview_of, same_terms, simplest_of }
 import ./run { Run, runs_agree }
 import ./wording { describe }
 import ./written { Written }
@@ -121,6 +121,8 @@ pub fn Meaning.description(self) -> Text {
 }
 
 pub fn Meaning.preview(self) -> Text {
+  claim @has_preview(result)
+
   var preview = ""
   for at, stretch in @stretches {
     if at > 0 and not stretch.shares_first { preview.add("; ") }
@@ -206,6 +208,13 @@ pub spec fn Stretch.has_text(self, index: Int, text: Text) -> Bool {
   @fit is some(fit) and any at: Integer { at.value() == index and fit.term_at(at) == text }
 }
 
+// Whether each stretch of each meaning stands alone.
+pub spec fn all_stand_alone(meanings: [Meaning], cycles: [Cycle]) -> Bool {
+  every meaning in meanings {
+    every stretch in meaning.stretches { stretch.stands_alone(cycles) }
+  }
+}
+
 // Whether it's one stretch, in which the fit completes the list.
 pub spec fn Meaning.is_just(self, list: Written, fit: Fit) -> Bool {
   @stretches is [only]
@@ -219,6 +228,18 @@ pub spec fn Meaning.start_of(self, at: Int) -> Int {
   require 0 <= at <= @stretches.size
 
   @stretches[..at].sum(stretch => stretch.count() - Int(stretch.shares_first))
+}
+
+// Whether the text is a true preview. It says nothing of parts or chains.
+pub spec fn Meaning.has_preview(self, preview: Text) -> Bool {
+  if @stretches is [only] and not only.shares_first and only.fit is some(fit) {
+    pictures(preview, only.written, fit)
+  }
+}
+
+// Whether no stretch has a negative length.
+pub spec fn Meaning.has_counts(self) -> Bool {
+  every stretch in @stretches { stretch.count() >= 0 }
 }
 
 pub spec fn Meaning.has_starts(self, starts: [Size]) -> Bool {

@@ -388,12 +388,10 @@ pub proof fn limit_changes_no_interpretation(
   if parse(text, max_length, cycles) fails :ambiguous(ways)
       and parse(text, other, cycles) fails :ambiguous(shown)
       and meaning_of(text, cycles) fails Ambiguous { meanings } {
-    prove shown.size == ways.size
     prove every at, way in ways {
       way.offers(meanings[at], max_length) and shown[at].offers(meanings[at], other)
     }
 
-    prove every at, way in ways { shown[at] == way }
     prove shown == ways
   }
 }

@@ -126,6 +126,4 @@ pub proof fn with_exponent(
   claim spells(text, signed(sign, units), places - exponent)
 
   with_sign(sign, decimal, units, places)
-  end = sign.size + decimal.size
-  prove text.find_in(ascii_set("eE")) == end
 }

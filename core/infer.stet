@@ -110,9 +110,10 @@ pub fn all_fits(list: Written, cycles: [Cycle]) -> List<Fit> fails Error {
 
   var fits = List<Fit>(), tried = List<Text>()
   for done, reading in ways {
-    // Each fit so far is a true one, and none is missing from the readings that are done.
+    // Each fit so far is a true one.
     invariant every fit in fits { completes(fit, list, ways) }
-    invariant fits.is_empty() or not tried.is_empty()
+
+    // None is missing from the readings that are done.
     invariant every way in ways[..done] {
       every candidate: Candidate {
         if fits_list(candidate, way, list) { is_found(candidate, way.scale, fits) }

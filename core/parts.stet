@@ -100,8 +100,6 @@ fn all_meanings(parts: [Str], cycles: [Cycle]) -> List<Meaning> {
 
   var search = Search()
   for part in parts {
-    invariant search.is_sound(1, cycles)
-
     add_part(edit search, part, cycles) catch _ { panic("each part has a meaning") }
   }
 

@@ -1,8 +1,8 @@
 # ellipses
 
 A Stet package that parses lists like `1, 2, 4, ..., 1024` or `Mon, Wed, ..., Sun`. It infers the
-step from the written terms, and refuses a list that could continue in two ways. A list may have several
-stretches, as in `0; 1, 2, 4, ..., 64; inf` or `1, 2, ..., 10, 20, ..., 100`.
+step from the written terms, and refuses a list that could continue in two ways, until you pick one. A
+list may have several stretches, as in `0; 1, 2, 4, ..., 64; inf` or `1, 2, ..., 10, 20, ..., 100`.
 
 Add it to your project with `stet add PATH/TO/THIS/FOLDER local/ellipses`, and then:
 
@@ -22,6 +22,9 @@ fn main() {
     // 2, 4, 6, 8, 10, ..., 64 (add 2 each time: 32 terms)
     // 2, 4, 8, 16, 32, 64 (multiply by 2 each time: 6 terms)
     for way in ways { Console.print("{way}") }
+
+    picked = ways[1].sequence()
+    Console.print(picked.terms().map(term => term.text).join(" "))  // 2 4 8 16 32 64
   }
 }
 ```
@@ -30,6 +33,11 @@ A `Sequence` has `size`, `description()`, `get(index)` and `terms()`, and works 
 it's asked for. A `Term` has its `text`. If that's a number, it also has an exact `number`, with
 `to_int()` and `to_float()`. Every refusal prints as a plain sentence, and core/error.stet lists them.
 demo/main.stet expands the lists that you give it, and `stet build demo/main.stet -o tmp/demo` builds it.
+
+An ambiguous list gives no sequence until you pick one. Each `Interpretation` in its refusal has a
+`preview`, a `description` and a `length`, and `sequence()` gives the sequence that those show. You can
+keep one and ask later, and ask as often as you like. The limit that you gave `parse` still holds, so
+an interpretation that's longer is shown, but its `sequence()` fails with `:too_long`.
 
 ## What it reads
 
@@ -101,13 +109,18 @@ Of any list:
 - **A sequence is its stretches' terms,** in order, with a shared term once. Each stretch follows one
   of the simplest fits that its written terms have as a list of their own, keeps those terms as they're
   written, and has exactly its rule's value at every position.
+- **An ambiguous list gives no sequence until you pick one, and you get the one that was shown.** It
+  has the interpretation's length and description. It's never longer than `max_length`, and a pick is
+  only refused for being longer. It's the terms of the stretches that its preview was made from, and
+  all that's said of stretches above holds for them.
 - **A semicolon changes no meaning.** A list with parts has one meaning just if none is blank and each
   has one alone, and then its stretches are theirs, in order. A refusal for a part names the first that
   has no meaning, with the reason that it would get alone.
 - **A chain loses no written term.** It has a stretch for each ellipsis, and each begins with the term
-  that the one before ends with, which is never the last between their ellipses.
+  that the one before ends with, which is never the last between their ellipses. That goes for each
+  interpretation of a list that's one chain, too.
 
-Of a list with no semicolon and at most one ellipsis:
+Of a list with no semicolon and at most one ellipsis (only the last point is about picked sequences):
 - **Written terms are kept.** A sequence begins with the terms that the text has before its ellipsis,
   and ends with those after it. Splitting at commas loses, adds, moves and changes none, apart from
   the spaces around them.
@@ -119,18 +132,22 @@ Of a list with no semicolon and at most one ellipsis:
   that the pattern counts in, the terms before the ellipsis are never evenly stepped but for one
   that's dropped or mistyped.
 - **No rule is missed.** Take any values, however many, that complete the list by a constant step, a
-  constant ratio or the pattern that it shows. If you get a sequence, its rule is simpler than theirs,
-  or else it's as simple and has just those values. So if two of the simplest differ, you get none.
+  constant ratio or the pattern that it shows. If there's a sequence, its rule is simpler than theirs,
+  or else it's as simple and has just those values. So if two of the simplest differ, `parse` gives none.
 - **A list that has such a completion is only refused** as ambiguous, as too long, or as two ends that
   need a step. It's only called ambiguous if two of the simplest fits that were found differ.
 - **An ambiguous list shows the simplest fits that were found, and nothing else.** One may stand
   for others with the same terms. Each has its true length, and a preview with the written terms and
   the first three that it infers, or as many as it has.
+- **A picked sequence has the terms of its preview,** as they're spelled there. It begins with those
+  before the preview's ellipsis and ends with those after it, and if there's none, it has no others.
 
 ### Where the proofs stop
 
 - A chain's sequence is proved to be one way to complete it. That there's no other is only tested, and
   so are splitting a chain's text into terms, and the reasons for refusing one.
+- With parts or a chain, it's only tested that a preview has its sequence's terms, and that an
+  interpretation of a list with parts has the stretches of those parts.
 - Terms with two readings, such as versions, can have a slip in one and show a full pattern in the
   other. That pattern counts.
 - A description is proved to be made from the rule that the terms follow, but not to word it rightly.
@@ -151,6 +168,7 @@ Of a list with no semicolon and at most one ellipsis:
   cycles, a cycle and the alphabet or numbers, a fraction and a counter).
 - **Parts and chains, against a model** that writes out every choice of shared terms: which chains are
   accepted, refused or ambiguous, which choice is described, and the interpretations that are shown.
+- That picking each interpretation gives the terms that those models have for it.
 - That comparing two long stretches by a few of their terms gives what comparing all of them would.
 - That `lr=` before decimals that rise or fall between 0 and 1 changes no value and no refusal.
 - Which labels are refused for being in another base.

@@ -116,6 +116,10 @@ pub fn Meaning.starts(self) -> List<Size> {
 }
 
 pub fn Meaning.description(self) -> Text {
+  claim if @stretches is [only] and only.fit is some(fit) {
+    result == describe(fit.rule, fit.scale)
+  }
+
   if @stretches is [only] { return only.describe_rule() }
   @stretches.map(stretch => stretch.describe_with_ends()).join("; ")
 }

@@ -102,61 +102,66 @@ it. Contrived text can take far longer, at least the square of its size (2 KB to
 
 These hold for every call that returns. proved.stet joins them up, from `parse` to the terms.
 
+A *stretch* is the terms around one ellipsis, or a part that has none. A *fit* is a way to fill in an
+ellipsis that the parser found: a rule, and a length at which it lands on the end.
+
 Of any list:
-- **The limit holds.** A sequence never has more than `max_length` terms. Once a list is found to have
-  one meaning, it's refused only if that's longer, and with its whole length. A list that's refused as
-  ambiguous is so at every limit, with the same interpretations.
-- **A sequence is its stretches' terms,** in order, with a shared term once. Each stretch follows one
-  of the simplest fits that its written terms have as a list of their own, keeps those terms as they're
-  written, and has exactly its rule's value at every position.
-- **An ambiguous list gives no sequence until you pick one, and you get the one that was shown.** It
-  has the interpretation's length and description. It's never longer than `max_length`, and a pick is
-  only refused for being longer. It's the terms of the stretches that its preview was made from, and
-  all that's said of stretches above holds for them.
-- **A semicolon changes no meaning.** A list with parts has one meaning just if none is blank and each
-  has one alone, and then its stretches are theirs, in order. A refusal for a part names the first that
-  has no meaning, with the reason that it would get alone.
-- **A chain loses no written term.** It has a stretch for each ellipsis, and each begins with the term
-  that the one before ends with, which is never the last between their ellipses. That goes for each
+- **The limit holds.** A sequence never has more than `max_length` terms, even if you picked it. A list
+  with one meaning, or a pick, is only refused for being longer, and the refusal gives its whole length.
+  A list that's refused as ambiguous is so at every limit, with the same interpretations.
+- **A sequence is its stretches' terms,** in order, with a shared term once. Each stretch keeps its
+  written terms as they're spelled. It follows one of the simplest fits that those terms have as a list
+  of their own, and has exactly that rule's value at every position.
+- **A list that's found to be ambiguous gives no sequence until you pick one.** That one has the length
+  and the description that you were shown, and comes from the same stretches as its preview.
+- **A semicolon changes no meaning.** A list with parts has one meaning exactly when no part is blank
+  and each has one meaning alone. Its stretches are then theirs, in order. A refusal for a part names
+  the first that has no meaning, with the reason that it would get alone.
+- **A chain loses no written term.** It has a stretch for each ellipsis. Each begins with the term that
+  the one before ends with, which is never the last between their ellipses. That goes for each
   interpretation of a list that's one chain, too.
 
 Of a list with no semicolon and at most one ellipsis (only the last point is about picked sequences):
 - **Written terms are kept.** A sequence begins with the terms that the text has before its ellipsis,
-  and ends with those after it. Splitting at commas loses, adds, moves and changes none, apart from
-  the spaces around them.
+  and ends with those after it. Splitting at commas only drops the spaces around them.
 - **Nothing drifts.** Each term's `text`, the endpoint's included, stands for exactly the rule's value
   at its position. So it's exactly the term before plus the step, or times the ratio, wrapping around
-  in a cycle. A term has a `number` exactly if its text is one, and with that text's exact value.
+  in a cycle. A term has a `number` exactly when its text is one, and with that text's exact value.
   `terms()` gives what `get` does, in order.
-- **A slip isn't a pattern.** A sequence only follows a pattern that's written out twice. On the scale
-  that the pattern counts in, the terms before the ellipsis are never evenly stepped but for one
-  that's dropped or mistyped.
-- **No rule is missed.** Take any values, however many, that complete the list by a constant step, a
-  constant ratio or the pattern that it shows. If there's a sequence, its rule is simpler than theirs,
-  or else it's as simple and has just those values. So if two of the simplest differ, `parse` gives none.
-- **A list that has such a completion is only refused** as ambiguous, as too long, or as two ends that
-  need a step. It's only called ambiguous if two of the simplest fits that were found differ.
-- **An ambiguous list shows the simplest fits that were found, and nothing else.** One may stand
-  for others with the same terms. Each has its true length, and a preview with the written terms and
-  the first three that it infers, or as many as it has.
+- **A slip isn't a pattern.** A sequence only follows a pattern that's written out twice before the
+  ellipsis. Evenly stepped terms with one dropped or mistyped never pass as one.
+- **No rule is missed.** Suppose that a constant step, a constant ratio or the pattern that's written
+  out can complete the list, at any length. Then any sequence that you get either has those values or
+  follows a simpler rule. So if two of the simplest rules give different values, you get neither.
+- **A list that such a rule completes is only refused** as ambiguous, as too long, or as two ends that
+  need a step. It's only called ambiguous if two of its simplest fits give different terms.
+- **An ambiguous list shows its simplest fits, and nothing else.** One may stand for others with the
+  same terms. Each has its true length, and a preview with the written terms and up to three more.
 - **A picked sequence has the terms of its preview,** as they're spelled there. It begins with those
   before the preview's ellipsis and ends with those after it, and if there's none, it has no others.
 
 ### Where the proofs stop
 
-- A chain's sequence is proved to be one way to complete it. That there's no other is only tested, and
-  so are splitting a chain's text into terms, and the reasons for refusing one.
-- With parts or a chain, it's only tested that a preview has its sequence's terms, and that an
-  interpretation of a list with parts has the stretches of those parts.
-- Terms with two readings, such as versions, can have a slip in one and show a full pattern in the
-  other. That pattern counts.
-- A description is proved to be made from the rule that the terms follow, but not to word it rightly.
-- That no rule is missed, and that a list with a completion isn't refused, are proved for each way in
-  which the terms were read. Numbers, letters and a cycle's words as given are proved to be read.
-  Finding the number in a label, and a cycle's words in another case, are only tested.
-- Those two proofs also suppose that `big`'s `gcd` is right, which its package only tests. They count
-  in the list's smallest decimal place, and leave out:
+- **Chains.** A chain's sequence is proved to be one way to complete it. That an ambiguous chain is
+  noticed is only tested. So are splitting a chain's text into terms, and which chains are refused.
+- **Interpretations of parts or a chain.** It's only tested that a preview has its sequence's terms,
+  that the right interpretations are shown, and that they're made of the list's own parts.
+- **Descriptions.** An accepted list with one ellipsis and no semicolon is proved to be described from
+  the rule that its terms follow. The wording is only tested, and so is the whole description of a
+  list with parts or a chain.
+- **Readings.** What's said of rules and slips holds for each way in which the parser reads the terms,
+  and not for a reading that it doesn't try.
+  - Numbers, letters and a cycle's words as given are proved to be read. Finding the number in a label,
+    and a cycle's words in another case, are only tested.
+  - `batch16.7z` is read as 16.7, so `batch16.7z, batch32.7z, ..., batch128.7z` adds 16, and doubling
+    the 16 is never offered.
+  - Terms with two readings, such as versions, can have a slip in one and show a full pattern in the
+    other. That pattern counts.
+- **Rules that land again and again.** A rule gives at most two fits, so its other lengths aren't shown.
+- **"No rule is missed" and the point after it** suppose that `big`'s `gcd` is right, which its package
+  only tests. They count in the list's smallest decimal place, and leave out:
   - any rule but counting by one, if just two ends are written, and a ratio of 0
+  - a rule that leaves the alphabet, or takes a label below zero when no written one is
   - the reading of `v1.1, v1.2` as a counter, where all the written terms have as many digits after
     the point
   - a cycle's arrivals after its first, which only matter for a step of 0.

@@ -1,6 +1,6 @@
 // A dash or a plus before a label's number may be its sign, or part of the label.
 import ellipses { Cycle, parse }
-import ./helpers { expand }
+import ./helpers { expand, refusal }
 
 test "an end that has lost its hyphen after a digit is of another kind" {
   text = each(
@@ -47,4 +47,83 @@ test "a sign after a point doesn't make a decimal count by one" {
   expect parse(".-2, ..., .223", 1000) fails :no_step
   expect parse(".223, ..., .-2", 1000) fails :mixed_terms
   expect expand("log.-1, ..., log.1") == "log.-1 log.0 log.1"
+}
+
+// Returns pairs of labels that are alike but for a number, and whatever touches it.
+fn odd_ends() -> List<(Text, Text)> {
+  pieces: List<Text> = ["", "1", ".", "-", "+", "a", "="]
+  middles: List<Text> = ["0", "3", "12", "03", "-0", "-2", "-02", "+1", ".4", "-.4", "1.5", "2-1"]
+  (before, after) = (pieces[each(0..7)], each("", ".", ".1", "-1", "e1"))
+  var pairs = List<(Text, Text)>()
+  for prefix in pieces.map(piece => before + piece) {
+    terms = middles.map(middle => prefix + middle + after).filter(term => not term.contains("..."))
+    for first in terms { pairs += terms.map(last => (first, last)) }
+  }
+
+  pairs
+}
+
+test "swapping two bare ends never changes whether they're refused" {
+  for (first, last) in odd_ends() {
+    expect (parse("{first}, ..., {last}", 1000) succeeds)
+      == (parse("{last}, ..., {first}", 1000) succeeds)
+  }
+}
+
+// Returns what comes directly after each of a term's runs of digits.
+fn after_digits(term: Str) -> List<u8> {
+  text = "{term} "
+  var found = List<u8>()
+  for at in 1..text.size {
+    if text[at - 1].is_digit() and not text[at].is_digit() { found.push(text[at]) }
+  }
+
+  found
+}
+
+test "counting from one end to another never joins or cuts a run of digits" {
+  for (first, last) in odd_ends() {
+    sequence = parse("{first}, ..., {last}", 1000) catch _ { continue }
+    expect sequence.terms().all(term => after_digits(term.text) == after_digits(first))
+  }
+}
+
+// The two columns say whether ends with different signs are accepted after this text: with a step
+// shown, and as a bare minus sign against none.
+table Lead | text: Str  | takes_sign: Bool | is_clear: Bool {
+  nothing  | ""         | true             | true
+  space    | "Floor "   | true             | true
+  symbol   | "x="       | true             | true
+  bracket  | "(a)"      | true             | true
+  section  | "§"        | true             | true
+  letter   | "img"      | true             | false
+  greek    | "β"        | true             | false
+  accented | "e\u{301}" | true             | false
+  digit    | "Room 1"   | false            | false
+  arabic   | "١"        | false            | false
+}
+
+test "what comes before a sign decides whether it is one" (a: u8, b: u8) {
+  lead = each(Lead.all)
+  (sign, other) = each(("-", ""), ("-", "+"), ("+", ""))
+  suffix = each("", ".png")
+  ends: List<Text> = [
+    "{lead.text}{sign}{a % 12}{suffix}",
+    "{lead.text}{other}{12 + Int(b)}{suffix}",
+  ]
+  for terms in [copy ends, ends.reversed()] {
+    text = terms.join(", ..., ")
+    if not lead.takes_sign {
+      expect parse(text, 1000) fails :mixed_terms
+    } else if lead.is_clear or (sign, other) != ("-", "") {
+      expect parse(text, 1000).size
+        == 13 + Int(b) + if sign == "-" { Int(a % 12) } else { -Int(a % 12) }
+    } else {
+      expect parse(text, 1000) fails :no_step
+    }
+  }
+
+  stepped = ["-3", "-2", "-1", "{other}{b}"].map(number => "{lead.text}{number}{suffix}")
+  answer = refusal("{stepped[..3].join(", ")}, ..., {stepped[3]}")
+  expect (answer == "accepted") == lead.takes_sign
 }

@@ -24,6 +24,7 @@
 12. The sequence that I get from an interpretation is the one that it showed me, with the same length,
     the same description and the terms of its preview.
 13. Until I pick, an ambiguous list gives me no sequence.
+14. With no cycles, swapping two bare ends never changes whether they're refused.
 
 ## Other rules
 - An ellipsis is `...`, `…` or `⋯`, and the commas beside it are optional.
@@ -44,7 +45,9 @@
 - A rule is simpler if it needs fewer numbers. A constant step and a constant ratio need one each, so
   `2, 4, ..., 64` is ambiguous. A pattern needs one for each step.
 - Two bare ends count by one, unless they can be read as decimals. So `part1.7z, ..., part4.7z` needs a
-  step, and so does `f/1.4, ..., f/8`, even with a cycle of f-stops.
+  step, and so do `.-2, ..., .223` and `f/1.4, ..., f/8`, even with a cycle of f-stops.
+- Where a digit or a letter before a sign matters, it may be of any script. Ends that may have lost a
+  hyphen after a letter need a step even if they're a cycle's words. After `§` or a bracket, they don't.
 - Only the shortest pattern that those terms show is tried, so that a longer one can't hide a mistyped
   endpoint.
 - A slip in one reading may be a full pattern in another. `v1.0, v1.5, v1.10, v1.6, v1.20, ..., v1.30`

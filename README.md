@@ -68,6 +68,12 @@ an interpretation that's longer is shown, but its `sequence()` fails with `:too_
 - A true minus sign (`−`, U+2212) makes a label, so `−2` has no `number`, and `−2, ..., 2` is refused.
   Write a negative number with `-`.
 - With just two ends, a list counts by one. Decimals need a step to be shown.
+- A `-` or `+` directly after a digit is never a sign, and a run of digits is never cut in two, so
+  `Room 1-01, ..., Room 112` is refused as mixed terms.
+- **After a letter, the text can't always tell a hyphen from a minus sign.** Two bare ends need a step if
+  one has a `-` directly after a letter and the other has no sign, as in `img-01.png, ..., img04.png` and
+  `UTC-2, ..., UTC2`. With a step shown it's a minus sign, so `UTC-2, UTC-1, ..., UTC2` has five terms. A
+  lost hyphen then goes unnoticed if the step leads to that end, as in `img-03, img-02, ..., img01`.
 - A cycle stops the first time that it gets to the endpoint. The alphabet doesn't wrap.
 - Two terms often fit both a step and a ratio, as in `1, 10, ..., 1000`. Write a third to settle it.
 
@@ -177,6 +183,7 @@ Of a list with no semicolon and at most one ellipsis (only the last point is abo
 - That comparing two long stretches by a few of their terms gives what comparing all of them would.
 - That `lr=` before decimals that rise or fall between 0 and 1 changes no value and no refusal.
 - Which labels are refused for being in another base.
+- When a `-` or a `+` is a sign, and that swapping two bare ends doesn't change whether they're refused.
 - That a letter, a bracket, a symbol or a space before a label's number is read alike in any script.
 - **That descriptions are true.** A reader follows each one through the terms, for all of the model's
   sequences, interpretations and refusals, and for generated steps and ratios.

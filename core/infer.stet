@@ -106,7 +106,9 @@ pub fn all_fits(list: Written, cycles: [Cycle]) -> List<Fit> fails Error {
     fail :unknown_term(unknown)
   }
 
-  if terms.size == 2 and ways.any(reading => not reading.scale.counts_by_one()) { fail :no_step }
+  if terms is [first, last] and ways.any(reading => not reading.scale.counts_by_one(first, last)) {
+    fail :no_step
+  }
 
   var fits = List<Fit>(), tried = List<Text>()
   for done, reading in ways {

@@ -21,6 +21,15 @@ pub fn Frame.around(self, number: Str) -> Text { "{@prefix}{number}{@suffix}" }
 
 pub fn Frame.is_empty(self) -> Bool { @prefix.is_empty() and @suffix.is_empty() }
 
+// Whether one end's sign is all that makes the other a number in this frame. The dash of "img-01"
+// may be a hyphen that "img04" has lost, and but for ".-2", ".223" would be a decimal.
+pub fn Frame.has_doubtful_sign(self, end: Str, other: Str) -> Bool {
+  at = @prefix.size
+  if not has_sign(end[at..]) or has_sign(other[at..]) { return false }
+  (end[at] == '-' and ends_in_letter(@prefix))
+    or not decimal_spans(other).any(span => span.start == at)
+}
+
 // Returns each way to read the terms as labels. There can be two, since "v1.8" may be a decimal
 // that leads to "v2.0", or a counter that leads to "v1.10".
 pub fn find_labels(terms: [Text]) -> List<Labels> {
@@ -61,8 +70,17 @@ fn may_be_version(decimal: Labels, counter: Labels) -> Bool {
 
 // "lr=0.8" is an amount, though "v0.8" may be a version.
 fn is_only_fraction(prefix: Str, number: Number) -> Bool {
-  follows_letter = last_base_char(prefix) is some(char) and unicode.is_letter(char)
-  not number.has_whole_part() and not follows_letter
+  not number.has_whole_part() and not ends_in_letter(prefix)
+}
+
+fn has_sign(number: Str) -> Bool { number.bytes is ['-' | '+', ..] }
+
+fn ends_in_digit(text: Str) -> Bool {
+  last_base_char(text) is some(char) and unicode.is_digit(char)
+}
+
+fn ends_in_letter(text: Str) -> Bool {
+  last_base_char(text) is some(char) and unicode.is_letter(char)
 }
 
 // A letter or a numeral of any script, or a sign that stands for a word.
@@ -122,7 +140,11 @@ fn numerals_between(prefix: Str, suffix: Str, terms: [Text]) -> List<Numeral>? {
 
   var numerals = List<Numeral>()
   for term in terms {
-    numeral = try Numeral.parse(try (try term.strip_prefix(prefix)).strip_suffix(suffix))
+    text = try (try term.strip_prefix(prefix)).strip_suffix(suffix)
+    numeral = try Numeral.parse(text)
+
+    // The dash in "1-01" is no sign. If it were, the frame "1#" would also cut "112" in two.
+    if has_sign(text) and ends_in_digit(prefix) { return none }
 
     // The E in "S1E2" is no exponent.
     if numeral.notation.exponent_letter is not none { return none }

@@ -49,11 +49,13 @@ pub fn Scale.text(self, value: Integer) -> Text? {
   }
 }
 
-// Whether a list that shows no step can be taken to count by one, as "1, ..., 9" does. Nobody means
-// that by "0.0, ..., 1.0" or "1e3, ..., 1e6".
-pub fn Scale.counts_by_one(self) -> Bool {
+// Whether these two ends can be taken to count by one, as "1, ..., 9" does. Nobody means that by
+// "0.0, ..., 1.0" or "1e3, ..., 1e6".
+pub fn Scale.counts_by_one(self, first: Str, last: Str) -> Bool {
   match self {
     :numbers(numbering) => numbering.is_whole
+      and not numbering.frame.has_doubtful_sign(first, last)
+      and not numbering.frame.has_doubtful_sign(last, first)
     :letters(_) | :words(_) => true
   }
 }

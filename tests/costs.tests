@@ -65,3 +65,15 @@ test "a whole length is reported even if it's too large for an Int" {
   expect parse("{part}; {part}; 0", 1 << 56) fails :too_long(it)
     and "{it.length}" == "18446744073709551615"
 }
+
+test "a short chain with a far end is refused at once, though its spelling changes on the way" {
+  (text, length) = each(
+    (".5, .6, ..., .9, 1.0, 1.1, 1.2, 1.3, ..., 1e9999", "{"9".repeat(9999)}6"),
+    ("+5, +4, ..., +0, -1, -2, ..., -1e9999", "1{"0".repeat(9998)}6"),
+  )
+  expect parse(text, 1000) fails :too_long(it) and "{it.length}" == length
+}
+
+test "the same chain is accepted with a near end" {
+  expect parse(".5, .6, ..., .9, 1.0, 1.1, 1.2, 1.3, ..., 2", 1000).size == 16
+}

@@ -1,5 +1,6 @@
 // Each of these would run out of time if choices were tried together, or terms were gone through.
 import ellipses { Cycle, parse }
+import tasks
 import ./helpers { lengths }
 
 // Counts from 10 by ones, with 200 ellipses that each span a trillion, and two choices between
@@ -76,4 +77,44 @@ test "a short chain with a far end is refused at once, though its spelling chang
 
 test "the same chain is accepted with a near end" {
   expect parse(".5, .6, ..., .9, 1.0, 1.1, 1.2, 1.3, ..., 2", 1000).size == 16
+}
+
+// A way to write a number. Only an exponent can write a very large or small one in a few bytes.
+data Spelling { has_plus: Bool, pads: Bool, has_point: Bool, exponent: Exponent }
+
+type Exponent = if_needed | lower | upper | padded
+
+fn Spelling.write(self, digits: Int, exponent: Int) -> Text {
+  sign = if digits < 0 { "-" } else if @has_plus { "+" } else { "" }
+  start = "{sign}{if @pads { "0" } else { "" }}{digits.abs()}{if @has_point { ".0" } else { "" }}"
+  match @exponent {
+    :if_needed if digits == 0 or exponent == 0 => start
+    :if_needed | :lower => "{start}e{exponent}"
+    :upper => "{start}E{exponent}"
+    :padded => "{start}e{if exponent < 0 { "-" } else { "+" }}{exponent.abs().zero_pad(5)}"
+  }
+}
+
+// Writes two terms, an ellipsis, four terms that could be shared, another ellipsis and the end. Two
+// spellings are mixed, so that some choices of shared terms agree and some don't.
+fn expect_quick(numbers: [(Int, Int)], spellings: [Spelling; 2], mix: [Bool; 7]) {
+  terms = List.filled_by(7, at => spellings[Int(mix[at])].write(numbers[at].0, numbers[at].1))
+  text = "{terms[..2].join(", ")}, ..., {terms[2..6].join(", ")}, ..., {terms[6]}"
+  limits = tasks.Limits { cpu: :total(1s), memory: 16 << 20 }
+  expect tasks.isolated(limits: limits, () => parse(text, 1000) fails :too_long(_) | :ambiguous(_))
+}
+
+test "a chain of a few steps is answered in a second, however it's spelled" (
+  spellings: [Spelling; 2],
+  mix: [Bool; 7],
+) {
+  (step, exponent, end) = each((1, 0, 1), (-1, 0, 100), (7, -9999, 700), (3, 5000, 3))
+  near = [-4, -3, -1, 0, 1, 2].map(count => (count * step, exponent))
+  expect_quick(near + [(end * step.sign(), 9999)], spellings, mix)
+}
+
+test "so is a chain of a few ratios" (spellings: [Spelling; 2], mix: [Bool; 7]) {
+  (way, sign) = each((1, 1), (-1, 1), (1, -1))
+  powers = [-9999, -9998, -9996, -9995, -9994, -9993, 9999]
+  expect_quick(powers.map(it => (if it % 2 == 0 { sign } else { 1 }, it * way)), spellings, mix)
 }

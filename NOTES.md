@@ -25,6 +25,8 @@
     the same description and the terms of its preview.
 13. Until I pick, an ambiguous list gives me no sequence.
 14. With no cycles, swapping two bare ends never changes whether they're refused.
+15. A chain of a few short terms is answered within a second, however its numbers are spelled and
+    however far off its end is.
 
 ## Other rules
 - An ellipsis is `...`, `…` or `⋯`, and the commas beside it are optional.

@@ -100,6 +100,7 @@ an interpretation that's longer is shown, but its `sequence()` fails with `:too_
 Parsing takes microseconds for a few written terms, whatever the sequence's length, and 200 stretches
 take from 3 to 200 ms with up to five terms between their ellipses, ambiguous or not. Every pair of
 neighboring shared terms is tried, so with ten terms that could all be shared, they take 0.4 to 1.5 s.
+A chain of a few terms with exponents near ±9999 takes up to about 0.1 s, however they're spelled.
 A cycle takes time for each of its words, once when it's made and again for each stretch that's read in
 it. Contrived text can take far longer, at least the square of its size (2 KB took 3 s, and 4 KB took
 8 s), so give text from strangers a limit on size and on time.
@@ -189,7 +190,8 @@ Of a list with no semicolon and at most one ellipsis (only the last point is abo
   sequences, interpretations and refusals, and for generated steps and ratios.
 - That well-formed text gets through the splitting, what's a mistyped ellipsis, which pairs of ends
   need a step, the padding and style of inferred terms, `to_float()`, and the words of messages.
-- That parsing ends, that it's lazy, and that no text causes a panic.
+- That parsing ends, that it's lazy, that a short chain is answered within a second, and that no text
+  causes a panic.
 
 ## What's checked at run time
 

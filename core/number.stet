@@ -5,7 +5,7 @@ import ./amount { Amount, amount_of, spells }
 
 // An exponent lets a few bytes ask for any amount of memory. Four digits cover every format of
 // float, and a larger number can still be written out in full.
-const max_exponent = 9999
+pub const max_exponent = 9999
 
 // The number `units / 10^places`. It has no more places than it needs, so `==` compares values.
 pub type Number { pub readonly units: Integer, pub readonly places: Size }

@@ -1,14 +1,13 @@
 // Compares two runs of inferred terms without going through them, since they may have billions.
 //
 // The terms at the two ends settle whether the runs have the same values. They may still spell some
-// of those differently, as 1 and 1.0 or 7 and 07. Padding only shows on a number that's short of
-// digits, so the rest of the search is for the smallest numbers and the roundest.
+// of those differently, as 1 and 1.0 or 7 and 07. So a few more terms are compared, which row.stet
+// picks.
 import big { Integer }
 import ./fit { Fit }
+import ./row { Row }
 import ./rule { Rule }
-
-// Enough terms of an even progression to hold two with one more zero at the end, if any has that.
-const row_size = 20
+import ./scale { Numbering, Scale }
 
 // A fit's terms from the index `start` on. An offset counts from there.
 pub data Run { fit: read Fit, start: Integer }
@@ -25,8 +24,9 @@ pub fn runs_agree(a: Run, b: Run, count: Integer) -> Bool {
     if a.term(front) != b.term(front) or a.term(back) != b.term(back) { return false }
   }
 
-  ends_decide(a.fit, b.fit)
-    or (a.landmarks(count) + b.landmarks(count)).all(offset => a.term(offset) == b.term(offset))
+  if ends_decide(a.fit, b.fit) { return true }
+  offsets = Set.of(a.landmarks(b.fit, count) + b.landmarks(a.fit, count))
+  offsets.all(offset => a.term(offset) == b.term(offset))
 }
 
 // Whether fits that agree at both ends of a run must agree between them.
@@ -50,57 +50,46 @@ fn Run.value(self, offset: Integer) -> Integer {
   @fit.rule.at(@start.add(offset)) else panic("a fit has a value at every index")
 }
 
-// Returns offsets at which any difference in spelling would show.
-fn Run.landmarks(self, count: Integer) -> List<Integer> {
+// Returns offsets at which any difference in spelling from the other fit would show.
+fn Run.landmarks(self, other: Fit, count: Integer) -> List<Integer> {
   if not (@fit.scale is :numbers(_) and @fit.rule is :steps(steps) and not steps.is_stationary()) {
     // The alphabet, a cycle or the size of the text keeps any other run short.
     size = count.to_int() else panic("only steps through numbers go on for long")
     return List.filled_by(size, at => Integer.from_int(at))
   }
 
+  :numbers(numbering) = @fit.scale else never
+  padded_places = places_in_doubt(numbering, other.scale)
   period = @fit.rule.complexity()
   var offsets = List<Integer>()
   for phase in 0..period {
-    smallest = @nearest_zero(Integer.from_int(phase), period, count)
-    for stride in [period, -period] { offsets.append(@ever_rounder(smallest, stride, count)) }
+    start = Integer.from_int(phase)
+    first = @value(start)
+    gain = @value(start.add_int(period)).sub(first)
+    laps = count.sub_int(phase + 1).div_rem_floor(Integer.from_int(period))?.quotient else never
+    last = first.add(gain.mul(laps))
+
+    // The values on each side of zero are a row, which runs away from it.
+    for sign in [1, -1] {
+      (near, far) = if gain.sign() == sign { (first, last) } else { (last, first) }
+      if far.sign() != sign { continue }
+      row = Row { first: near.mul_int(sign), gain: gain.abs() }
+      for size in row.landmarks(far.abs(), numbering, padded_places) {
+        lap = size.mul_int(sign).sub(first).div_rem_floor(gain)?.quotient else never
+        if not lap.negative and lap.compare(laps) <= 0 {
+          offsets.push(start.add(lap.mul_int(period)))
+        }
+      }
+    }
   }
 
   offsets
 }
 
-// Among the offsets that are whole laps after `first`, returns one beside where the values cross
-// zero, or else the end that's nearer to it.
-fn Run.nearest_zero(self, first: Integer, period: Size, count: Integer) -> Integer {
-  loss = @value(first).sub(@value(first.add_int(period)))
-  laps = @value(first).div_rem_floor(loss)?.quotient else panic("the steps go somewhere")
-  if laps.negative { return first }
-  most = count.sub(first).sub_int(1).div_rem_floor(Integer.from_int(period))?.quotient else never
-  first.add((if laps.compare(most) < 0 { laps } else { most }).mul_int(period))
-}
-
-// Goes from one offset to an end of the run, and returns a row of the first terms that it meets, a
-// row of the first multiples of 10, one of 100 and so on. Where there are no rounder ones, it thins
-// out the last row, so that numbers of every length are still met.
-fn Run.ever_rounder(self, from: Integer, first_stride: Int, count: Integer) -> List<Integer> {
-  var offsets = List<Integer>(), unit = Integer.from_int(10)
-  var start = from, stride = Integer.from_int(first_stride)
-  loop {
-    row = List
-      .filled_by(row_size, at => start.add(stride.mul_int(at)))
-      .filter(offset => not offset.negative and offset.compare(count) < 0)
-    offsets.extend(row)
-    if row.size < row_size { return offsets }
-
-    if row.filter(offset => is_multiple(@value(offset), unit)) is [first, second, ..] {
-      start = first
-      stride = second.sub(first)
-      unit = unit.mul_int(10)
-    } else {
-      stride = stride.mul_int(10)
-    }
-  }
-}
-
-fn is_multiple(number: Integer, unit: Integer) -> Bool {
-  number.div_rem_floor(unit) is some(division) and division.remainder.is_zero()
+// Returns a count of decimal places from which on no number is padded on just one of the scales.
+fn places_in_doubt(ours: Numbering, other: Scale) -> Size {
+  :numbers(theirs) = other else return ours.places
+  if ours.frame != theirs.frame { return ours.places }
+  (a, b) = (ours.notation.places, theirs.notation.places)
+  if a == b { 0 } else { max(a, b) }
 }

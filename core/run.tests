@@ -1,9 +1,8 @@
 import ./cycle { Cycle }
 import ./infer { all_fits }
 import ./label { Frame }
-import ./number { Notation }
+import ./number { Notation, power_of_ten }
 import ./ratio { Ratio }
-import ./scale { Numbering }
 import ./steps { Steps }
 import ./written { Written }
 
@@ -101,4 +100,32 @@ test "one odd word in a cycle of numbers is found" {
   words = List.filled_by(100, at => if at == 57 { "x" } else { "{at}" })
   fits = all_fits(Written.parse("0, 1, 2, ..., 99"), [Cycle("floors", words)])
   check(fits[0], fits[1], [57, 58, 100])
+}
+
+test "steps agree just if all of their terms do, among numbers too small for an exponent" {
+  (a, b) = near_notations()[each(0..6)]
+  places = each(10_000, 10_002)
+  step = each(1, 7, -25, 100)
+  rule = stepping(each(0, 3) - each(5, 40) * step, step, step)
+  check(spelled(rule, places, a), spelled(rule, places, b), [7, 13, 45, 70])
+}
+
+test "and among numbers too large for one" {
+  (a, b) = near_notations()[5]
+  step = each(7, 12, 25, -7)
+  first = power_of_ten(10_001).add_int(each(1, 2, 5) - step * 8)
+  rule: Rule = :steps(Steps.constant(first, Integer.from_int(step)))
+  check(spelled(rule, 1, a), spelled(rule, 1, b), [7, 12, 15, 18, 24])
+}
+
+// Of 19, 1000002, 1999985 and so on, the first with just one digit before its zeros is 5e3569.
+test "the first term that shows its padding is found, however far along it is" {
+  (a, b) = near_notations()[5]
+  rule = stepping(19, 999_983, 999_983)
+  start = Integer.from_int(0)
+  (bare, padded) = (spelled(rule, 0, a), spelled(rule, 0, b))
+  at = rule.landings(power_of_ten(3569).mul_int(5), 0)[0]
+  expect bare.term_at(at) == "5e3569" and padded.term_at(at) == "5.0e3569"
+  expect runs_agree(Run { fit: bare, start }, Run { fit: padded, start }, at)
+  expect not runs_agree(Run { fit: bare, start }, Run { fit: padded, start }, at.mul_int(2))
 }

@@ -1,6 +1,7 @@
 // A label such as "21st" has an English ending, which changes with its number.
-import ellipses { parse }
+import ellipses { Sequence, parse }
 import ./helpers { describe, expand }
+import ./model { walk_steps }
 
 test "each inferred ordinal gets its own ending" {
   expect expand("1st, ..., 21st")
@@ -37,4 +38,67 @@ test "a description has the ending that all of the terms have, or else th" {
   expect describe("21ST, 31ST, ..., 121ST") == "in \"#TH\", add 10 each time"
   expect describe("1st Ave, ..., 21st Ave") == "in \"#th Ave\", add 1 each time"
   expect parse("1st, 2nd, 3rd, ..., 0th", 1000) fails :misses_end(["in \"#th\", add 1 each time"])
+}
+
+table ending_for(last_two: Int) -> Str {
+  1 or 21 or 31 or 41 or 51 or 61 or 71 or 81 or 91 => "st"
+  2 or 22 or 32 or 42 or 52 or 62 or 72 or 82 or 92 => "nd"
+  3 or 23 or 33 or 43 or 53 or 63 or 73 or 83 or 93 => "rd"
+  else => "th"
+}
+
+// Replaces each ~ with the ending of the digits before it.
+fn with_endings(text: Str, is_upper: Bool) -> Text {
+  var written = "", last_two = 0
+  for char in text.chars {
+    if char == '~' {
+      written.add(if is_upper { ending_for(last_two).upper_ascii() } else { ending_for(last_two) })
+    } else {
+      written.push_char(char)
+    }
+
+    last_two = if char.to_digit(10) is some(digit) { last_two % 10 * 10 + digit } else { 0 }
+  }
+
+  written
+}
+
+// Returns the terms of each of a list's meanings, or else why it has none.
+fn outcome(text: Str) -> Text {
+  sequence = parse(text, 1000) catch error {
+    return match error {
+      :ambiguous(ways) => ways.map(way => spelled_out(way.sequence())).join(" or ")
+      :misses_end(tried) => "{tried.size} rules miss"
+      else => "{error}"
+    }
+  }
+
+  spelled_out(sequence)
+}
+
+fn spelled_out(sequence: Sequence) -> Text { sequence.terms().map(term => term.text).join(", ") }
+
+type Step = Int where -12 <= it <= 12
+type Few = Int where 1 <= it <= 5
+type Gap = Int where 0 <= it <= 30
+
+test "ordinals are counted as other labels are, and each has its right ending" (
+  first: i8,
+  steps: [Step; 2],
+  head: Few,
+  gap: Gap,
+  is_padded: Bool,
+  is_upper: Bool,
+) {
+  label = each("#~", "#~ Ave", "row#~", "3rd Ave #~_2nd", "v1.#~", "10.0.#~.png")
+  walk = walk_steps(first, steps[..if head == 5 { 2 } else { 1 }], none)
+  values = if label == "v1.#~" { walk.map(value => value.abs()) } else { walk }
+  terms = values.map(value => label.replace("#", value.zero_pad(if is_padded { 3 } else { 1 })))
+  (start, rest) = (terms[..head].join(", "), terms[head + gap..])
+  text = each(
+    "{start}, ..., {rest[0]}",
+    "{start}, ..., {rest[..2].join(", ")}",
+    "{start}, ..., {rest[..3].join(", ")}, ..., {rest[20]}",
+  )
+  expect outcome(with_endings(text, is_upper)) == with_endings(outcome(text), is_upper)
 }

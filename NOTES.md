@@ -60,8 +60,12 @@
   one Thu.
 - Nothing is multiplied by 0, so `5, 0, ..., 0` is refused.
 - Letters are a to z or A to Z, all in one case.
-- Labels differ in exactly one number. The rest is copied, so `4th, ..., 24th` has a `21th`. A label
+- Labels differ in exactly one number, and in its ending if they're ordinals. The rest is copied. A label
   only gets a negative number if a written one has one.
+- An ordinal may have a sign or padding, or be a version's counter, as in `v1.21st`, and then that
+  version's fraction gets the same endings. Other decimals aren't ordinals. The letter that mustn't follow
+  an ending may be of any script.
+- A description of ordinals has the ending that all of their terms share, or else `th`, as in `"#th Ave"`.
 - After a name, the digits that follow a point may be a fraction or a counter, so `v1.8, v1.9` can lead
   to `v2.0` or to `v1.10`. The endpoint decides, or else the list is ambiguous, as
   `x=1.2, x=1.4, ..., x=1.8` is, since doubling the counter fits it too.
@@ -75,8 +79,8 @@
 - `0x08, ..., 0x0F` is refused as mixed terms, and not for its base, since no one run of digits changes.
 - Names and words are made of the letters and numerals of any script, and `§`, `¶` and `№`. Any other
   symbol, such as `€` or an emoji, is read as `$` is.
-- A cycle has no priority over other cycles, letters, labels or numbers. Readings that give the same
-  terms count as one.
+- A cycle has no priority over other cycles, letters, labels or numbers, so with a cycle of `1st` to `4th`,
+  `4th, ..., 2nd` is ambiguous. Readings that give the same terms count as one.
 - A cycle's words may be written as given, all in lower case or all in upper case, but only as given
   if two of them differ just in case. With no step shown, it goes forward. A cycle that's empty or
   repeats a word is refused when it's made.

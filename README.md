@@ -49,6 +49,7 @@ an interpretation that's longer is shown, but its `sequence()` fails with `:too_
 | `0, ..., 15, 20` | 0, 5, 10, 15, 20 |
 | `Z, X, ..., R` | Z, X, V, T, R |
 | `img08.png, ..., img11.png` | img08.png, img09.png, img10.png, img11.png |
+| `20th Ave, ..., 23rd Ave` | 20th Ave, 21st Ave, 22nd Ave, 23rd Ave |
 | `Sat, ..., Tue` | Sat, Sun, Mon, Tue, if you pass that cycle |
 | `1, 5, auto` | 1, 5, auto |
 | `0; 1, 2, 4, ..., 16; inf` | 0, 1, 2, 4, 8, 16, inf |
@@ -62,6 +63,10 @@ an interpretation that's longer is shown, but its `sequence()` fails with `:too_
 - In a label, a number with one point and a whole part of 0 is only a fraction, as in `lr=0.8`, unless
   a letter comes directly before it, as in `v0.8`. Any other decimal after a name may also count like a
   version. So `T=1.1, T=1.2, ..., T=1.95` still counts, and has 95 terms, with `T=1.10` after `T=1.9`.
+- Labels are ordinals if every written one has its right ending (st, nd, rd or th) directly after the
+  whole number that changes, with no letter after it, all in lower case or all in upper case. Each
+  inferred term then gets its own. **Only English endings are known.** Any other is copied, so
+  `18th, ..., 22th` has a `21th`.
 - Only decimal numbers are counted. Labels are refused if the number that changes is in a run of ASCII
   letters and digits that begins with `0x`, `0b` or `0o`, in either case, as in `0x08, ..., 0x10`. Such
   terms are fine with no ellipsis, as a cycle's words, and in the part of a label that doesn't change.
@@ -159,7 +164,7 @@ Of a list with no semicolon and at most one ellipsis (only the last point is abo
 - **Readings.** What's said of rules and slips holds for each way in which the parser reads the terms,
   and not for a reading that it doesn't try.
   - Numbers, letters and a cycle's words as given are proved to be read. Finding the number in a label,
-    and a cycle's words in another case, are only tested.
+    and a cycle's words in another case, are only tested. So is which ending an ordinal gets.
   - `batch16.7z` is read as 16.7, so `batch16.7z, batch32.7z, ..., batch128.7z` adds 16, and doubling
     the 16 is never offered.
   - Terms with two readings, such as versions, can have a slip in one and show a full pattern in the
@@ -184,6 +189,7 @@ Of a list with no semicolon and at most one ellipsis (only the last point is abo
 - That comparing two long stretches by a few of their terms gives what comparing all of them would.
 - That `lr=` before decimals that rise or fall between 0 and 1 changes no value and no refusal.
 - Which labels are refused for being in another base.
+- That ordinals are counted as other labels are, and that each gets its right ending.
 - When a `-` or a `+` is a sign, and that swapping two bare ends doesn't change whether they're refused.
 - That a letter, a bracket, a symbol or a space before a label's number is read alike in any script.
 - **That descriptions are true.** A reader follows each one through the terms, for all of the model's

@@ -153,7 +153,7 @@ pub proof fn terms_follow_the_rule(text: Str, max_length: Size, cycles: [Cycle],
   claim if parse(text, max_length, cycles) returns sequence
       and chosen(text, cycles) returns some(fit)
       and sequence.description() returns description {
-    description == describe(fit.rule, fit.scale)
+    description == describe(fit.rule, fit.scale, fit.length)
   }
 
   single_is_one_stretch(text, max_length, cycles, at)

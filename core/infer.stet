@@ -142,7 +142,7 @@ pub fn all_fits(list: Written, cycles: [Cycle]) -> List<Fit> fails Error {
         }
       }
 
-      tried.push_unique(describe(rule, reading.scale))
+      tried.push_unique(describe(rule, reading.scale, Integer.from_int(head.size)))
 
       // `choose` would have to work out every term to see that a repeat is one.
       fits.append(

@@ -8,8 +8,15 @@ const digits = ascii_set("0123456789")
 const digits_and_points = ascii_set("0123456789.")
 const letters_and_digits = ascii_set_where(byte => byte.is_letter() or byte.is_digit())
 
-// The text that all of the labels have on each side of their number.
-pub data Frame { prefix: Text = "", suffix: Text = "" }
+// The text that all of the labels have on each side of their number. An ordinal's ending comes
+// between the number and the suffix.
+pub data Frame { prefix: Text = "", endings: Endings = :absent, suffix: Text = "" }
+
+pub table Endings | first: Str | second: Str | third: Str | other: Str {
+  lower           | "st"       | "nd"        | "rd"       | "th"
+  upper           | "ST"       | "ND"        | "RD"       | "TH"
+  absent          | ""         | ""          | ""         | ""
+}
 
 // `is_also_fraction` marks a counter whose digits all have one width, and can be read as a
 // fraction.
@@ -17,9 +24,23 @@ pub data Labels { frame: Frame, numerals: List<Numeral>, is_also_fraction: Bool 
 
 data Span { start: Size, end: Size }
 
-pub fn Frame.around(self, number: Str) -> Text { "{@prefix}{number}{@suffix}" }
+pub fn Endings.after(self, number: Str) -> Str {
+  match number.bytes {
+    [.., '1', _] => @other
+    [.., '1'] => @first
+    [.., '2'] => @second
+    [.., '3'] => @third
+    else => @other
+  }
+}
 
-pub fn Frame.is_empty(self) -> Bool { @prefix.is_empty() and @suffix.is_empty() }
+pub fn Frame.around(self, number: Str) -> Text {
+  "{@prefix}{number}{@endings.after(number)}{@suffix}"
+}
+
+pub fn Frame.is_empty(self) -> Bool {
+  @prefix.is_empty() and @endings is :absent and @suffix.is_empty()
+}
 
 // Whether one end's sign is all that makes the other a number in this frame. The dash of "img-01"
 // may be a hyphen that "img04" has lost, and but for ".-2", ".223" would be a decimal.
@@ -36,8 +57,20 @@ pub fn find_labels(terms: [Text]) -> List<Labels> {
   require not terms.is_empty()
   claim every labels in result { labels.are(terms) }
 
-  counter = as_counter(terms)
-  decimal = first_match(terms, decimal_spans(terms[0]))
+  // Only whole numbers are ordinals. But if a version's counter is one, its fraction gets the same
+  // endings, or the two readings would differ over nothing else.
+  ways = labels_with(terms, Endings.all)
+  is_whole = ways.any(labels => labels.numerals.all(numeral => numeral.is_whole()))
+  if is_whole or ways.all(labels => labels.frame.endings is :absent) { return ways }
+  labels_with(terms, [:absent])
+}
+
+fn labels_with(terms: [Text], choices: [Endings]) -> List<Labels> {
+  require not terms.is_empty()
+  claim every labels in result { labels.are(terms) }
+
+  counter = as_counter(terms, choices)
+  decimal = first_match(terms, decimal_spans(terms[0]), choices)
     else return if counter is some(labels) { [labels] } else { [] }
 
   version = counter else return [decimal]
@@ -83,6 +116,10 @@ fn ends_in_letter(text: Str) -> Bool {
   last_base_char(text) is some(char) and unicode.is_letter(char)
 }
 
+fn starts_with_letter(text: Str) -> Bool {
+  text.chars.first_where(char => not is_mark(char)) is some(char) and unicode.is_letter(char)
+}
+
 // A letter or a numeral of any script, or a sign that stands for a word.
 fn is_in_word(char: Char) -> Bool {
   unicode.is_letter(char)
@@ -105,10 +142,10 @@ fn is_mark(char: Char) -> Bool {
 }
 
 // A counter has only digits, and is padded to one width or not at all.
-fn as_counter(terms: [Text]) -> Labels? {
+fn as_counter(terms: [Text], choices: [Endings]) -> Labels? {
   claim if result is some(labels) { labels.are(terms) }
 
-  labels = try first_match(terms, runs(terms[0], digits))
+  labels = try first_match(terms, runs(terms[0], digits), choices)
   padding = Notation { whole_digits: Notation.like(labels.numerals).whole_digits }
   for at, numeral in labels.numerals {
     rewritten = labels.frame.around(padding.write(numeral.number))
@@ -120,27 +157,35 @@ fn as_counter(terms: [Text]) -> Labels? {
   labels
 }
 
-// Tries each span of the first term as the only part that changes.
-fn first_match(terms: [Text], spans: [Span]) -> Labels? {
+// Tries each span of the first term as the only number that changes, with each choice of endings.
+fn first_match(terms: [Text], spans: [Span], choices: [Endings]) -> Labels? {
   claim if result is some(labels) { labels.are(terms) }
 
   for span in spans {
     prefix = terms[0][..span.start]
-    suffix = terms[0][span.end..]
-    if numerals_between(prefix, suffix, terms) is some(numerals) {
-      return Labels { frame: Frame { prefix, suffix }, numerals }
+    for endings in choices {
+      ending = endings.after(terms[0][span.start..span.end])
+      suffix = terms[0][span.end..].strip_prefix(ending) else continue
+
+      // The "th" of "4threads" is no ending.
+      if endings is not :absent and starts_with_letter(suffix) { continue }
+      if numerals_between(prefix, endings, suffix, terms) is some(numerals) {
+        return Labels { frame: Frame { prefix, endings, suffix }, numerals }
+      }
     }
   }
 
   none
 }
 
-fn numerals_between(prefix: Str, suffix: Str, terms: [Text]) -> List<Numeral>? {
-  claim if result is some(numerals) { are_between(prefix, suffix, numerals, terms) }
+fn numerals_between(prefix: Str, endings: Endings, suffix: Str, terms: [Text]) -> List<Numeral>? {
+  claim if result is some(numerals) { are_between(prefix, endings, suffix, numerals, terms) }
 
   var numerals = List<Numeral>()
   for term in terms {
-    text = try (try term.strip_prefix(prefix)).strip_suffix(suffix)
+    middle = try (try term.strip_prefix(prefix)).strip_suffix(suffix)
+    text = try middle.slice(0, middle.size - endings.other.size)
+    if middle[text.size..] != endings.after(text) { return none }
     numeral = try Numeral.parse(text)
 
     // The dash in "1-01" is no sign. If it were, the frame "1#" would also cut "112" in two.
@@ -197,32 +242,40 @@ fn runs(label: Str, set: AsciiSet) -> List<Span> {
 
 // Whether each term is the frame around its numeral's number.
 pub spec fn Labels.are(self, terms: [Text]) -> Bool {
-  are_between(@frame.prefix, @frame.suffix, @numerals, terms)
+  are_between(@frame.prefix, @frame.endings, @frame.suffix, @numerals, terms)
 }
 
-spec fn are_between(prefix: [u8], suffix: [u8], numerals: [Numeral], terms: [Text]) -> Bool {
+spec fn are_between(
+  prefix: [u8],
+  endings: Endings,
+  suffix: [u8],
+  numerals: [Numeral],
+  terms: [Text],
+) -> Bool {
   numerals.size == terms.size and every at, numeral in numerals {
-    between(prefix, suffix, terms[at]) is some(text) and numeral.number.is_spelled(text)
+    between(prefix, endings, suffix, terms[at]) is some(text) and numeral.number.is_spelled(text)
   }
 }
 
 // Whether the term is this frame around the number `units / 10^places`.
 pub spec fn Frame.holds(self, term: [u8], units: Int, places: Int) -> Bool {
-  between(@prefix, @suffix, term) is some(text) and spells(text, units, places)
+  between(@prefix, @endings, @suffix, term) is some(text) and spells(text, units, places)
 }
 
 pub proof fn Frame.in_finer_units(self, term: [u8], units: Int, places: Int, more: Int) {
   require more >= 0
   claim @holds(term, units, places) == @holds(term, units * power(10, more), places + more)
 
-  if between(@prefix, @suffix, term) is some(text) {
+  if between(@prefix, @endings, @suffix, term) is some(text) {
     amount.in_finer_units(text, units, places, more)
   }
 }
 
-pub spec fn between(prefix: [u8], suffix: [u8], term: [u8]) -> [u8]? {
-  end = term.size - suffix.size
-  if prefix.size <= end and term[..prefix.size] == prefix and term[end..] == suffix {
+// Returns the term's number. It leaves out an ordinal's two letters, whichever they are.
+pub spec fn between(prefix: [u8], endings: Endings, suffix: [u8], term: [u8]) -> [u8]? {
+  rest = term.size - suffix.size
+  end = rest - if endings is :absent { 0 } else { 2 }
+  if prefix.size <= end and term[..prefix.size] == prefix and term[rest..] == suffix {
     term[prefix.size..end]
   } else {
     none

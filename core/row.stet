@@ -21,6 +21,12 @@ pub fn Row.landmarks(
   places = numbering.places
   positive = @from(Integer.from_int(1))
   var found = positive.beside(positive.first) + positive.round_ones(last, places, padded_places)
+
+  // If any ordinal has an ending that the first hasn't, one of the first twenty does.
+  if numbering.frame.endings is not :absent {
+    found += List.filled_by(20, at => positive.first.add(@gain.mul_int(at)))
+  }
+
   if numbering.notation.exponent_letter is not none {
     // Numbers that are too small or too large go without an exponent, so these are the likeliest
     // to have one.

@@ -20,14 +20,14 @@ fn check(a: Fit, b: Fit, counts: [Int]) {
   }
 }
 
-fn spelled(rule: Rule, places: Size, notation: Notation, prefix: Str = "") -> Fit {
+fn spelled(rule: Rule, places: Size, notation: Notation, frame: Frame = Frame {}) -> Fit {
   numbering = Numbering {
     places,
     notation,
     is_whole: false,
     has_negatives: true,
     is_also_fraction: false,
-    frame: Frame { prefix },
+    frame,
   }
 
   Fit { scale: :numbers(numbering), rule, length: Integer.from_int(0) }
@@ -71,8 +71,18 @@ test "ratios agree just if all of their terms do" {
 
 test "a fraction and its counter agree just if all of their terms do" {
   (first, step) = (each(0, 1, 995, 1001, 1005, 9001), each(1, 2, 5, 25))
-  fraction = spelled(stepping(10_000 + first, step, step), 4, Notation { places: each(1..5) }, "v")
-  counter = spelled(stepping(first, step, step), 0, Notation { whole_digits: each(1, 4) }, "v1.")
+  fraction = spelled(
+    stepping(10_000 + first, step, step),
+    4,
+    Notation { places: each(1..5) },
+    Frame { prefix: "v" },
+  )
+  counter = spelled(
+    stepping(first, step, step),
+    0,
+    Notation { whole_digits: each(1, 4) },
+    Frame { prefix: "v1." },
+  )
   check(fraction, counter, [3, 8, 48, 198, 398])
 }
 
@@ -128,4 +138,12 @@ test "the first term that shows its padding is found, however far along it is" {
   expect bare.term_at(at) == "5e3569" and padded.term_at(at) == "5.0e3569"
   expect runs_agree(Run { fit: bare, start }, Run { fit: padded, start }, at)
   expect not runs_agree(Run { fit: bare, start }, Run { fit: padded, start }, at.mul_int(2))
+}
+
+test "ordinals agree with copied endings just if all of their terms do" (first: i16, step: i8) {
+  stride = Int(step) * each(1, 10)
+  rule = stepping(first, stride, stride)
+  ordinals = spelled(rule, 0, Notation {}, Frame { endings: :lower })
+  copied = spelled(rule, 0, Notation {}, Frame { suffix: ordinals.text(0).last_bytes(2) })
+  check(ordinals, copied, [7, 13, 45, 130])
 }

@@ -73,7 +73,7 @@ pub fn Stretch.term(self, index: Integer) -> Text {
 }
 
 fn Stretch.describe_rule(self) -> Text {
-  if @fit is some(fit) { describe(fit.rule, fit.scale) } else { "the terms as written" }
+  if @fit is some(fit) { describe(fit.rule, fit.scale, fit.length) } else { "the terms as written" }
 }
 
 fn Stretch.describe_with_ends(self) -> Text {
@@ -117,7 +117,7 @@ pub fn Meaning.starts(self) -> List<Size> {
 
 pub fn Meaning.description(self) -> Text {
   claim if @stretches is [only] and only.fit is some(fit) {
-    result == describe(fit.rule, fit.scale)
+    result == describe(fit.rule, fit.scale, fit.length)
   }
 
   if @stretches is [only] { return only.describe_rule() }

@@ -3,10 +3,11 @@ import big { Integer }
 import ./number { Number, power_of_ten }
 import ./ratio { Ratio }
 import ./rule { Rule }
-import ./scale { Scale }
+import ./scale { Numbering, Scale }
 import ./steps { Steps }
 
-pub fn describe(rule: Rule, scale: Scale) -> Text {
+// `length` is how many terms the rule is said to give.
+pub fn describe(rule: Rule, scale: Scale, length: Integer) -> Text {
   action = match rule {
     :steps(steps) | :around(steps, _) => describe_steps(steps, scale)
     :ratio(ratio) => "{describe_ratio(ratio)} each time"
@@ -14,10 +15,35 @@ pub fn describe(rule: Rule, scale: Scale) -> Text {
 
   match scale {
     :numbers(numbering) if numbering.frame.is_empty() => action
-    :numbers(numbering) => "in \"{numbering.frame.around("#")}\", {action}"
+    :numbers(numbering) => {
+      ending = shared_ending(rule, numbering, length)
+      "in \"{numbering.frame.prefix}#{ending}{numbering.frame.suffix}\", {action}"
+    }
     :letters(_) => "in the alphabet, {action}"
     :words(cycle) => "in {cycle.name}, {action}"
   }
+}
+
+// Returns the ordinal ending that all of the terms have, or else "th", as in "nth". Endings come
+// round again within 100 laps, on each side of zero.
+fn shared_ending(rule: Rule, numbering: Numbering, length: Integer) -> Text {
+  endings = numbering.frame.endings
+  if endings is :absent { return "" }
+  first = ending_at(rule, numbering, Integer.from_int(0))
+  for at in 0..100 * rule.complexity() {
+    (front, back) = (Integer.from_int(at), length.sub_int(at + 1))
+    if first == endings.other or front.compare(back) > 0 { break }
+    if [front, back].any(index => ending_at(rule, numbering, index) != first) {
+      return endings.other
+    }
+  }
+
+  first
+}
+
+fn ending_at(rule: Rule, numbering: Numbering, index: Integer) -> Text {
+  value = rule.at(index) else panic("the rule gives that many terms")
+  numbering.frame.endings.after(numbering.notation.write(Number(value, numbering.places)))
 }
 
 fn describe_steps(steps: Steps, scale: Scale) -> Text {

@@ -27,7 +27,7 @@ test "labels may differ in only one number" {
   text = each(
     "S1E8, S1E9, ..., S2E1",
     "2027-01-30, 2027-01-31, ..., 2027-02-03",
-    "1st, 2nd, ..., 9th",
+    "1st, 2nd, ..., 9nd",
     "a1, ..., b5",
     "1, ..., 5x",
   )

@@ -102,3 +102,10 @@ test "ordinals are counted as other labels are, and each has its right ending" (
   )
   expect outcome(with_endings(text, is_upper)) == with_endings(outcome(text), is_upper)
 }
+
+test "a chain is ambiguous if only one choice of shared terms makes a stretch's labels ordinals" {
+  expect parse("4th, 5th, ..., 1010th, 1011th, 1012th, ..., 1020th", 2000).get(17)?.text == "21st"
+  expect parse("4th, 5th, ..., 1020th, 1021th, 1022th, ..., 1030th", 2000) fails :ambiguous([a, b])
+    and a.sequence().get(17)?.text == "21st"
+    and b.sequence().get(17)?.text == "21th"
+}

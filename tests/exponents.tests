@@ -1,0 +1,26 @@
+// An inferred exponent is spelled like the written ones.
+import ellipses { parse }
+import ./helpers { expand }
+
+test "an exponent keeps its padding and its plus sign" {
+  expect expand("1e-05, 1e-04, 1e-03, ..., 1e+01") == "1e-05 1e-04 1e-03 1e-02 1e-01 1e+00 1e+01"
+  expect expand("1E+03, 2E+03, 3E+03, ..., 6E+03") == "1E+03 2E+03 3E+03 4E+03 5E+03 6E+03"
+  expect expand("1e-3, 1e-2, 1e-1, ..., 1e+2") == "1e-3 1e-2 1e-1 1e+0 1e+1 1e+2"
+}
+
+test "an exponent is padded to the fewest digits that a written one has" {
+  expect expand("1e-12, 1e-11, 1e-10, ..., 1e-07") == "1e-12 1e-11 1e-10 1e-09 1e-08 1e-07"
+  expect expand("1e-12, 1e-11, 1e-10, ..., 1e-7") == "1e-12 1e-11 1e-10 1e-9 1e-8 1e-7"
+}
+
+test "a written term with no exponent doesn't count" {
+  expect expand("1e-05, 1e-04, 1e-03, ..., 0.1") == "1e-05 1e-04 1e-03 1e-02 0.1"
+  expect expand("1e-4, 1e-3, 1e-2, ..., 1") == "1e-4 1e-3 1e-2 1e-1 1"
+}
+
+test "a chain is ambiguous if its choices spell a few exponents differently, far from both ends" {
+  text = "1e40, 1e39, ..., 1e032, 1e31, 1e30, ..., 1e-30"
+  expect parse(text, 1000) fails :ambiguous([early, late])
+    and early.sequence().get(39)?.text == "1e01"
+    and late.sequence().get(39)?.text == "1e1"
+}

@@ -24,3 +24,38 @@ test "a chain is ambiguous if its choices spell a few exponents differently, far
     and early.sequence().get(39)?.text == "1e01"
     and late.sequence().get(39)?.text == "1e1"
 }
+
+type Width = Int where 1 <= it <= 5
+type Power = Int where -120 <= it <= 120
+
+// How a program might print an exponent, as printf's "%+03d" does.
+data Format { width: Width, has_plus: Bool }
+
+fn Format.write(self, power: Int) -> Text {
+  sign = if power < 0 { "-" } else if @has_plus { "+" } else { "" }
+  "{sign}{power.abs().zero_pad(@width)}"
+}
+
+test "a sweep's exponents get the padding and the plus sign that the written ones show" (
+  first: Power,
+  formats: [Format; 4],
+  is_mixed: Bool,
+) {
+  start = each("1e", "-2.50E", "+7e")
+  way = each(1, -1, 3)
+  powers = List.filled_by(24, at => first + at * way)
+  places: List<Int> = [0, 1, 2, 23]
+  written = List.filled_by(4, at => formats[at * Int(is_mixed)].write(powers[places[at]]))
+  digits = written.map(exponent => Text(exponent.trim_chars(ascii_set("+-"))))
+  is_padded = digits.any(it => it.starts_with("0"))
+  shown = Format {
+    width: if is_padded { digits.map(it => it.size).min() else never } else { 1 },
+    has_plus: written.any(exponent => exponent.starts_with("+")),
+  }
+
+  terms = written.map(exponent => start + exponent)
+  sequence = parse("{terms[..3].join(", ")}, ..., {terms[3]}", 24)
+  for at in 3..23 {
+    expect sequence.get(at)?.text == start + shown.write(powers[at])
+  }
+}

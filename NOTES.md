@@ -38,8 +38,7 @@
   refused if a term has what looks like a mistyped ellipsis: `‥`, or two points or two middle dots (`·`
   or `・`) with nothing or only spaces of any kind between them. A path's `../` is fine, and so is `N·m`.
 - Written terms keep their spelling. Inferred numbers get the padding and the decimal places that all
-  of the written ones have, a plus sign if any has one, and an exponent if the first has one. That
-  isn't padded, so `1e-2` follows `1e-03`.
+  of the written ones have, a plus sign if any has one, and an exponent if the first has one.
 - An exponent runs from -9999 to 9999, since a few bytes could otherwise ask for any amount of memory.
   A term with a larger one counts as a label. A number that's written out in full has no limit.
 - The rule comes from the terms before the ellipsis. If there's only one, the first two after it give

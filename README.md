@@ -45,6 +45,7 @@ an interpretation that's longer is shown, but its `sequence()` fails with `:too_
 |-|-|
 | `0.00, 0.25, ..., 1.00` | 0.00, 0.25, 0.50, 0.75, 1.00 |
 | `1e-4, 1e-3, 1e-2, ..., 1` | 1e-4, 1e-3, 1e-2, 1e-1, 1 |
+| `1e-03, 1e-02, 1e-01, ..., 1e+01` | 1e-03, 1e-02, 1e-01, 1e+00, 1e+01 |
 | `1, 2, 4, 5, 7, ..., 11` | 1, 2, 4, 5, 7, 8, 10, 11 |
 | `0, ..., 15, 20` | 0, 5, 10, 15, 20 |
 | `Z, X, ..., R` | Z, X, V, T, R |
@@ -60,6 +61,8 @@ an interpretation that's longer is shown, but its `sequence()` fails with `:too_
 - A pattern has to be written out twice before the ellipsis, which takes five terms for two steps and
   seven for three. So `1, 2, 4, 5, 7` shows one, and `1, 2, 4, 5` follows no rule.
   Steps and ratios need fewer, so `10, 20, 40, ..., 80` doubles, even if you only left out 30.
+- If any written exponent has a leading zero, inferred ones are padded to the fewest digits that a written
+  one has. If any has a plus sign, inferred ones of 0 or more get one. Terms with no exponent don't count.
 - In a label, a number with one point and a whole part of 0 is only a fraction, as in `lr=0.8`, unless
   a letter comes directly before it, as in `v0.8`. Any other decimal after a name may also count like a
   version. So `T=1.1, T=1.2, ..., T=1.95` still counts, and has 95 terms, with `T=1.10` after `T=1.9`.

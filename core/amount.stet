@@ -115,14 +115,15 @@ pub proof fn with_exponent(
   sign: [u8],
   decimal: [u8],
   letter: u8,
+  written: [u8],
   exponent: Int,
   units: Int,
   places: Int,
 ) {
   require sign == "" or sign == "-" or sign == "+", is_decimal(decimal, units, places)
-  require letter is 'e' | 'E', -9999 <= exponent <= 9999
+  require letter is 'e' | 'E', parsed_int(written) == exponent, -9999 <= exponent <= 9999
 
-  spec text = sign + decimal + [letter] + signed_decimal(exponent)
+  spec text = sign + decimal + [letter] + written
   claim spells(text, signed(sign, units), places - exponent)
 
   with_sign(sign, decimal, units, places)

@@ -63,12 +63,14 @@ pub data Notation {
   whole_digits: Size = 1,
   places: Size = 0,
   exponent_letter: ExponentLetter? = none,
+  exponent_shows_plus: Bool = false,
+  exponent_digits: Size = 1,
 }
 
 pub type ExponentLetter = Char where it is 'e' | 'E'
 
 // A number as someone wrote it.
-pub data Numeral { number: Number, notation: Notation, is_padded: Bool }
+pub data Numeral { number: Number, notation: Notation, is_padded: Bool, has_padded_exponent: Bool }
 
 // Reads a number such as 12, -0.50, .5, 007 or 1e-3.
 pub fn Numeral.parse(text: Str) -> Numeral? {
@@ -76,7 +78,8 @@ pub fn Numeral.parse(text: Str) -> Numeral? {
   claim if result is some(numeral) { numeral.number.is_spelled(text) }
 
   (mantissa, exponent_text) = text.cut_in(ascii_set("eE"))
-  exponent = try (exponent_text else "0").to_int()
+  written_exponent = exponent_text else "0"
+  exponent = try written_exponent.to_int()
   if not -max_exponent <= exponent <= max_exponent { return none }
 
   is_negative = mantissa.starts_with("-")
@@ -103,6 +106,7 @@ pub fn Numeral.parse(text: Str) -> Numeral? {
     }
   }
 
+  exponent_digits = written_exponent.trim_start_chars(ascii_set("+-"))
   Numeral {
     number,
     notation: Notation {
@@ -110,10 +114,15 @@ pub fn Numeral.parse(text: Str) -> Numeral? {
       whole_digits: whole.size,
       places: fraction.size,
       exponent_letter: text.get(mantissa.size).map(letter => Char(letter)),
+      exponent_shows_plus: written_exponent.starts_with("+"),
+      exponent_digits: exponent_digits.size,
     },
-    is_padded: whole.size > 1 and whole.starts_with("0"),
+    is_padded: has_leading_zero(whole),
+    has_padded_exponent: has_leading_zero(exponent_digits),
   }
 }
+
+fn has_leading_zero(digits: Str) -> Bool { digits.size > 1 and digits.starts_with("0") }
 
 // Whether it's written with no point and no exponent.
 pub fn Numeral.is_whole(self) -> Bool {
@@ -131,7 +140,18 @@ pub fn Notation.like(numerals: [Numeral]) -> Notation {
     whole_digits: if is_padded { whole_digits } else { min(whole_digits, 1) },
     places: numerals.map(numeral => numeral.notation.places).min() else never,
     exponent_letter: numerals[0].notation.exponent_letter,
+    exponent_shows_plus: numerals.any(numeral => numeral.notation.exponent_shows_plus),
+    exponent_digits: exponent_padding(numerals),
   }
+}
+
+fn exponent_padding(numerals: [Numeral]) -> Size {
+  if not numerals.any(numeral => numeral.has_padded_exponent) { return 1 }
+  numerals
+      .filter(numeral => numeral.notation.exponent_letter is not none)
+      .map(numeral => numeral.notation.exponent_digits)
+      .min()
+    else panic("one has an exponent")
 }
 
 pub fn Notation.write(self, number: Number) -> Text {
@@ -150,12 +170,21 @@ pub fn Notation.write(self, number: Number) -> Text {
     if exponent.abs() <= max_exponent {
       fraction = digits[1..].trim_end_chars("0")
       mantissa = @join(digits[..1], fraction)
-      text = "{sign}{mantissa}{letter}{exponent}"
+      written_exponent = @write_exponent(exponent)
+      text = "{sign}{mantissa}{letter}{written_exponent}"
       prove number.is_spelled(text) by {
         kept = digits.bytes[..1 + fraction.size]
         units = value_of_digits(kept, 10)
         amount.zeros_after(kept, digits.bytes[kept.size..])
-        amount.with_exponent(sign, mantissa, u8(Int(letter)), exponent, units, fraction.size)
+        amount.with_exponent(
+          sign,
+          mantissa,
+          u8(Int(letter)),
+          written_exponent,
+          exponent,
+          units,
+          fraction.size,
+        )
         amount.in_finer_units(
           text,
           amount.signed(sign, units),
@@ -174,6 +203,13 @@ pub fn Notation.write(self, number: Number) -> Text {
   proof amount.zeros_before(padded.bytes[..padded.size - digits.size], digits)
   proof amount.with_sign(sign, unsigned, number.units.magnitude.value(), number.places)
   "{sign}{unsigned}"
+}
+
+fn Notation.write_exponent(self, exponent: Int) -> Text {
+  claim parsed_int(result) == exponent
+
+  sign = if exponent < 0 { "-" } else if @exponent_shows_plus { "+" } else { "" }
+  "{sign}{exponent.abs().zero_pad(@exponent_digits)}"
 }
 
 // Pads the digits on each side of the decimal point, and joins them.

@@ -48,10 +48,20 @@ test "no notation changes a number" (
   whole_digits: u8,
   least_places: u8,
   has_exponent: Bool,
+  exponent_shows_plus: Bool,
+  exponent_digits: u8,
 ) {
   number = Number(Integer.from_int(units), places)
   exponent_letter: ExponentLetter? = if has_exponent { 'e' } else { none }
-  notation = Notation { shows_plus, whole_digits, places: least_places, exponent_letter }
+  notation = Notation {
+    shows_plus,
+    whole_digits,
+    places: least_places,
+    exponent_letter,
+    exponent_shows_plus,
+    exponent_digits,
+  }
+
   expect Numeral.parse(notation.write(number))?.number == number
   expect number.units_at(places) == Integer.from_int(units)
 }

@@ -28,8 +28,8 @@ pub fn Row.landmarks(
   }
 
   if numbering.notation.exponent_letter is not none {
-    // Numbers that are too small or too large go without an exponent, so these are the likeliest
-    // to have one.
+    // Numbers that are too small or too large go without an exponent, so those beside 1 are the
+    // likeliest to have one. Theirs are the shortest, too.
     found += positive.beside(power_of_ten(places))
     smallest = power_of_ten(max(places - max_exponent, 0))
     if positive.from(smallest).first_short(last, padded_places) is some(short) { found.push(short) }

@@ -33,13 +33,14 @@ pub fn runs_agree(a: Run, b: Run, count: Integer) -> Bool {
 fn ends_decide(a: Fit, b: Fit) -> Bool {
   :numbers(ours) = a.scale else return false
   :numbers(theirs) = b.scale else return false
-  (ours.frame == theirs.frame and ours.notation == theirs.notation)
-    or (only_moves_point(a.rule)
-      and ours.notation.exponent_letter == theirs.notation.exponent_letter)
+  ours.frame == theirs.frame and ours.notation == theirs.notation
 }
 
 fn only_moves_point(rule: Rule) -> Bool {
-  rule is :ratio(ratio) and is_power_of_ten(ratio.numerator) and is_power_of_ten(ratio.denominator)
+  rule is :ratio(ratio)
+    and not ratio.alternates()
+    and is_power_of_ten(ratio.numerator)
+    and is_power_of_ten(ratio.denominator)
 }
 
 fn is_power_of_ten(number: Integer) -> Bool { number.abs().decimal().trim_end_chars("0") == "1" }
@@ -52,14 +53,29 @@ fn Run.value(self, offset: Integer) -> Integer {
 
 // Returns offsets at which any difference in spelling from the other fit would show.
 fn Run.landmarks(self, other: Fit, count: Integer) -> List<Integer> {
-  if not (@fit.scale is :numbers(_) and @fit.rule is :steps(steps) and not steps.is_stationary()) {
-    // The alphabet, a cycle or the size of the text keeps any other run short.
-    size = count.to_int() else panic("only steps through numbers go on for long")
-    return List.filled_by(size, at => Integer.from_int(at))
+  if @fit.scale is :numbers(numbering) {
+    if only_moves_point(@fit.rule) { return @beside_one(numbering, count) }
+    if @fit.rule is :steps(steps) and not steps.is_stationary() {
+      return @in_rows(numbering, places_in_doubt(numbering, other.scale), count)
+    }
   }
 
-  :numbers(numbering) = @fit.scale else never
-  padded_places = places_in_doubt(numbering, other.scale)
+  // The alphabet, a cycle or the size of the text keeps any other run short.
+  size = count.to_int() else panic("only steps and powers of ten go on for long")
+  List.filled_by(size, at => Integer.from_int(at))
+}
+
+// Where only the point moves, only the exponent can differ between the ends. It's shortest near 1.
+fn Run.beside_one(self, numbering: Numbering, count: Integer) -> List<Integer> {
+  [first, second] = [0, 1].map(at => @value(Integer.from_int(at)).abs().decimal().size) else never
+  before = (numbering.places + 1 - first).floor_div(second - first)
+  [before, before + 1]
+    .map(at => Integer.from_int(at))
+    .filter(offset => not offset.negative and offset.compare(count) < 0)
+}
+
+// The values that are whole laps apart make a row.
+fn Run.in_rows(self, numbering: Numbering, padded_places: Size, count: Integer) -> List<Integer> {
   period = @fit.rule.complexity()
   var offsets = List<Integer>()
   for phase in 0..period {
@@ -69,7 +85,7 @@ fn Run.landmarks(self, other: Fit, count: Integer) -> List<Integer> {
     laps = count.sub_int(phase + 1).div_rem_floor(Integer.from_int(period))?.quotient else never
     last = first.add(gain.mul(laps))
 
-    // The values on each side of zero are a row, which runs away from it.
+    // Each side of zero is searched from there outward.
     for sign in [1, -1] {
       (near, far) = if gain.sign() == sign { (first, last) } else { (last, first) }
       if far.sign() != sign { continue }

@@ -47,11 +47,16 @@ fn near_notations() -> List<(Notation, Notation)> {
     (Notation { whole_digits: 1 }, Notation { whole_digits: 2 }),
     (Notation { shows_plus: true }, Notation {}),
     (Notation { exponent_letter: 'e' }, Notation { exponent_letter: 'e', places: 1 }),
+    (Notation { exponent_letter: 'e' }, Notation { exponent_letter: 'e', exponent_digits: 2 }),
+    (
+      Notation { exponent_letter: 'e' },
+      Notation { exponent_letter: 'e', exponent_shows_plus: true },
+    ),
   ]
 }
 
 test "steps agree just if all of their terms do" (seed: u16, step: i8, other_step: i8) {
-  (a, b) = near_notations()[each(0..6)]
+  (a, b) = near_notations()[each(0..8)]
   places = each(0, 3)
 
   // Most of these cross zero partway through.
@@ -61,7 +66,7 @@ test "steps agree just if all of their terms do" (seed: u16, step: i8, other_ste
 }
 
 test "ratios agree just if all of their terms do" {
-  (a, b) = near_notations()[each(0..6)]
+  (a, b) = near_notations()[each(0..8)]
   (up, down) = each((5, 2), (2, 5), (-5, 2), (10, 1), (1, 10), (-10, 1), (2, 1), (3, 2))
   first = Integer.from_int(down).pow(20).mul_int(each(1, 13))
   ratio = try Ratio.between(first, Integer.from_int(down), Integer.from_int(up))
@@ -113,7 +118,7 @@ test "one odd word in a cycle of numbers is found" {
 }
 
 test "steps agree just if all of their terms do, among numbers too small for an exponent" {
-  (a, b) = near_notations()[each(0..6)]
+  (a, b) = near_notations()[each(0..8)]
   places = each(10_000, 10_002)
   step = each(1, 7, -25, 100)
   rule = stepping(each(0, 3) - each(5, 40) * step, step, step)
@@ -146,4 +151,15 @@ test "ordinals agree with copied endings just if all of their terms do" (first: 
   ordinals = spelled(rule, 0, Notation {}, Frame { endings: :lower })
   copied = spelled(rule, 0, Notation {}, Frame { suffix: ordinals.text(0).last_bytes(2) })
   check(ordinals, copied, [7, 13, 45, 130])
+}
+
+test "an exponent with one digit is found among those with two" {
+  (a, b) = near_notations()[6]
+  zeros = each(1, 4, 19, 20)
+  (low, high) = (power_of_ten(0), power_of_ten(zeros))
+  rising = try Ratio.between(low, low, high)
+  falling = try Ratio.between(power_of_ten(10 * zeros + 40), high, low)
+  rule: Rule = :ratio(each(rising, falling))
+  places = 5 * zeros + each(10..31)
+  check(spelled(rule, places, a), spelled(rule, places, b), [7, 10 + 40 / zeros])
 }

@@ -22,12 +22,17 @@ test "the limit covers written terms too" {
 
 test "a malformed list is refused in plain words" {
   expect refusal("1,,2") == "the list has an empty term"
-  expect refusal("1, .., 9") == "an ellipsis has three dots, but the list has \"..\""
   expect refusal("1...5...9")
     == "the list needs two terms between ellipsis 1 and ellipsis 2"
       + " (to begin a new stretch anywhere, put a semicolon before it)"
   expect refusal("..., 9") == "the list needs a term before its ellipsis"
   expect refusal("1, ...") == "the list needs a term after its ellipsis"
+}
+
+test "a mistyped ellipsis is shown the three ways to write one" {
+  dots = each("···", ". . .", "..")
+  expect refusal("1, 3, {dots}, 9")
+    == `an ellipsis is written "...", "…" or "⋯", but the list has ` + "\"{dots}\""
 }
 
 test "typeset dots are a mistyped ellipsis, and a single middle dot isn't" {

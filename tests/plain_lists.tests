@@ -35,6 +35,18 @@ test "a mistyped ellipsis is shown the three ways to write one" {
     == `an ellipsis is written "...", "…" or "⋯", but the list has ` + "\"{dots}\""
 }
 
+test "any mistyped ellipsis is quoted, and each way that's shown mends the list" {
+  dots = each(".", "·", "・", "‥").repeat(each(2, 3, 4)).char_list().map(dot => "{dot}")
+  mistyped = dots.join(each("", " ", "\u{2009}"))
+  if mistyped.contains("...") { return }
+  list = each("1, 3, 5, #, 9", "0; 1, 3, 5, #, 9")
+  pieces = refusal(list.replace("#", mistyped)).split('"').list()
+  expect pieces is [_, a, _, b, _, c, _, quoted, ""]
+    and quoted == mistyped
+    and Set.of([a, b, c]).size == 3
+    and [a, b, c].all(way => expand(list.replace("#", way)).ends_with("1 3 5 7 9"))
+}
+
 test "typeset dots are a mistyped ellipsis, and a single middle dot isn't" {
   dots = each("···", "· · ·", "・・・", "‥")
   expect parse("1, 3, {dots}, 9", 1000) fails :bad_ellipsis(term) and term == dots

@@ -37,6 +37,7 @@
 - A list with no ellipsis is taken as written, within the limit, and a blank one has no terms. It's
   refused if a term has what looks like a mistyped ellipsis: `‥`, or two points or two middle dots (`·`
   or `・`) with nothing or only spaces of any kind between them. A path's `../` is fine, and so is `N·m`.
+  The refusal shows the three ways to write an ellipsis, and quotes the term.
 - Written terms keep their spelling. Inferred numbers get the padding and the decimal places that all
   of the written ones have, a plus sign if any has one, and an exponent if the first has one.
 - An exponent runs from -9999 to 9999, since a few bytes could otherwise ask for any amount of memory.

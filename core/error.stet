@@ -58,7 +58,8 @@ pub Error is Shown {
   fn text(self) -> Text {
     match self {
       :empty_term => "the list has an empty term"
-      :bad_ellipsis(term) => "an ellipsis has three dots, but the list has \"{term}\""
+      :bad_ellipsis(term) =>
+        "an ellipsis is written \"...\", \"…\" or \"⋯\", but the list has \"{term}\""
       :no_start => "the list needs a term before its ellipsis"
       :no_end => "the list needs a term after its ellipsis"
       :unknown_term(term) =>

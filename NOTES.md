@@ -1,9 +1,7 @@
 # Notes
 
 ## Open questions
-- Should a caller be able to pick an interpretation that's longer than the limit it was parsed with?
-  The ticket that added picking says "any interpretation", but rule 4 outranks that. So it's still
-  shown, and asking for its sequence is refused as too long.
+None.
 
 ## Rules that must always hold
 1. Every term that I wrote is in the sequence, in order, and the last one ends it.

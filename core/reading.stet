@@ -39,6 +39,7 @@ pub fn readings(terms: [Text], cycles: [Cycle]) -> List<Reading> {
   }
 
   numerals = terms.filter_map(term => Numeral.parse(term))
+  prove if numerals.size == terms.size { Labels { frame: Frame {}, numerals }.are(terms) }
   var found: List<Reading> = if numerals.size == terms.size {
     [as_numbers(Labels { frame: Frame {}, numerals })]
   } else {
@@ -46,7 +47,9 @@ pub fn readings(terms: [Text], cycles: [Cycle]) -> List<Reading> {
     if is_in_other_base(ways) { [] } else { ways.map(labels => as_numbers(labels)) }
   }
 
+  prove every reading in found { reading.is_of(terms) and reading.scale is :numbers(_) }
   for at, case in Case.all {
+    invariant every reading in found { reading.is_of(terms) and reading.scale is not :words(_) }
     invariant every done in Case.all[..at] {
       if are_letters(terms, done) {
         any reading in found { reading.scale is :letters(it) and it == done }

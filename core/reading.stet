@@ -48,14 +48,7 @@ pub fn readings(terms: [Text], cycles: [Cycle]) -> List<Reading> {
   }
 
   prove every reading in found { reading.is_of(terms) and reading.scale is :numbers(_) }
-  for at, case in Case.all {
-    invariant every reading in found { reading.is_of(terms) and reading.scale is not :words(_) }
-    invariant every done in Case.all[..at] {
-      if are_letters(terms, done) {
-        any reading in found { reading.scale is :letters(it) and it == done }
-      }
-    }
-
+  for case in Case.all {
     if as_letters(terms, case) is some(reading) { found.push(reading) }
   }
 

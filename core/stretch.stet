@@ -45,8 +45,14 @@ pub fn completions(list: Written, cycles: [Cycle], shares_first: Bool) -> List<F
   }
 
   fits = all_fits(list, cycles) catch _ { return [] }
-  distinct(list, simplest_of(fits))
-    .map(fit => Frozen.of(Stretch { written: list, fit, shares_first }))
+  different = distinct(list, simplest_of(fits))
+  prove every fit in different {
+    is_simplest(fit, fits)
+      and (any other in fits { identical(other, fit) })
+      and fit.length.value() >= list.head.size + list.tail.size
+  }
+
+  different.map(fit => Frozen.of(Stretch { written: list, fit, shares_first }))
 }
 
 // How many terms it has, counting any that it shares.

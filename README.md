@@ -108,7 +108,7 @@ an interpretation that's longer is shown, but its `sequence()` fails with `:too_
 Parsing takes microseconds for a few written terms, whatever the sequence's length, and 200 stretches
 take from 3 to 200 ms with up to five terms between their ellipses, ambiguous or not. Every pair of
 neighboring shared terms is tried, so with ten terms that could all be shared, they take 0.4 to 1.5 s.
-A chain of a few terms with exponents near ±9999 takes up to about 0.1 s, however they're spelled.
+A chain of a few terms with exponents near ±9999 takes up to about 0.2 s, however they're spelled.
 A cycle takes time for each of its words, once when it's made and again for each stretch that's read in
 it. Contrived text can take far longer, at least the square of its size (2 KB took 3 s, and 4 KB took
 8 s), so give text from strangers a limit on size and on time.

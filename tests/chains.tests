@@ -9,6 +9,11 @@ test "neighboring stretches share a term, which appears once" {
     == "0 s 5 s 10 s 15 s 20 s 25 s 30 s 40 s 50 s 60 s 90 s 120 s 150 s 180 s"
 }
 
+test "the first three of four dots are an ellipsis, alone or in a chain" {
+  expect expand("0, .25....75") == "0 .25 .5 .75"
+  expect expand("0, .25....75, 1.5…3.75") == "0 .25 .5 .75 1.5 2.25 3.0 3.75"
+}
+
 test "each stretch is spelled as it would be alone" {
   expect expand("0.00, 0.25, ..., 1.00, 2, ..., 5") == "0.00 0.25 0.50 0.75 1.00 2 3 4 5"
 }

@@ -59,6 +59,11 @@ test "the terms may be all in lower case or all in upper case" {
   expect expand("c, ..., D") == "c C d D"
 }
 
+test "a cycle's other case follows no one language" {
+  months = cycle("aylar", "Ocak Şubat Mart Nisan Mayıs")
+  expect ellipses.parse("MART, ..., MAYIS", 1000, [months]).get(1)?.text == "NISAN"
+}
+
 test "two cycles are only ambiguous where they differ" {
   expect expand("Tue, ..., Fri") == "Tue Wed Thu Fri"
   expect parse("Thu, ..., Mon") fails :ambiguous([week, work])
@@ -84,6 +89,13 @@ test "a cycle competes with letters and labels" {
   expect expand("Q3, Q4, ..., Q2") == "Q3 Q4 Q1 Q2"
   expect expand("Q1, ..., Q4") == "Q1 Q2 Q3 Q4"
   expect parse(each("G, ..., B", "Q4, ..., Q2")) fails :ambiguous([_, _])
+}
+
+test "a cycle of ordinals has no priority over ordinal labels" {
+  places = cycle("places", "1st 2nd 3rd 4th")
+  expect ellipses.parse("4th, ..., 2nd", 1000, [places]) fails :ambiguous([down, around])
+    and down.preview == "4th, 3rd, 2nd"
+    and around.preview == "4th, 1st, 2nd"
 }
 
 test "a word that's in no cycle is named" {

@@ -18,6 +18,10 @@ test "a written term with no exponent doesn't count" {
   expect expand("1e-4, 1e-3, 1e-2, ..., 1") == "1e-4 1e-3 1e-2 1e-1 1"
 }
 
+test "a label that looks like a number with an exponent is that number" {
+  expect expand("12E1, 12E2, 12E3, ..., 12E5") == "12E1 12E2 12E3 1.2E5 12E5"
+}
+
 test "a chain is ambiguous if its choices spell a few exponents differently, far from both ends" {
   text = "1e40, 1e39, ..., 1e032, 1e31, 1e30, ..., 1e-30"
   expect parse(text, 1000) fails :ambiguous([early, late])

@@ -1,5 +1,5 @@
 import ellipses { parse }
-import ./helpers { describe, expand }
+import ./helpers { describe, expand, lengths }
 import ./model { walk_steps }
 
 test "a label's number is continued, with its padding" {
@@ -21,6 +21,13 @@ test "the number that changes is found among others" {
   expect expand("S1E8, ..., S3E8") == "S1E8 S2E8 S3E8"
   expect expand("10.0.8.1, ..., 10.0.10.1") == "10.0.8.1 10.0.9.1 10.0.10.1"
   expect expand("9:00, 9:15, ..., 9:45") == "9:00 9:15 9:30 9:45"
+}
+
+test "a label's exponent is counted as a whole number of its own" {
+  text = "lr=1e-3, lr=1e-2, lr=1e-1, ..., lr=1e1"
+  expect expand(text) == "lr=1e-3 lr=1e-2 lr=1e-1 lr=1e0 lr=1e1"
+  expect describe(text) == "in \"lr=1e#\", add 1 each time"
+  expect parse("lr=1e-2, ..., lr=1e2", 1000) fails :no_step
 }
 
 test "labels may differ in only one number" {
@@ -63,6 +70,11 @@ test "a label that only looks like a decimal needs a step" {
 test "a pattern can't take a label below zero" {
   expect expand("6, 3, 4, 1, 2, ..., 0") == "6 3 4 1 2 -1 0"
   expect parse("row-6, row-3, row-4, row-1, row-2, ..., row-0", 99) fails :misses_end(_)
+}
+
+test "a label that can't go below zero may have one meaning where its number has two" {
+  expect lengths("5, 3, 4, 2, 3, ..., 0") == [8, 11]
+  expect expand("x=5, x=3, x=4, x=2, x=3, ..., x=0") == "x=5 x=3 x=4 x=2 x=3 x=1 x=2 x=0"
 }
 
 test "the part after a point may be a fraction or a counter" {

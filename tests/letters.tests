@@ -9,6 +9,10 @@ test "letters go either way through the alphabet" {
   expect parse("a, ..., z", 26).size == 26
 }
 
+test "Roman numerals of one letter are letters" {
+  expect expand("I, ..., X") == "I J K L M N O P Q R S T U V W X"
+}
+
 test "letters aren't multiplied" {
   expect expand("b, c, ..., i") == "b c d e f g h i"
   expect parse("b, c, e, ..., q", 99) fails :no_rule

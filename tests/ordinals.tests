@@ -109,3 +109,17 @@ test "a chain is ambiguous if only one choice of shared terms makes a stretch's 
     and a.sequence().get(17)?.text == "21st"
     and b.sequence().get(17)?.text == "21th"
 }
+
+test "an ordinal may have padding or a sign, or be a version's counter" {
+  expect expand("08th, ..., 12th") == "08th 09th 10th 11th 12th"
+  expect expand("x=-1st, ..., x=2nd") == "x=-1st x=0th x=1st x=2nd"
+  expect expand("v1.19th, v1.20th, ..., v1.23rd") == "v1.19th v1.20th v1.21st v1.22nd v1.23rd"
+}
+
+test "a chain of ordinals may be one of several parts" {
+  text = "0; 1st, 2nd, ..., 5th, 10th, ..., 25th; last"
+  expect expand(text) == "0 1st 2nd 3rd 4th 5th 10th 15th 20th 25th last"
+  expect describe(text)
+    == "the terms as written; from 1st to 5th, in \"#th\", add 1 each time;"
+      + " from 5th to 25th, in \"#th\", add 5 each time; the terms as written"
+}

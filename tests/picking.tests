@@ -69,6 +69,11 @@ test "so can one in which an ellipsis stands for nothing" {
   expect picks("1, 2, ..., 4, 8, 16, ..., 64").has("1 2 4 8 16 32 64")
 }
 
+test "a pick may have a jump that a chain with one meaning is refused for" {
+  expect picks("1, 2, ..., 8, 20, ..., 32") == ["1 2 3 4 5 6 7 8 20 32", "1 2 4 8 20 32"]
+  expect parse("1, 2, ..., 9, 20, ..., 31", 1000) fails :bad_chain(:empty_ellipsis(2))
+}
+
 test "so can one of a list with parts" {
   text = "0; 2, 4, ..., 16; 3, 9, ..., 81"
   expect ways_of(text).map(way => way.sequence().size) == [23, 13, 19, 9]

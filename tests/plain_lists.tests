@@ -53,4 +53,14 @@ test "typeset dots are a mistyped ellipsis, and a single middle dot isn't" {
   expect parse("1 N·m, 5 kg·m·s", 1000).terms().map(term => term.text) == ["1 N·m", "5 kg·m·s"]
 }
 
+test "a mistyped ellipsis is only another term in a list that has a true one" {
+  expect parse("1, 2, ..., 5, .., 9", 1000) fails :unknown_term("..")
+  expect parse("1, 2, ..., 5, 6, ..., .., 9", 1000) fails :bad_chain(:dead_end(2))
+}
+
+test "other look-alikes of an ellipsis are taken as terms" {
+  dots = each("．．．", `\ldots`)
+  expect expand("1, 2, {dots}, 9") == "1 2 {dots} 9"
+}
+
 test "a term prints as it was written" { expect "{try parse("+1.50", 1).get(0)}" == "+1.50" }

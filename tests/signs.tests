@@ -35,6 +35,11 @@ test "two ends need a step if one may have lost its hyphen after a letter" {
   expect parse(text, 1000) fails :no_step
 }
 
+test "ends that may have lost a hyphen need a step even if they're a cycle's words" {
+  zones = Cycle("zones", ["UTC-2", "UTC0", "UTC2"])
+  expect parse("UTC-2, ..., UTC2", 1000, [zones]) fails :no_step
+}
+
 test "a step, a second sign or a gap before the dash settles what it is" {
   expect expand("UTC-2, UTC-1, ..., UTC2") == "UTC-2 UTC-1 UTC0 UTC1 UTC2"
   expect expand("UTC-2, ..., UTC+2") == "UTC-2 UTC-1 UTC0 UTC+1 UTC+2"

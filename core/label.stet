@@ -1,7 +1,10 @@
 // Finds the number that changes among labels such as "img007.png" and "0.5 mm".
 import big { power }
-import unicode
 import ./amount { spells }
+import ./characters {
+  ends_in_closing_bracket, ends_in_digit, ends_in_letter, ends_in_word, has_word,
+  starts_with_letter,
+}
 import ./number { Notation, Number, Numeral }
 
 const digits = ascii_set("0123456789")
@@ -95,7 +98,7 @@ fn Frame.names_base(self) -> Bool {
 
 // A version or a section has a name before it, and counts with the digits after its point.
 fn may_be_version(decimal: Labels, counter: Labels) -> Bool {
-  decimal.frame.prefix.chars.any(char => is_in_word(char))
+  has_word(decimal.frame.prefix)
     and decimal.numerals[0].notation.places > 0
     and counter.frame.suffix == decimal.frame.suffix
     and not is_only_fraction(decimal.frame.prefix, decimal.numerals[0].number)
@@ -107,39 +110,6 @@ fn is_only_fraction(prefix: Str, number: Number) -> Bool {
 }
 
 fn has_sign(number: Str) -> Bool { number.bytes is ['-' | '+', ..] }
-
-fn ends_in_digit(text: Str) -> Bool {
-  last_base_char(text) is some(char) and unicode.is_digit(char)
-}
-
-fn ends_in_letter(text: Str) -> Bool {
-  last_base_char(text) is some(char) and unicode.is_letter(char)
-}
-
-fn starts_with_letter(text: Str) -> Bool {
-  text.chars.first_where(char => not is_mark(char)) is some(char) and unicode.is_letter(char)
-}
-
-// A letter or a numeral of any script, or a sign that stands for a word.
-fn is_in_word(char: Char) -> Bool {
-  unicode.is_letter(char)
-    or unicode.category(char) is :decimal_number | :letter_number | :other_number
-    or char is '§' | '¶' | '№'
-}
-
-// Returns the last character that isn't an accent or invisible.
-fn last_base_char(text: Str) -> Char? {
-  var rest = text
-  while rest.next_back() is some(char) {
-    if not is_mark(char) { return char }
-  }
-
-  none
-}
-
-fn is_mark(char: Char) -> Bool {
-  unicode.category(char) is :nonspacing_mark | :spacing_mark | :enclosing_mark | :format
-}
 
 // A counter has only digits, and is padded to one width or not at all.
 fn as_counter(terms: [Text], choices: [Endings]) -> Labels? {
@@ -212,7 +182,7 @@ fn decimal_spans(label: Str) -> List<Span> {
 
     // A dash that follows a word, as in "row-1", is more likely a hyphen.
     signed = Span { ..unsigned, start: start - 1 }
-    follows_word = last_base_char(label[..start - 1]) is some(char) and is_in_word(char)
+    follows_word = ends_in_word(label[..start - 1])
     spans.extend(if follows_word { [unsigned, signed] } else { [signed, unsigned] })
   }
 
@@ -222,8 +192,7 @@ fn decimal_spans(label: Str) -> List<Span> {
 // The point in "$.50" is part of the number that follows it, and the one in "log.1" isn't.
 fn has_leading_point(label: Str, start: Size) -> Bool {
   before = label[..start].strip_suffix(".") else return false
-  previous = last_base_char(before) else return true
-  not is_in_word(previous) and unicode.category(previous) is not :close_punctuation
+  not ends_in_word(before) and not ends_in_closing_bracket(before)
 }
 
 // Returns the span of each run of the set's bytes that begins with a digit.

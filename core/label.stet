@@ -1,25 +1,11 @@
 // Finds the number that changes among labels such as "img007.png" and "0.5 mm".
-import big { power }
-import ./amount { spells }
-import ./characters {
-  ends_in_closing_bracket, ends_in_digit, ends_in_letter, ends_in_word, has_word,
-  starts_with_letter,
-}
+import ./characters { ends_in_closing_bracket, ends_in_letter, ends_in_word, has_word }
+import ./frame { Frame, has_sign }
 import ./number { Notation, Number, Numeral }
+import ./ordinal { Endings, ending_size }
 
 const digits = ascii_set("0123456789")
 const digits_and_points = ascii_set("0123456789.")
-const letters_and_digits = ascii_set_where(byte => byte.is_letter() or byte.is_digit())
-
-// The text that all of the labels have on each side of their number. An ordinal's ending comes
-// between the number and the suffix.
-pub data Frame { prefix: Text = "", endings: Endings = :absent, suffix: Text = "" }
-
-pub table Endings | first: Str | second: Str | third: Str | other: Str {
-  lower           | "st"       | "nd"        | "rd"       | "th"
-  upper           | "ST"       | "ND"        | "RD"       | "TH"
-  absent          | ""         | ""          | ""         | ""
-}
 
 // `is_also_fraction` marks a counter whose digits all have one width, and can be read as a
 // fraction.
@@ -27,30 +13,12 @@ pub data Labels { frame: Frame, numerals: List<Numeral>, is_also_fraction: Bool 
 
 data Span { start: Size, end: Size }
 
-pub fn Endings.after(self, number: Str) -> Str {
-  match number.bytes {
-    [.., '1', _] => @other
-    [.., '1'] => @first
-    [.., '2'] => @second
-    [.., '3'] => @third
-    else => @other
-  }
-}
-
-pub fn Frame.around(self, number: Str) -> Text {
-  "{@prefix}{number}{@endings.after(number)}{@suffix}"
-}
-
-pub fn Frame.is_empty(self) -> Bool {
-  @prefix.is_empty() and @endings is :absent and @suffix.is_empty()
-}
-
 // Whether one end's sign is all that makes the other a number in this frame. The dash of "img-01"
 // may be a hyphen that "img04" has lost, and but for ".-2", ".223" would be a decimal.
-pub fn Frame.has_doubtful_sign(self, end: Str, other: Str) -> Bool {
-  at = @prefix.size
+pub fn has_doubtful_sign(frame: Frame, end: Str, other: Str) -> Bool {
+  at = frame.prefix.size
   if not has_sign(end[at..]) or has_sign(other[at..]) { return false }
-  (end[at] == '-' and ends_in_letter(@prefix))
+  (end[at] == '-' and ends_in_letter(frame.prefix))
     or not decimal_spans(other).any(span => span.start == at)
 }
 
@@ -60,40 +28,39 @@ pub fn find_labels(terms: [Text]) -> List<Labels> {
   require not terms.is_empty()
   claim every labels in result { labels.are(terms) }
 
-  // Only whole numbers are ordinals. But if a version's counter is one, its fraction gets the same
-  // endings, or the two readings would differ over nothing else.
-  ways = labels_with(terms, Endings.all)
-  is_whole = ways.any(labels => labels.numerals.all(numeral => numeral.is_whole()))
-  if is_whole or ways.all(labels => labels.frame.endings is :absent) { return ways }
-  labels_with(terms, [:absent])
+  counter = as_counter(terms)
+  decimal = first_match(terms, decimal_spans(terms[0])) else return listed(counter)
+  if counter is some(version) and may_be_version(decimal, version) {
+    places = decimal.numerals[0].notation.places
+    is_also_fraction = decimal.numerals.all(numeral => numeral.notation.places == places)
+    return [decimal, Labels { ..version, is_also_fraction }]
+  }
+
+  listed(as_amount(decimal, terms))
 }
 
-fn labels_with(terms: [Text], choices: [Endings]) -> List<Labels> {
+fn listed(take only: Labels?) -> List<Labels> {
+  if take only is some(labels) { [labels] } else { [] }
+}
+
+// Only a whole number is an ordinal, so the "th" of "0.5th" is text that each term has to have. A
+// version's fraction is let off this, or it would differ from its counter just in its endings.
+fn as_amount(take labels: Labels, terms: [Text]) -> Labels? {
   require not terms.is_empty()
-  claim every labels in result { labels.are(terms) }
+  claim if labels.are(terms) and result is some(amount) { amount.are(terms) }
 
-  counter = as_counter(terms, choices)
-  decimal = first_match(terms, decimal_spans(terms[0]), choices)
-    else return if counter is some(labels) { [labels] } else { [] }
+  if labels.frame.endings is none or labels.numerals.all(numeral => numeral.is_whole()) {
+    return labels
+  }
 
-  version = counter else return [decimal]
-  if not may_be_version(decimal, version) { return [decimal] }
-
-  places = decimal.numerals[0].notation.places
-  is_also_fraction = decimal.numerals.all(numeral => numeral.notation.places == places)
-  [decimal, Labels { ..version, is_also_fraction }]
+  suffix = terms[0].last_bytes(ending_size + labels.frame.suffix.size)
+  labels_in(Frame { prefix: labels.frame.prefix, suffix }, terms)
 }
 
 // Whether the number that changes is in another base, however the labels are read. That of "0x10.1"
 // needn't be, since it may be a counter after the point.
 pub fn is_in_other_base(ways: [Labels]) -> Bool {
   not ways.is_empty() and ways.all(labels => labels.frame.names_base())
-}
-
-// Whether the number is in a run of letters and digits that begins with 0x, 0b or 0o.
-fn Frame.names_base(self) -> Bool {
-  run = @prefix[@prefix.trim_end_chars(letters_and_digits).size..]
-  run.bytes is ['0', letter, ..] and letter.lower_ascii() is 'x' | 'b' | 'o'
 }
 
 // A version or a section has a name before it, and counts with the digits after its point.
@@ -109,13 +76,11 @@ fn is_only_fraction(prefix: Str, number: Number) -> Bool {
   not number.has_whole_part() and not ends_in_letter(prefix)
 }
 
-fn has_sign(number: Str) -> Bool { number.bytes is ['-' | '+', ..] }
-
 // A counter has only digits, and is padded to one width or not at all.
-fn as_counter(terms: [Text], choices: [Endings]) -> Labels? {
+fn as_counter(terms: [Text]) -> Labels? {
   claim if result is some(labels) { labels.are(terms) }
 
-  labels = try first_match(terms, runs(terms[0], digits), choices)
+  labels = try first_match(terms, runs(terms[0], digits))
   padding = Notation { whole_digits: Notation.like(labels.numerals).whole_digits }
   for at, numeral in labels.numerals {
     rewritten = labels.frame.around(padding.write(numeral.number))
@@ -127,46 +92,35 @@ fn as_counter(terms: [Text], choices: [Endings]) -> Labels? {
   labels
 }
 
-// Tries each span of the first term as the only number that changes, with each choice of endings.
-fn first_match(terms: [Text], spans: [Span], choices: [Endings]) -> Labels? {
+// Tries each span of the first term as the only number that changes.
+fn first_match(terms: [Text], spans: [Span]) -> Labels? {
   claim if result is some(labels) { labels.are(terms) }
 
-  for span in spans {
-    prefix = terms[0][..span.start]
-    for endings in choices {
-      ending = endings.after(terms[0][span.start..span.end])
-      suffix = terms[0][span.end..].strip_prefix(ending) else continue
+  for Span { start, end } in spans {
+    (prefix, number, rest) = (terms[0][..start], terms[0][start..end], terms[0][end..])
 
-      // The "th" of "4threads" is no ending.
-      if endings is not :absent and starts_with_letter(suffix) { continue }
-      if numerals_between(prefix, endings, suffix, terms) is some(numerals) {
-        return Labels { frame: Frame { prefix, endings, suffix }, numerals }
-      }
+    // A frame copies its text, so none is made where the terms plainly differ outside the span.
+    past_ending = rest.last_bytes(max(rest.size - ending_size, 0))
+    if not terms.all(term => term.starts_with(prefix) and term.ends_with(past_ending)) { continue }
+
+    // They're ordinals if each has its right ending. Any other ending is part of the suffix.
+    if Endings.shown_by(number, rest) is some(endings) {
+      frame = Frame { prefix, endings, suffix: rest[ending_size..] }
+      if labels_in(frame, terms) is some(ordinals) { return ordinals }
     }
+
+    if labels_in(Frame { prefix, suffix: rest }, terms) is some(labels) { return labels }
   }
 
   none
 }
 
-fn numerals_between(prefix: Str, endings: Endings, suffix: Str, terms: [Text]) -> List<Numeral>? {
-  claim if result is some(numerals) { are_between(prefix, endings, suffix, numerals, terms) }
+fn labels_in(take frame: Frame, terms: [Text]) -> Labels? {
+  claim if result is some(labels) { labels.are(terms) }
 
   var numerals = List<Numeral>()
-  for term in terms {
-    middle = try (try term.strip_prefix(prefix)).strip_suffix(suffix)
-    text = try middle.slice(0, middle.size - endings.other.size)
-    if middle[text.size..] != endings.after(text) { return none }
-    numeral = try Numeral.parse(text)
-
-    // The dash in "1-01" is no sign. If it were, the frame "1#" would also cut "112" in two.
-    if has_sign(text) and ends_in_digit(prefix) { return none }
-
-    // The E in "S1E2" is no exponent.
-    if numeral.notation.exponent_letter is not none { return none }
-    numerals.push(numeral)
-  }
-
-  numerals
+  for term in terms { numerals.push(try frame.numeral_in(term)) }
+  Labels { frame, numerals }
 }
 
 // Returns the span of each number in a label, both with its sign and without.
@@ -211,42 +165,6 @@ fn runs(label: Str, set: AsciiSet) -> List<Span> {
 
 // Whether each term is the frame around its numeral's number.
 pub spec fn Labels.are(self, terms: [Text]) -> Bool {
-  are_between(@frame.prefix, @frame.endings, @frame.suffix, @numerals, terms)
-}
-
-spec fn are_between(
-  prefix: [u8],
-  endings: Endings,
-  suffix: [u8],
-  numerals: [Numeral],
-  terms: [Text],
-) -> Bool {
-  numerals.size == terms.size and every at, numeral in numerals {
-    between(prefix, endings, suffix, terms[at]) is some(text) and numeral.number.is_spelled(text)
-  }
-}
-
-// Whether the term is this frame around the number `units / 10^places`.
-pub spec fn Frame.holds(self, term: [u8], units: Int, places: Int) -> Bool {
-  between(@prefix, @endings, @suffix, term) is some(text) and spells(text, units, places)
-}
-
-pub proof fn Frame.in_finer_units(self, term: [u8], units: Int, places: Int, more: Int) {
-  require more >= 0
-  claim @holds(term, units, places) == @holds(term, units * power(10, more), places + more)
-
-  if between(@prefix, @endings, @suffix, term) is some(text) {
-    amount.in_finer_units(text, units, places, more)
-  }
-}
-
-// Returns the term's number. It leaves out an ordinal's two letters, whichever they are.
-pub spec fn between(prefix: [u8], endings: Endings, suffix: [u8], term: [u8]) -> [u8]? {
-  rest = term.size - suffix.size
-  end = rest - if endings is :absent { 0 } else { 2 }
-  if prefix.size <= end and term[..prefix.size] == prefix and term[rest..] == suffix {
-    term[prefix.size..end]
-  } else {
-    none
-  }
+  @numerals.size == terms.size
+    and every at, numeral in @numerals { @frame.surrounds(terms[at], numeral) }
 }

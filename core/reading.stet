@@ -2,7 +2,8 @@
 import big { Integer }
 import ./amount { amount_of }
 import ./cycle { Cycle }
-import ./label { Frame, Labels, find_labels, is_in_other_base }
+import ./frame { Frame }
+import ./label { Labels, find_labels, is_in_other_base }
 import ./number { Notation, Numeral }
 import ./scale { Case, Numbering, Scale }
 

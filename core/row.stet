@@ -23,7 +23,7 @@ pub fn Row.landmarks(
   var found = positive.beside(positive.first) + positive.round_ones(last, places, padded_places)
 
   // If any ordinal has an ending that the first hasn't, one of the first twenty does.
-  if numbering.frame.endings is not :absent {
+  if numbering.frame.endings is not none {
     found += List.filled_by(20, at => positive.first.add(@gain.mul_int(at)))
   }
 

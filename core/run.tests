@@ -1,6 +1,6 @@
 import ./cycle { Cycle }
+import ./frame { Frame }
 import ./infer { all_fits }
-import ./label { Frame }
 import ./number { Notation, power_of_ten }
 import ./ratio { Ratio }
 import ./steps { Steps }

@@ -2,7 +2,8 @@
 import big { Integer }
 import ./amount { in_finer_units }
 import ./cycle { Cycle }
-import ./label { Frame, between }
+import ./frame { Frame }
+import ./label { has_doubtful_sign }
 import ./number { Notation, Number }
 
 pub type Scale = numbers(Numbering) | letters(Case) | words(Cycle)
@@ -54,8 +55,8 @@ pub fn Scale.text(self, value: Integer) -> Text? {
 pub fn Scale.counts_by_one(self, first: Str, last: Str) -> Bool {
   match self {
     :numbers(numbering) => numbering.is_whole
-      and not numbering.frame.has_doubtful_sign(first, last)
-      and not numbering.frame.has_doubtful_sign(last, first)
+      and not has_doubtful_sign(numbering.frame, first, last)
+      and not has_doubtful_sign(numbering.frame, last, first)
     :letters(_) | :words(_) => true
   }
 }

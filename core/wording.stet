@@ -1,6 +1,7 @@
 // Describes a rule in plain words.
 import big { Integer }
 import ./number { Number, power_of_ten }
+import ./ordinal { Endings }
 import ./ratio { Ratio }
 import ./rule { Rule }
 import ./scale { Numbering, Scale }
@@ -16,7 +17,7 @@ pub fn describe(rule: Rule, scale: Scale, length: Integer) -> Text {
   match scale {
     :numbers(numbering) if numbering.frame.is_empty() => action
     :numbers(numbering) => {
-      ending = shared_ending(rule, numbering, length)
+      ending = numbering.frame.endings.map(it => shared_ending(it, rule, numbering, length)) else ""
       "in \"{numbering.frame.prefix}#{ending}{numbering.frame.suffix}\", {action}"
     }
     :letters(_) => "in the alphabet, {action}"
@@ -26,14 +27,12 @@ pub fn describe(rule: Rule, scale: Scale, length: Integer) -> Text {
 
 // Returns the ordinal ending that all of the terms have, or else "th", as in "nth". Endings come
 // round again within 100 laps, on each side of zero.
-fn shared_ending(rule: Rule, numbering: Numbering, length: Integer) -> Text {
-  endings = numbering.frame.endings
-  if endings is :absent { return "" }
-  first = ending_at(rule, numbering, Integer.from_int(0))
+fn shared_ending(endings: Endings, rule: Rule, numbering: Numbering, length: Integer) -> Text {
+  first = ending_at(endings, rule, numbering, Integer.from_int(0))
   for at in 0..100 * rule.complexity() {
     (front, back) = (Integer.from_int(at), length.sub_int(at + 1))
     if first == endings.other or front.compare(back) > 0 { break }
-    if [front, back].any(index => ending_at(rule, numbering, index) != first) {
+    if [front, back].any(index => ending_at(endings, rule, numbering, index) != first) {
       return endings.other
     }
   }
@@ -41,9 +40,9 @@ fn shared_ending(rule: Rule, numbering: Numbering, length: Integer) -> Text {
   first
 }
 
-fn ending_at(rule: Rule, numbering: Numbering, index: Integer) -> Text {
+fn ending_at(endings: Endings, rule: Rule, numbering: Numbering, index: Integer) -> Text {
   value = rule.at(index) else panic("the rule gives that many terms")
-  numbering.frame.endings.after(numbering.notation.write(Number(value, numbering.places)))
+  endings.after(numbering.notation.write(Number(value, numbering.places)))
 }
 
 fn describe_steps(steps: Steps, scale: Scale) -> Text {

@@ -1,9 +1,9 @@
 // The text that all of a list's labels have around their number, as "img#.png" shows it.
 import big { power }
 import ./amount { spells }
-import ./characters { ends_in_digit }
 import ./number { Numeral }
 import ./ordinal { Endings, ending_size }
+import ./sign { Dash, has_sign }
 
 const letters_and_digits = ascii_set_where(byte => byte.is_letter() or byte.is_digit())
 
@@ -29,16 +29,13 @@ pub fn Frame.numeral_in(self, term: Str) -> Numeral? {
     text = try text.strip_suffix(endings.after(number))
   }
 
-  // The dash in "1-01" is no sign. If it were, the frame "1#" would also cut "112" in two.
-  if has_sign(text) and ends_in_digit(@prefix) { return none }
+  if has_sign(text) and not Dash.after(@prefix).can_be_sign { return none }
   numeral = try Numeral.parse(text)
 
   // The E in "S1E2" is no exponent.
   if numeral.notation.exponent_letter is not none { return none }
   numeral
 }
-
-pub fn has_sign(number: Str) -> Bool { number.bytes is ['-' | '+', ..] }
 
 // Whether the number is in a run of letters and digits that begins with 0x, 0b or 0o.
 pub fn Frame.names_base(self) -> Bool {

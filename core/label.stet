@@ -1,26 +1,14 @@
 // Finds the number that changes among labels such as "img007.png" and "0.5 mm".
-import ./characters { ends_in_closing_bracket, ends_in_letter, ends_in_word, has_word }
-import ./frame { Frame, has_sign }
+import ./characters { ends_in_letter, has_word }
+import ./frame { Frame }
 import ./number { Notation, Number, Numeral }
 import ./ordinal { Endings, ending_size }
-
-const digits = ascii_set("0123456789")
-const digits_and_points = ascii_set("0123456789.")
+import ./sign { Dash, has_sign }
+import ./span { Span, counter_spans, decimal_spans }
 
 // `is_also_fraction` marks a counter whose digits all have one width, and can be read as a
 // fraction.
 pub data Labels { frame: Frame, numerals: List<Numeral>, is_also_fraction: Bool = false }
-
-data Span { start: Size, end: Size }
-
-// Whether one end's sign is all that makes the other a number in this frame. The dash of "img-01"
-// may be a hyphen that "img04" has lost, and but for ".-2", ".223" would be a decimal.
-pub fn has_doubtful_sign(frame: Frame, end: Str, other: Str) -> Bool {
-  at = frame.prefix.size
-  if not has_sign(end[at..]) or has_sign(other[at..]) { return false }
-  (end[at] == '-' and ends_in_letter(frame.prefix))
-    or not decimal_spans(other).any(span => span.start == at)
-}
 
 // Returns each way to read the terms as labels. There can be two, since "v1.8" may be a decimal
 // that leads to "v2.0", or a counter that leads to "v1.10".
@@ -80,7 +68,7 @@ fn is_only_fraction(prefix: Str, number: Number) -> Bool {
 fn as_counter(terms: [Text]) -> Labels? {
   claim if result is some(labels) { labels.are(terms) }
 
-  labels = try first_match(terms, runs(terms[0], digits))
+  labels = try first_match(terms, counter_spans(terms[0]))
   padding = Notation { whole_digits: Notation.like(labels.numerals).whole_digits }
   for at, numeral in labels.numerals {
     rewritten = labels.frame.around(padding.write(numeral.number))
@@ -123,44 +111,25 @@ fn labels_in(take frame: Frame, terms: [Text]) -> Labels? {
   Labels { frame, numerals }
 }
 
-// Returns the span of each number in a label, both with its sign and without.
-fn decimal_spans(label: Str) -> List<Span> {
-  var spans = List<Span>()
-  for run in runs(label, digits_and_points) {
-    start = run.start - Int(has_leading_point(label, run.start))
-    unsigned = Span { start, end: start + label[start..run.end].trim_end_chars(".").size }
-    if start == 0 or label[start - 1] is not '-' | '+' {
-      spans.push(unsigned)
-      continue
-    }
-
-    // A dash that follows a word, as in "row-1", is more likely a hyphen.
-    signed = Span { ..unsigned, start: start - 1 }
-    follows_word = ends_in_word(label[..start - 1])
-    spans.extend(if follows_word { [unsigned, signed] } else { [signed, unsigned] })
+// Whether just one of two ends has a sign after the prefix, and that leaves their numbers in doubt.
+pub fn has_doubtful_sign(prefix: Str, first: Str, last: Str) -> Bool {
+  (signed, unsigned) = match (has_sign(first[prefix.size..]), has_sign(last[prefix.size..])) {
+    (true, false) => (first, last)
+    (false, true) => (last, first)
+    else => return false
   }
 
-  spans
+  may_be_lost_hyphen(prefix, signed) or cuts_a_decimal(prefix, unsigned)
 }
 
-// The point in "$.50" is part of the number that follows it, and the one in "log.1" isn't.
-fn has_leading_point(label: Str, start: Size) -> Bool {
-  before = label[..start].strip_suffix(".") else return false
-  not ends_in_word(before) and not ends_in_closing_bracket(before)
+// The dash of "img-01" may be a hyphen that the other end, "img04", has lost.
+fn may_be_lost_hyphen(prefix: Str, signed: Str) -> Bool {
+  signed[prefix.size] == '-' and Dash.after(prefix).is_easily_lost
 }
 
-// Returns the span of each run of the set's bytes that begins with a digit.
-fn runs(label: Str, set: AsciiSet) -> List<Span> {
-  var spans = List<Span>(), end = 0
-  while label.bytes[end..].find_in(digits) is some(offset) {
-    decreases label.size - end
-
-    start = end + offset
-    end = label.bytes.skip(start + 1, set)
-    spans.push(Span { start, end })
-  }
-
-  spans
+// The end ".-2" gives the prefix ".", which would make a whole number of the decimal ".223".
+fn cuts_a_decimal(prefix: Str, unsigned: Str) -> Bool {
+  not decimal_spans(unsigned).any(span => span.start == prefix.size)
 }
 
 // Whether each term is the frame around its numeral's number.

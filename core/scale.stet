@@ -54,9 +54,8 @@ pub fn Scale.text(self, value: Integer) -> Text? {
 // "0.0, ..., 1.0" or "1e3, ..., 1e6".
 pub fn Scale.counts_by_one(self, first: Str, last: Str) -> Bool {
   match self {
-    :numbers(numbering) => numbering.is_whole
-      and not has_doubtful_sign(numbering.frame, first, last)
-      and not has_doubtful_sign(numbering.frame, last, first)
+    :numbers(numbering) =>
+      numbering.is_whole and not has_doubtful_sign(numbering.frame.prefix, first, last)
     :letters(_) | :words(_) => true
   }
 }

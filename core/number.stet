@@ -2,6 +2,7 @@
 import big { Integer, power }
 import system
 import ./amount { Amount, amount_of, spells }
+import ./arithmetic { power_of_ten }
 
 // An exponent lets a few bytes ask for any amount of memory. Four digits cover every format of
 // float, and a larger number can still be written out in full.
@@ -54,8 +55,6 @@ internal fn Number.units_at(self, places: Size) -> Integer {
 
   @units.mul(power_of_ten(places - @places))
 }
-
-pub fn power_of_ten(exponent: Size) -> Integer { Integer.from_int(10).pow(exponent) }
 
 // How a number is written. A number that needs more digits than these always gets them.
 pub data Notation {

@@ -4,7 +4,8 @@
 // roundest. A row may reach 20,000 digits, and the search for round ones drops each zero that it
 // finds, so that it works on numbers no longer than the row's first and its gain.
 import big { Integer }
-import ./number { max_exponent, power_of_ten }
+import ./arithmetic { power_of_ten, quotient, remainder, zeros_at_end }
+import ./number { max_exponent }
 import ./scale { Numbering }
 
 // The numbers `first`, `first + gain` and so on, without end.
@@ -96,17 +97,4 @@ fn Row.from(self, least: Integer) -> Row {
 fn Row.beside(self, mark: Integer) -> List<Integer> {
   next = @from(mark).first
   [next.sub(@gain), next]
-}
-
-fn zeros_at_end(number: Integer) -> Size {
-  digits = number.decimal()
-  digits.size - digits.trim_end_chars("0").size
-}
-
-fn quotient(number: Integer, divisor: Integer) -> Integer {
-  number.div_rem_floor(divisor)?.quotient else panic("the divisor isn't zero")
-}
-
-fn remainder(number: Integer, divisor: Integer) -> Integer {
-  number.div_rem_floor(divisor)?.remainder else panic("the divisor isn't zero")
 }

@@ -4,6 +4,7 @@
 // of those differently, as 1 and 1.0 or 7 and 07. So a few more terms are compared, which row.stet
 // picks.
 import big { Integer }
+import ./arithmetic { is_power_of_ten, quotient }
 import ./fit { Fit }
 import ./row { Row }
 import ./rule { Rule }
@@ -43,8 +44,6 @@ fn only_moves_point(rule: Rule) -> Bool {
     and is_power_of_ten(ratio.denominator)
 }
 
-fn is_power_of_ten(number: Integer) -> Bool { number.abs().decimal().trim_end_chars("0") == "1" }
-
 fn Run.term(self, offset: Integer) -> Text? { @fit.term_at(@start.add(offset)) }
 
 fn Run.value(self, offset: Integer) -> Integer {
@@ -82,7 +81,7 @@ fn Run.in_rows(self, numbering: Numbering, padded_places: Size, count: Integer) 
     start = Integer.from_int(phase)
     first = @value(start)
     gain = @value(start.add_int(period)).sub(first)
-    laps = count.sub_int(phase + 1).div_rem_floor(Integer.from_int(period))?.quotient else never
+    laps = quotient(count.sub_int(phase + 1), Integer.from_int(period))
     last = first.add(gain.mul(laps))
 
     // Each side of zero is searched from there outward.
@@ -91,7 +90,7 @@ fn Run.in_rows(self, numbering: Numbering, padded_places: Size, count: Integer) 
       if far.sign() != sign { continue }
       row = Row { first: near.mul_int(sign), gain: gain.abs() }
       for size in row.landmarks(far.abs(), numbering, padded_places) {
-        lap = size.mul_int(sign).sub(first).div_rem_floor(gain)?.quotient else never
+        lap = quotient(size.mul_int(sign).sub(first), gain)
         if not lap.negative and lap.compare(laps) <= 0 {
           offsets.push(start.add(lap.mul_int(period)))
         }

@@ -1,7 +1,8 @@
+import ./arithmetic { power_of_ten }
 import ./cycle { Cycle }
 import ./frame { Frame }
 import ./infer { all_fits }
-import ./number { Notation, power_of_ten }
+import ./number { Notation }
 import ./ratio { Ratio }
 import ./steps { Steps }
 import ./written { Written }

@@ -1,6 +1,7 @@
 // Describes a rule in plain words.
 import big { Integer }
-import ./number { Number, power_of_ten }
+import ./arithmetic { power_of_ten }
+import ./number { Number }
 import ./ordinal { Endings }
 import ./ratio { Ratio }
 import ./rule { Rule }

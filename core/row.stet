@@ -1,51 +1,33 @@
-// Finds the few numbers in an even row at which two ways to spell them would differ, if any do.
+// Finds numbers in an evenly stepped row without going through it.
 //
-// Padding only shows on a number that's short of digits, so these are the smallest numbers and the
-// roundest. A row may reach 20,000 digits, and the search for round ones drops each zero that it
-// finds, so that it works on numbers no longer than the row's first and its gain.
+// A row may reach 20,000 digits. So a search for round numbers drops each zero that it finds, and
+// works on numbers no longer than the row's first and its gain.
 import big { Integer }
 import ./arithmetic { power_of_ten, quotient, remainder, zeros_at_end }
-import ./number { max_exponent }
-import ./scale { Numbering }
 
 // The numbers `first`, `first + gain` and so on, without end.
 pub data Row { first: Integer, gain: Integer } where gain.sign() > 0
 
-// Returns the numbers to look at among those from 0 to `last`, and perhaps some beyond the row's
-// ends. If any is written with fewer than `padded_places` digits after its point, one of these is.
-pub fn Row.landmarks(
-  self,
-  last: Integer,
-  numbering: Numbering,
-  padded_places: Size,
-) -> List<Integer> {
-  places = numbering.places
-  positive = @from(Integer.from_int(1))
-  var found = positive.beside(positive.first) + positive.round_ones(last, places, padded_places)
-
-  // If any ordinal has an ending that the first hasn't, one of the first twenty does.
-  if numbering.frame.endings is not none {
-    found += List.filled_by(20, at => positive.first.add(@gain.mul_int(at)))
-  }
-
-  if numbering.notation.exponent_letter is not none {
-    // Numbers that are too small or too large go without an exponent, so those beside 1 are the
-    // likeliest to have one. Theirs are the shortest, too.
-    found += positive.beside(power_of_ten(places))
-    smallest = power_of_ten(max(places - max_exponent, 0))
-    if positive.from(smallest).first_short(last, padded_places) is some(short) { found.push(short) }
-  }
-
-  found
+// Leaves out the numbers below `least`.
+pub fn Row.from(self, least: Integer) -> Row {
+  if @first.compare(least) >= 0 { return self }
+  Row { first: least.add(remainder(@first.sub(least), @gain)), gain: @gain }
 }
 
-// Returns the first and the last number with each count of decimal places below `padded_places`.
-fn Row.round_ones(self, last: Integer, places: Size, padded_places: Size) -> List<Integer> {
+// Returns its first number that isn't below `mark`, and what comes one gain before that.
+pub fn Row.beside(self, mark: Integer) -> List<Integer> {
+  next = @from(mark).first
+  [next.sub(@gain), next]
+}
+
+// For each count of zeros from `fewest` to `most`, returns the first number that ends in at least
+// that many, and those on each side of `last` that do. The numbers have to be positive.
+pub fn Row.round_ones(self, last: Integer, fewest: Int, most: Size) -> List<Integer> {
   var found = List<Integer>(), row = self
-  if padded_places == 0 { return found }
-  for zeros in 1..=places {
+  if fewest > most { return found }
+  for zeros in 1..=most {
     row = row.tenths() else break
-    if places - zeros >= padded_places { continue }
+    if zeros < fewest { continue }
     unit = power_of_ten(zeros)
     round = Row { first: row.first.mul(unit), gain: row.gain.mul(unit) }
     found += [round.first] + round.beside(last)
@@ -55,8 +37,11 @@ fn Row.round_ones(self, last: Integer, places: Size, padded_places: Size) -> Lis
 }
 
 // Returns the first number that has at most this many digits, apart from the zeros at its end. It
-// gives up soon after `last`.
-fn Row.first_short(self, last: Integer, digits: Size) -> Integer? {
+// gives up soon after `last`. The numbers have to be positive.
+//
+// If any multiple of a power of ten is short enough without those zeros, the first multiple is. So
+// it tries the first for each power in turn, and those only grow.
+pub fn Row.first_short(self, last: Integer, digits: Size) -> Integer? {
   if digits == 0 { return none }
   limit = power_of_ten(digits)
 
@@ -64,7 +49,11 @@ fn Row.first_short(self, last: Integer, digits: Size) -> Integer? {
   common = min(zeros_at_end(@first), zeros_at_end(@gain))
   unit = power_of_ten(common)
   var row = Row { first: quotient(@first, unit), gain: quotient(@gain, unit) }
-  for zeros in common..=last.magnitude.bit_length() / 3 {
+
+  // Ten is more than 2^3, so each zero takes over three bits. Bits are quicker to count than
+  // digits.
+  most_zeros = last.magnitude.bit_length() / 3
+  for zeros in common..=most_zeros {
     if row.first.compare(limit) < 0 { return row.first.mul(power_of_ten(zeros)) }
     row = try row.tenths()
   }
@@ -72,7 +61,8 @@ fn Row.first_short(self, last: Integer, digits: Size) -> Integer? {
   none
 }
 
-// Returns a tenth of each of its multiples of ten, or none if it has none.
+// Returns a tenth of each of its multiples of ten, or none if it has none. Its last digits come
+// round again after `10 / gcd(gain, 10)` numbers, so the multiples are that many gains apart.
 fn Row.tenths(self) -> Row? {
   ten = Integer.from_int(10)
   digit = remainder(@first, ten).to_int() else never
@@ -85,16 +75,4 @@ fn Row.tenths(self) -> Row? {
   }
 
   none
-}
-
-// Leaves out the numbers below `least`.
-fn Row.from(self, least: Integer) -> Row {
-  if @first.compare(least) >= 0 { return self }
-  Row { first: least.add(remainder(@first.sub(least), @gain)), gain: @gain }
-}
-
-// Returns its first number that isn't below `mark`, and what comes one gain before that.
-fn Row.beside(self, mark: Integer) -> List<Integer> {
-  next = @from(mark).first
-  [next.sub(@gain), next]
 }

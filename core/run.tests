@@ -39,25 +39,33 @@ fn stepping(first: Int, step: Int, next_step: Int) -> Rule {
   :steps(Steps.infer(values.map(value => Integer.from_int(value))) else panic("it's shown twice"))
 }
 
-// Pairs of notations that spell most numbers alike.
-fn near_notations() -> List<(Notation, Notation)> {
-  [
-    (Notation { places: 0 }, Notation { places: 1 }),
-    (Notation { places: 1 }, Notation { places: 2 }),
-    (Notation { whole_digits: 0 }, Notation { whole_digits: 1 }),
-    (Notation { whole_digits: 1 }, Notation { whole_digits: 2 }),
-    (Notation { shows_plus: true }, Notation {}),
-    (Notation { exponent_letter: 'e' }, Notation { exponent_letter: 'e', places: 1 }),
-    (Notation { exponent_letter: 'e' }, Notation { exponent_letter: 'e', exponent_digits: 2 }),
-    (
-      Notation { exponent_letter: 'e' },
-      Notation { exponent_letter: 'e', exponent_shows_plus: true },
-    ),
-  ]
+// Each way in which two notations can differ, and still spell most numbers alike.
+type Difference =
+  | point
+  | second_place
+  | zero_before_point
+  | leading_zero
+  | plus_sign
+  | mantissa_place
+  | exponent_digits
+  | exponent_sign
+
+fn Difference.notations(self) -> (Notation, Notation) {
+  scientific = Notation { exponent_letter: 'e' }
+  match self {
+    :point => (Notation { places: 0 }, Notation { places: 1 })
+    :second_place => (Notation { places: 1 }, Notation { places: 2 })
+    :zero_before_point => (Notation { whole_digits: 0 }, Notation { whole_digits: 1 })
+    :leading_zero => (Notation { whole_digits: 1 }, Notation { whole_digits: 2 })
+    :plus_sign => (Notation { shows_plus: true }, Notation {})
+    :mantissa_place => (scientific, Notation { ..scientific, places: 1 })
+    :exponent_digits => (scientific, Notation { ..scientific, exponent_digits: 2 })
+    :exponent_sign => (scientific, Notation { ..scientific, exponent_shows_plus: true })
+  }
 }
 
 test "steps agree just if all of their terms do" (seed: u16, step: i8, other_step: i8) {
-  (a, b) = near_notations()[each(0..8)]
+  (a, b) = each(Difference.all).notations()
   places = each(0, 3)
 
   // Most of these cross zero partway through.
@@ -67,7 +75,7 @@ test "steps agree just if all of their terms do" (seed: u16, step: i8, other_ste
 }
 
 test "ratios agree just if all of their terms do" {
-  (a, b) = near_notations()[each(0..8)]
+  (a, b) = each(Difference.all).notations()
   (up, down) = each((5, 2), (2, 5), (-5, 2), (10, 1), (1, 10), (-10, 1), (2, 1), (3, 2))
   first = Integer.from_int(down).pow(20).mul_int(each(1, 13))
   ratio = try Ratio.between(first, Integer.from_int(down), Integer.from_int(up))
@@ -119,15 +127,15 @@ test "one odd word in a cycle of numbers is found" {
 }
 
 test "steps agree just if all of their terms do, among numbers too small for an exponent" {
-  (a, b) = near_notations()[each(0..8)]
+  (a, b) = each(Difference.all).notations()
   places = each(10_000, 10_002)
   step = each(1, 7, -25, 100)
   rule = stepping(each(0, 3) - each(5, 40) * step, step, step)
   check(spelled(rule, places, a), spelled(rule, places, b), [7, 13, 45, 70])
 }
 
-test "and among numbers too large for one" {
-  (a, b) = near_notations()[5]
+test "steps agree just if all of their terms do, among numbers too large for an exponent" {
+  (a, b) = Difference.mantissa_place.notations()
   step = each(7, 12, 25, -7)
   first = power_of_ten(10_001).add_int(each(1, 2, 5) - step * 8)
   rule: Rule = :steps(Steps.constant(first, Integer.from_int(step)))
@@ -136,7 +144,7 @@ test "and among numbers too large for one" {
 
 // Of 19, 1000002, 1999985 and so on, the first with just one digit before its zeros is 5e3569.
 test "the first term that shows its padding is found, however far along it is" {
-  (a, b) = near_notations()[5]
+  (a, b) = Difference.mantissa_place.notations()
   rule = stepping(19, 999_983, 999_983)
   start = Integer.from_int(0)
   (bare, padded) = (spelled(rule, 0, a), spelled(rule, 0, b))
@@ -155,7 +163,7 @@ test "ordinals agree with copied endings just if all of their terms do" (first: 
 }
 
 test "an exponent with one digit is found among those with two" {
-  (a, b) = near_notations()[6]
+  (a, b) = Difference.exponent_digits.notations()
   zeros = each(1, 4, 19, 20)
   (low, high) = (power_of_ten(0), power_of_ten(zeros))
   rising = try Ratio.between(low, low, high)

@@ -20,17 +20,21 @@ pub fn Row.beside(self, mark: Integer) -> List<Integer> {
   [next.sub(@gain), next]
 }
 
-// For each count of zeros from `fewest` to `most`, returns the first number that ends in at least
-// that many, and those on each side of `last` that do. The numbers have to be positive.
-pub fn Row.round_ones(self, last: Integer, fewest: Int, most: Size) -> List<Integer> {
+// For each count of zeros from `fewest` to `most`, picks from the row of its numbers that end in at
+// least that many. The numbers have to be positive.
+pub fn Row.among_round_ones(
+  self,
+  fewest: Int,
+  most: Int,
+  pick: fn(Row) -> List<Integer>,
+) -> List<Integer> {
   var found = List<Integer>(), row = self
   if fewest > most { return found }
   for zeros in 1..=most {
     row = row.tenths() else break
     if zeros < fewest { continue }
     unit = power_of_ten(zeros)
-    round = Row { first: row.first.mul(unit), gain: row.gain.mul(unit) }
-    found += [round.first] + round.beside(last)
+    found += pick(Row { first: row.first.mul(unit), gain: row.gain.mul(unit) })
   }
 
   found

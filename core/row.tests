@@ -22,11 +22,13 @@ test "the numbers beside a mark are the first that isn't below it and the one be
     == [next - gain, next]
 }
 
-test "the first and the last number with each count of zeros are found" (first: Start, gain: Gain) {
+test "the round numbers of a row make a row for each count of zeros" (first: Start, gain: Gain) {
   numbers = numbers_of(first, gain)
   last = numbers[row_size - 1]
   fewest = each(1, 3)
-  found = row_of(first, gain).round_ones(Integer.from_int(last), fewest, 5).map(it => it.to_int())
+  found = row_of(first, gain)
+    .among_round_ones(fewest, 5, round => [round.first] + round.beside(Integer.from_int(last)))
+    .map(it => it.to_int())
   for zeros in fewest..=5 {
     round = numbers.filter(number => number % Int(10).pow(zeros) == 0)
     expect round.is_empty() or (found.has(round.first()) and found.has(round.last()))

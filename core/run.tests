@@ -162,6 +162,18 @@ test "ordinals agree with copied endings just if all of their terms do" (first: 
   check(ordinals, copied, [7, 13, 45, 130])
 }
 
+test "ordinal fractions agree with copied endings just if all of their terms do" {
+  step = each(1, 2, 5, 15, 25, 50, 75, 250)
+  notation = Notation { places: each(1, 2, 4) }
+  for first in 10_000..12_200 by 35 {
+    rule = stepping(first, step, step)
+    ordinals = spelled(rule, 4, notation, Frame { prefix: "v", endings: :lower })
+    copied =
+      spelled(rule, 4, notation, Frame { prefix: "v", suffix: ordinals.text(0).last_bytes(2) })
+    check(ordinals, copied, [13, 27, 30, 34, 45, 90])
+  }
+}
+
 test "an exponent with one digit is found among those with two" {
   (a, b) = Difference.exponent_digits.notations()
   zeros = each(1, 4, 19, 20)

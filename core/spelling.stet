@@ -6,7 +6,7 @@
 //   A plus sign               7, +7          all positive ones, and so the greater end
 //   Zeros before a number     7, 07, .5      the smallest: `for_leading_zeros`
 //   Zeros after a fraction    1, 1.0         the roundest: `for_trailing_zeros`
-//   An ordinal's ending       21st, 21th     one of the first twenty: `for_endings`
+//   An ordinal's ending       21st, 21th     twenty of each roundness: `for_endings`
 //   An exponent's spelling    1e1, 1e+01     those beside 1: `for_exponents`
 //   Zeros before an exponent  5e9, 5.0e9     the first with few digits: `for_mantissas`
 //
@@ -28,7 +28,10 @@ pub fn telling_numbers(
   positive = row.from(Integer.from_int(1))
   padded = unevenly_padded_places(ours, theirs)
   var found = for_leading_zeros(positive) + for_trailing_zeros(positive, last, ours.places, padded)
-  if ours.frame.endings is not none { found += for_endings(positive) }
+  if ours.frame.endings is not none and theirs.frame.endings is none {
+    found += for_endings(positive, ours)
+  }
+
   if ours.notation.exponent_letter is not none {
     found += for_exponents(positive, ours.places)
       + for_mantissas(positive, last, ours.places, padded)
@@ -54,14 +57,25 @@ fn for_leading_zeros(positive: Row) -> List<Integer> { positive.beside(positive.
 // Each zero at the end of a number's units saves it a decimal place. A number that's too small or
 // too large for an exponent is written out, so both ends of the row are searched.
 fn for_trailing_zeros(positive: Row, last: Integer, places: Size, padded: Size) -> List<Integer> {
-  positive.round_ones(last, fewest: places - padded + 1, most: places)
+  positive.among_round_ones(
+    places - padded + 1,
+    places,
+    round => [round.first] + round.beside(last),
+  )
 }
 
-// An ending depends on the last digit, unless the number is a teen. Each last digit that the row
-// ever has comes twice in twenty numbers, and if both of those are teens, all with that digit are.
-// If the last digit never changes, the digit before it goes round within ten.
-fn for_endings(positive: Row) -> List<Integer> {
-  List.filled_by(20, at => positive.first.add(positive.gain.mul_int(at)))
+// An ending follows the last digits that are written. A version's fraction drops its zeros, so
+// those with each count of dropped zeros are searched as a row of their own.
+fn for_endings(positive: Row, numbering: Numbering) -> List<Integer> {
+  most_dropped = numbering.places - numbering.notation.places
+  first_twenty(positive) + positive.among_round_ones(1, most_dropped, first_twenty)
+}
+
+// These have every ending that the row does. An ending depends on the last digit, unless the number
+// is a teen. Each last digit that the row ever has comes twice in twenty numbers, and if both of
+// those are teens, all with that digit are. If it never changes, the one before goes round in ten.
+fn first_twenty(row: Row) -> List<Integer> {
+  List.filled_by(20, at => row.first.add(row.gain.mul_int(at)))
 }
 
 // The numbers on each side of 1 have the exponents nearest to 0. So they have an exponent if any

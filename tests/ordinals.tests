@@ -123,3 +123,10 @@ test "a chain of ordinals may be one of several parts" {
     == "the terms as written; from 1st to 5th, in \"#th\", add 1 each time;"
       + " from 5th to 25th, in \"#th\", add 5 each time; the terms as written"
 }
+
+test "a chain of versions is ambiguous if its choices' endings only differ after twenty terms" {
+  text = "v1.10th, v1.105th, ..., v1.305th, v1.31th, v1.315th, ..., v1.33th"
+  expect parse(text, 1000) fails :ambiguous([ordinals, copied])
+    and ordinals.sequence().get(22)?.text == "v1.21st"
+    and copied.sequence().get(22)?.text == "v1.21th"
+}

@@ -9,7 +9,9 @@ import ./core/cycle
 import ./core/error
 import ./core/number { Numeral }
 import ./core/parts { meaning_of }
+import ./core/preview { has_preview, preview_of }
 import ./core/stretch { Ambiguous, Meaning }
+import ./core/wording { description_of }
 
 pub type BadChain = error.BadChain
 pub type BadCycle = cycle.BadCycle
@@ -97,7 +99,7 @@ fn Sequence.text_at(self, index: Size) -> Text {
 }
 
 // Says in plain words how each term follows from the one before, as in "add 2 each time".
-pub fn Sequence.description(self) -> Text { @meaning.description() }
+pub fn Sequence.description(self) -> Text { description_of(@meaning) }
 
 // Returns an iterator over the terms.
 pub fn Sequence.terms(self) -> Terms {
@@ -128,8 +130,8 @@ pub type Interpretation {
   max_length: Size,
 }
   claim @meaning.has_counts() and @length.value() == @meaning.start_of(@meaning.stretches.size)
-  claim @description == @meaning.description()
-  claim @preview == @meaning.preview() and @meaning.has_preview(@preview)
+  claim @description == description_of(@meaning)
+  claim @preview == preview_of(@meaning) and has_preview(@meaning, @preview)
 
 pub Interpretation is Shown {
   fn text(self) -> Text { "{@preview} ({@description}: {@length} terms)" }
@@ -144,9 +146,9 @@ fn interpretation_of(take meaning: Meaning, max_length: Size) -> Interpretation 
   proved require meaning.has_counts()
 
   Interpretation {
-    description: meaning.description(),
+    description: description_of(meaning),
     length: meaning.length(),
-    preview: meaning.preview(),
+    preview: preview_of(meaning),
     meaning,
     max_length,
   }

@@ -3,13 +3,14 @@
 import big { Integer }
 import ./core/candidate { Candidate, circle_of }
 import ./core/chain { is_chain_of }
-import ./core/infer { all_fits, choose, fits_list, is_simplest, pictures, previews }
+import ./core/infer { all_fits, choose, fits_list, is_simplest }
 import ./core/parts { meaning_of, meaning_of_part, meanings_of_parts }
+import ./core/preview { pictures, preview_of, previews }
 import ./core/stretch { Ambiguous, Meaning, Stretch }
 import ./core/reading { Reading, readings }
 import ./core/fit { Fit, is_found }
 import ./core/walk { is_even_but_for, pattern_is_no_slip, shows, values_of }
-import ./core/wording { describe }
+import ./core/wording { describe, description_of }
 import ./core/written { Written, groups_of, is_chain }
 import ./ellipses { Cycle, Error, Interpretation, Sequence, parse }
 
@@ -77,8 +78,8 @@ pub proof fn refusals_are_passed_on(text: Str, max_length: Size, cycles: [Cycle]
 spec fn are_shown(meanings: [Meaning], ways: [Interpretation]) -> Bool {
   ways.size == meanings.size and every at, way in ways {
     way.length.value() == meanings[at].start_of(meanings[at].stretches.size)
-      and (if meanings[at].description() returns it { way.description == it })
-      and if meanings[at].preview() returns it { way.preview == it }
+      and (if description_of(meanings[at]) returns it { way.description == it })
+      and if preview_of(meanings[at]) returns it { way.preview == it }
   }
 }
 
@@ -431,7 +432,7 @@ pub proof fn pick_gives_its_stretches(
       and way.sequence() returns sequence {
     meaning_of(text, cycles) fails Ambiguous { meanings }
       and meanings.get(choice) is some(meaning)
-      and way.preview == meaning.preview()
+      and way.preview == preview_of(meaning)
       and sequence.size == meaning.start_of(meaning.stretches.size)
       and (every stretch in meaning.stretches { stretch.stands_alone(cycles) })
       and if sequence.get(at) returns some(term) { meaning.has_text(at, term.text) }

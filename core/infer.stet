@@ -12,9 +12,6 @@ import ./stretch { Ambiguous, Meaning }
 import ./wording { describe }
 import ./written { Written }
 
-// How many of the ellipsis's terms a preview shows.
-const preview_size = 3
-
 // Returns the simplest fit, if all that are as simple give the same terms.
 pub fn choose(list: Written, fits: [Fit]) -> Fit fails Ambiguous {
   require not fits.is_empty()
@@ -191,12 +188,6 @@ fn agree(list: Written, a: Fit, b: Fit) -> Bool {
   true
 }
 
-// Returns the index of the first term after the ellipsis, or `most` if that's less.
-fn gap_end(list: Written, fit: Fit, most: Size) -> Int {
-  end = fit.length.sub_int(list.tail.size)
-  if end.compare(Integer.from_int(most)) < 0 { end.to_int() else never } else { most }
-}
-
 // Fits that agree are offered once.
 fn meanings_of(list: Written, fits: [Fit]) -> List<Meaning> {
   claim every meaning in result {
@@ -224,24 +215,6 @@ pub fn distinct(list: Written, fits: [Fit]) -> List<Fit> {
   }
 
   firsts
-}
-
-pub fn preview_of(list: Written, fit: Fit) -> Text {
-  claim pictures(result, list, fit)
-
-  var shown = copy list.head
-  for index in list.head.size..gap_end(list, fit, list.head.size + preview_size) {
-    invariant shown.size == index and shown[..list.head.size] == list.head
-    invariant every at in list.head.size..index { fit.spells(at, shown[at]) }
-
-    shown.push(fit.text(index))
-  }
-
-  size = Integer.from_int(shown.size + list.tail.size)
-  proof fit.length.equals_by_value(size)
-  if fit.length != size { shown.push("...") }
-  terms = shown + list.tail
-  terms.join(", ")
 }
 
 // Whether the fit passes through the written terms' values, in one of the ways to read them, and
@@ -283,28 +256,6 @@ pub spec fn shares_terms(list: Written, a: Fit, b: Fit) -> Bool {
   every index: Size {
     if is_inferred(list, a, index) and a.text(index) returns term { b.has_term(index, term) }
   }
-}
-
-// Whether the text is a true preview of the fit.
-pub spec fn pictures(preview: Text, list: Written, fit: Fit) -> Bool {
-  opaque
-
-  if fit.length.value() >= list.head.size + list.tail.size {
-    any terms: List<Text> { preview == terms.join(", ") and previews(terms, list, fit) }
-  }
-}
-
-// A preview has the written terms, and between them the fit's next three, or all that there are. It
-// has an ellipsis exactly if it leaves some out.
-pub spec fn previews(terms: [Text], list: Written, fit: Fit) -> Bool {
-  gap = fit.length.value() - list.head.size - list.tail.size
-  end = list.head.size + min(gap, 3)
-  gap >= 0
-    and terms.size == end + Int(gap > 3) + list.tail.size
-    and terms[..list.head.size] == list.head
-    and (every at in list.head.size..end { fit.spells(at, terms[at]) })
-    and (gap <= 3 or terms[end] == "...")
-    and terms[terms.size - list.tail.size..] == list.tail
 }
 
 // Whether one of the meanings is that of this fit, or of one that has the same terms.

@@ -4,6 +4,7 @@
 // the same ways to go on, so only a few that differ are kept for each such term, however many there
 // are.
 import big { Integer }
+import ./comparison { meanings_agree }
 import ./cycle { Cycle }
 import ./stretch { Meaning, Stretch }
 import ./written { Written }
@@ -120,7 +121,7 @@ fn Search.agree(self, a: Path, b: Path) -> Bool {
     their_at = their_path.before
   }
 
-  Meaning { stretches: ours.reversed() }.agrees_with(Meaning { stretches: theirs.reversed() })
+  meanings_agree(Meaning { stretches: ours.reversed() }, Meaning { stretches: theirs.reversed() })
 }
 
 // Whether it's one of these paths, and then a stretch that `between` gives from there.

@@ -2,9 +2,7 @@
 import big { Integer }
 import ./cycle { Cycle }
 import ./fit { Fit }
-import ./infer { all_fits, distinct, is_simplest, pictures, preview_of, same_terms, simplest_of }
-import ./run { Run, runs_agree }
-import ./wording { describe }
+import ./infer { all_fits, distinct, is_simplest, same_terms, simplest_of }
 import ./written { Written }
 
 // The terms around one ellipsis and the fit that completes them, or else terms with no ellipsis.
@@ -78,19 +76,6 @@ pub fn Stretch.term(self, index: Integer) -> Text {
   fit.term_at(index) else panic("a fit has a term at every index")
 }
 
-fn Stretch.describe_rule(self) -> Text {
-  if @fit is some(fit) { describe(fit.rule, fit.scale, fit.length) } else { "the terms as written" }
-}
-
-fn Stretch.describe_with_ends(self) -> Text {
-  last = @written.tail.last() else return @describe_rule()
-  "from {@written.head[0]} to {last}, {@describe_rule()}"
-}
-
-fn Stretch.preview(self) -> Text {
-  if @fit is some(fit) { preview_of(@written, fit) } else { @written.head.join(", ") }
-}
-
 pub fn Meaning.length(self) -> Integer {
   claim result.value() == @start_of(@stretches.size)
 
@@ -119,78 +104,6 @@ pub fn Meaning.starts(self) -> List<Size> {
   }
 
   starts
-}
-
-pub fn Meaning.description(self) -> Text {
-  claim if @stretches is [only] and only.fit is some(fit) {
-    result == describe(fit.rule, fit.scale, fit.length)
-  }
-
-  if @stretches is [only] { return only.describe_rule() }
-  @stretches.map(stretch => stretch.describe_with_ends()).join("; ")
-}
-
-pub fn Meaning.preview(self) -> Text {
-  claim @has_preview(result)
-
-  var preview = ""
-  for at, stretch in @stretches {
-    if at > 0 and not stretch.shares_first { preview.add("; ") }
-    shown_already = if stretch.shares_first { stretch.written.head[0].size } else { 0 }
-    preview.add(stretch.preview()[shown_already..])
-  }
-
-  preview
-}
-
-// Whether two meanings have the same terms, wherever their stretches begin and end.
-pub fn Meaning.agrees_with(self, other: Meaning) -> Bool {
-  var ours = Cursor(@stretches), theirs = Cursor(other.stretches)
-  while not ours.is_done() and not theirs.is_done() {
-    (our_gap, their_gap) = (ours.rest_of_gap(), theirs.rest_of_gap())
-    var count = if our_gap.compare(their_gap) < 0 { our_gap } else { their_gap }
-    if count.sign() > 0 {
-      if not runs_agree(ours.run(), theirs.run(), count) { return false }
-    } else {
-      if ours.term() != theirs.term() { return false }
-      count = Integer.from_int(1)
-    }
-
-    ours.skip(count)
-    theirs.skip(count)
-  }
-
-  ours.is_done() and theirs.is_done()
-}
-
-// A place among a meaning's terms. The index is in the first of the stretches that are left.
-type Cursor { rest: [Frozen<Stretch>], index: Integer }
-
-fn Cursor.new(stretches: [Frozen<Stretch>]) -> Cursor {
-  Cursor { rest: stretches, index: Integer.from_int(stretches.first()?.overlap() else 0) }
-}
-
-fn Cursor.is_done(self) -> Bool { @rest.is_empty() }
-
-fn Cursor.term(self) -> Text { @rest[0].term(@index) }
-
-// How many inferred terms there are before the next written one. At a written term, it isn't
-// positive.
-fn Cursor.rest_of_gap(self) -> Integer {
-  Written { head, tail } = @rest[0].written
-  if @index.to_int() is some(at) and at < head.size { return Integer.from_int(0) }
-  @rest[0].length().sub_int(tail.size).sub(@index)
-}
-
-fn Cursor.run(self) -> Run {
-  fit = @rest[0].fit else panic("only an ellipsis leaves terms unwritten")
-  Run { fit, start: @index }
-}
-
-// The count mustn't reach past the end of this stretch.
-fn Cursor.skip(edit self, count: Integer) {
-  @index = @index.add(count)
-  if @index == @rest[0].length() { self = Cursor(@rest[1..]) }
 }
 
 pub spec fn Stretch.count(self) -> Int {
@@ -238,13 +151,6 @@ pub spec fn Meaning.start_of(self, at: Int) -> Int {
   require 0 <= at <= @stretches.size
 
   @stretches[..at].sum(stretch => stretch.count() - Int(stretch.shares_first))
-}
-
-// Whether the text is a true preview. It says nothing of parts or chains.
-pub spec fn Meaning.has_preview(self, preview: Text) -> Bool {
-  if @stretches is [only] and not only.shares_first and only.fit is some(fit) {
-    pictures(preview, only.written, fit)
-  }
 }
 
 // Whether no stretch has a negative length.

@@ -1,4 +1,4 @@
-// Describes a rule in plain words.
+// Describes a meaning and its rules in plain words.
 import big { Integer }
 import ./arithmetic { power_of_ten }
 import ./number { Number }
@@ -7,6 +7,26 @@ import ./ratio { Ratio }
 import ./rule { Rule }
 import ./scale { Numbering, Scale }
 import ./steps { Steps }
+import ./stretch { Meaning, Stretch }
+
+pub fn description_of(meaning: Meaning) -> Text {
+  claim if meaning.stretches is [only] and only.fit is some(fit) {
+    result == describe(fit.rule, fit.scale, fit.length)
+  }
+
+  if meaning.stretches is [only] { return describe_stretch(only) }
+  meaning.stretches.map(stretch => describe_with_ends(stretch)).join("; ")
+}
+
+fn describe_stretch(stretch: Stretch) -> Text {
+  fit = stretch.fit else return "the terms as written"
+  describe(fit.rule, fit.scale, fit.length)
+}
+
+fn describe_with_ends(stretch: Stretch) -> Text {
+  last = stretch.written.tail.last() else return describe_stretch(stretch)
+  "from {stretch.written.head[0]} to {last}, {describe_stretch(stretch)}"
+}
 
 // `length` is how many terms the rule is said to give.
 pub fn describe(rule: Rule, scale: Scale, length: Integer) -> Text {

@@ -1,3 +1,4 @@
+import ./fit { Fit }
 import ./infer { all_fits, choose }
 
 fn joined(lists: List<Text>) -> Meaning {
@@ -13,19 +14,19 @@ fn joined(lists: List<Text>) -> Meaning {
 test "meanings agree if their terms do, wherever their stretches end" {
   cut = each(2..=8)
   whole = joined([each("1, ..., 10", "1, 2, 3, ..., 9, 10", "1, 2, 3, 4, 5, 6, 7, 8, 9, 10")])
-  expect whole.agrees_with(joined(["1, ..., {cut}", "{cut + 1}, ..., 10"]))
-  expect not whole.agrees_with(joined(["1, ..., {cut}", "{cut}, ..., 9"]))
-  expect not whole.agrees_with(joined(["1, ..., {cut}"]))
-  expect not joined(["1, ..., {cut}"]).agrees_with(whole)
+  expect meanings_agree(whole, joined(["1, ..., {cut}", "{cut + 1}, ..., 10"]))
+  expect not meanings_agree(whole, joined(["1, ..., {cut}", "{cut}, ..., 9"]))
+  expect not meanings_agree(whole, joined(["1, ..., {cut}"]))
+  expect not meanings_agree(joined(["1, ..., {cut}"]), whole)
 }
 
 test "the same number in another spelling is another term" {
-  expect not joined(["1, ..., 9"]).agrees_with(joined(["1, ..., 4", "5.0", "6, ..., 9"]))
+  expect not meanings_agree(joined(["1, ..., 9"]), joined(["1, ..., 4", "5.0", "6, ..., 9"]))
 }
 
 test "long meanings aren't gone through" {
   (middle, end) = ("5".repeat(30), "9".repeat(30))
   whole = joined(["1, ..., {end}"])
-  expect whole.agrees_with(joined(["1, ..., {middle}", "{middle[1..]}6, ..., {end}"]))
-  expect not whole.agrees_with(joined(["1, ..., {middle}", "{end}, ..., {middle[1..]}6"]))
+  expect meanings_agree(whole, joined(["1, ..., {middle}", "{middle[1..]}6, ..., {end}"]))
+  expect not meanings_agree(whole, joined(["1, ..., {middle}", "{end}, ..., {middle[1..]}6"]))
 }

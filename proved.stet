@@ -3,7 +3,8 @@
 import big { Integer }
 import ./core/candidate { Candidate, circle_of }
 import ./core/chain { is_chain_of }
-import ./core/infer { all_fits, choose, fits_list, is_simplest }
+import ./core/choice { different_simplest, is_simplest, stands_alone }
+import ./core/infer { all_fits, fits_list }
 import ./core/parts { meaning_of, meaning_of_part, meanings_of_parts }
 import ./core/preview { pictures, preview_of, previews }
 import ./core/stretch { Ambiguous, Meaning, Stretch }
@@ -19,7 +20,7 @@ pub proof fn gives_its_stretches(text: Str, max_length: Size, cycles: [Cycle], a
   claim if parse(text, max_length, cycles) returns sequence {
     meaning_of(text, cycles) returns meaning
       and sequence.size == meaning.start_of(meaning.stretches.size)
-      and (every stretch in meaning.stretches { stretch.stands_alone(cycles) })
+      and (every stretch in meaning.stretches { stands_alone(stretch, cycles) })
       and if sequence.get(at) returns some(term) { meaning.has_text(at, term.text) }
   }
 }
@@ -27,7 +28,7 @@ pub proof fn gives_its_stretches(text: Str, max_length: Size, cycles: [Cycle], a
 // A stretch has room for its written terms, and each of its terms stands for exactly its rule's
 // value.
 pub proof fn stretch_follows_its_rule(stretch: Stretch, cycles: [Cycle], at: Int, term: Text) {
-  require stretch.stands_alone(cycles)
+  require stands_alone(stretch, cycles)
   claim stretch.count() >= stretch.written.head.size + stretch.written.tail.size
   claim if stretch.fit is some(fit)
       and all_fits(stretch.written, cycles) returns _
@@ -108,7 +109,7 @@ proof fn single_is_one_stretch(text: Str, max_length: Size, cycles: [Cycle], at:
       and Written.parse(text) returns list
       and identical(stretch.written, list)
       and identical(stretch.fit, chosen(text, cycles))
-      and stretch.stands_alone(cycles)
+      and stands_alone(stretch, cycles)
       and sequence.size == stretch.count()
       and if sequence.get(at) returns some(term) { stretch.has_text(at, term.text) }
   }
@@ -133,7 +134,9 @@ fn chosen(text: Str, cycles: [Cycle]) -> Fit? {
   if not is_single(text) { return none }
   list = Written.parse(text) catch _ { return none }
   if not list.has_ellipsis() { return none }
-  choose(list, all_fits(list, cycles)) catch _ { none }
+  fits = all_fits(list, cycles) catch _ { return none }
+  [only] = different_simplest(list, fits) else return none
+  only
 }
 
 // Every term's text, written or inferred, stands for exactly the described rule's value there.
@@ -339,7 +342,7 @@ pub proof fn accepts_what_fits(text: Str, max_length: Size, cycles: [Cycle]) {
       and Written.parse(text) returns list
       and list.has_ellipsis()
       and all_fits(list, cycles) returns fits
-      and choose(list, fits) returns fit {
+      and different_simplest(list, fits) returns [fit] {
     (if parse(text, max_length, cycles) succeeds { fit.length.value() <= max_length })
       and if parse(text, max_length, cycles) fails error {
         error is :too_long(_) and fit.length.value() > max_length
@@ -347,13 +350,16 @@ pub proof fn accepts_what_fits(text: Str, max_length: Size, cycles: [Cycle]) {
   }
 }
 
-// Only `choose` calls a single list ambiguous, and its claims say that it has cause to, and what it
-// shows.
+// A single list is only ambiguous if it has several different simplest fits, and it shows just
+// those. The claims of `different_simplest` say which they are.
 pub proof fn only_rivals_are_ambiguous(text: Str, max_length: Size, cycles: [Cycle]) {
   claim if is_single(text) and parse(text, max_length, cycles) fails :ambiguous(ways) {
     Written.parse(text) returns list
       and all_fits(list, cycles) returns fits
-      and choose(list, fits) fails Ambiguous { meanings }
+      and meaning_of(text, cycles) fails Ambiguous { meanings }
+      and meanings.size > 1
+      and meanings.size == different_simplest(list, fits).size
+      and (every at, fit in different_simplest(list, fits) { meanings[at].is_just(list, fit) })
       and are_shown(meanings, ways)
   }
 }
@@ -434,7 +440,7 @@ pub proof fn pick_gives_its_stretches(
       and meanings.get(choice) is some(meaning)
       and way.preview == preview_of(meaning)
       and sequence.size == meaning.start_of(meaning.stretches.size)
-      and (every stretch in meaning.stretches { stretch.stands_alone(cycles) })
+      and (every stretch in meaning.stretches { stands_alone(stretch, cycles) })
       and if sequence.get(at) returns some(term) { meaning.has_text(at, term.text) }
   }
 }
@@ -460,7 +466,7 @@ pub proof fn pick_has_its_preview(text: Str, max_length: Size, cycles: [Cycle], 
     prove any fit: Fit { meaning.is_just(list, fit) }
     if meaning.stretches is [stretch] and stretch.fit is some(fit) {
       prove meaning.is_just(list, fit)
-      prove stretch.stands_alone(cycles)
+      prove stands_alone(stretch, cycles)
       prove sequence.size == fit.length.value()
       prove sequence.size >= list.head.size + list.tail.size
       prove pictures(way.preview, list, fit)

@@ -1,10 +1,11 @@
 // Decides what a part with several ellipses means. Each ellipsis has a stretch, which shares a
 // written term with the next.
 import big { Integer }
+import ./choice { completions_or_none, stands_alone }
 import ./cycle { Cycle }
 import ./error { Error }
 import ./search { Path, Search }
-import ./stretch { Ambiguous, Meaning, Stretch, completions }
+import ./stretch { Ambiguous, Meaning, Stretch }
 import ./written { Written, groups_of }
 
 // Returns the chain's one meaning, and fails if it has none or several.
@@ -70,7 +71,7 @@ pub fn add_stretches(edit search: Search, groups: [List<Text>], cycles: [Cycle])
     search.add(if is_last { 1 } else { after.size - 1 }, (start, end) => {
       tail = after[..if is_last { after.size } else { end + 1 }]
       list = Written { head: copy before[start..], tail: copy tail }
-      completions(list, cycles, shares_first: ellipsis > 1)
+      completions_or_none(list, cycles, shares_first: ellipsis > 1)
     })
 
     if search.is_stuck() { fail :bad_chain(:dead_end(ellipsis)) }
@@ -88,7 +89,7 @@ fn infers_nothing(stretch: Stretch) -> Bool {
 pub spec fn is_chain_of(meaning: Meaning, groups: [List<Text>], cycles: [Cycle]) -> Bool {
   meaning.stretches.size == groups.size - 1 and every at, stretch in meaning.stretches {
     start = if at == 0 { 0 } else { meaning.stretches[at - 1].written.tail.size - 1 }
-    spans(stretch, groups, at, start) and stretch.stands_alone(cycles)
+    spans(stretch, groups, at, start) and stands_alone(stretch, cycles)
   }
 }
 
@@ -121,6 +122,6 @@ spec fn is_link(
 ) -> Bool {
   path.before < earlier.size
     and spans(path.stretch, groups, ellipsis - 1, earlier[path.before].end)
-    and path.stretch.stands_alone(cycles)
+    and stands_alone(path.stretch, cycles)
     and (ellipsis == groups.size - 1 or path.end == path.stretch.written.tail.size - 1)
 }

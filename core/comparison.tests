@@ -1,14 +1,8 @@
-import ./fit { Fit }
-import ./infer { all_fits, choose }
+import ./choice { completions }
 
+// Returns the meaning of these lists as parts. None of them is ambiguous.
 fn joined(lists: List<Text>) -> Meaning {
-  stretches = lists.map(text => {
-    written = Written.parse(text)
-    fit: Fit? = if written.has_ellipsis() { choose(written, all_fits(written, [])) } else { none }
-    Frozen.of(Stretch { written, fit })
-  })
-
-  Meaning { stretches }
+  Meaning { stretches: lists.flat_map(text => completions(Written.parse(text), [], false)) }
 }
 
 test "meanings agree if their terms do, wherever their stretches end" {

@@ -2,12 +2,11 @@
 // length limit.
 import unicode
 import ./chain { add_stretches, meaning_of_chain }
+import ./choice { all_stand_alone, completions, completions_or_none, stands_alone }
 import ./cycle { Cycle }
 import ./error { Error }
-import ./fit { Fit }
-import ./infer { all_fits, choose }
 import ./search { Search }
-import ./stretch { Ambiguous, Meaning, all_stand_alone, completions }
+import ./stretch { Ambiguous, Meaning }
 import ./written { Written, groups_of, is_chain }
 
 // Returns the list's one meaning, and fails if it has none or several.
@@ -15,7 +14,7 @@ pub fn meaning_of(text: Str, cycles: [Cycle]) -> Meaning fails Error | Ambiguous
   claim never fails :ambiguous(_)
   claim never fails :too_long(_)
   claim if succeeds {
-    every stretch in result.stretches { stretch.stands_alone(cycles) }
+    every stretch in result.stretches { stands_alone(stretch, cycles) }
   }
 
   claim if fails Ambiguous { meanings } { all_stand_alone(meanings, cycles) }
@@ -83,15 +82,16 @@ pub fn meaning_of_part(text: Str, cycles: [Cycle]) -> Meaning fails Error | Ambi
   claim never fails :ambiguous(_)
   claim never fails :too_long(_)
   claim if succeeds {
-    every stretch in result.stretches { stretch.stands_alone(cycles) }
+    every stretch in result.stretches { stands_alone(stretch, cycles) }
   }
 
   claim if fails Ambiguous { meanings } { all_stand_alone(meanings, cycles) }
 
   if is_chain(text) { return meaning_of_chain(text, cycles) }
-  list = Written.parse(text)
-  fit: Fit? = if list.has_ellipsis() { choose(list, all_fits(list, cycles)) } else { none }
-  Meaning.of(list, fit)
+  stretches = completions(Written.parse(text), cycles, shares_first: false)
+  meanings = stretches.map(stretch => Meaning { stretches: [stretch] })
+  [only] = meanings else fail Ambiguous { meanings }
+  only
 }
 
 // The parts are searched together, since a term that one leaves out may be made up by the next.
@@ -111,7 +111,7 @@ fn add_part(edit search: Search, text: Str, cycles: [Cycle]) fails Error {
 
   if is_chain(text) { return add_stretches(edit search, groups_of(text), cycles) }
   list = Written.parse(text)
-  search.add(1, (_, _) => completions(list, cycles, shares_first: false))
+  search.add(1, (_, _) => completions_or_none(list, cycles, shares_first: false))
 }
 
 // Whether the part has a meaning, or several.

@@ -4,6 +4,7 @@
 // the same ways to go on, so only a few that differ are kept for each such term, however many there
 // are.
 import big { Integer }
+import ./choice { stands_alone }
 import ./comparison { meanings_agree }
 import ./cycle { Cycle }
 import ./stretch { Meaning, Stretch }
@@ -145,6 +146,6 @@ pub spec fn Search.has_trail(self, trail: [Path]) -> Bool {
 // Whether each stretch that was added stands alone, and the latest end at one of this many choices.
 pub spec fn Search.is_sound(self, ends: Int, cycles: [Cycle]) -> Bool {
   (every path in @latest() { path.end < ends }) and every at in 1..@layers.size {
-    every path in @layers[at] { path.stretch.stands_alone(cycles) }
+    every path in @layers[at] { stands_alone(path.stretch, cycles) }
   }
 }

@@ -1,8 +1,6 @@
 // What a list means, as a row of stretches that each follow one rule.
 import big { Integer }
-import ./cycle { Cycle }
 import ./fit { Fit }
-import ./infer { all_fits, distinct, is_simplest, same_terms, simplest_of }
 import ./written { Written }
 
 // The terms around one ellipsis and the fit that completes them, or else terms with no ellipsis.
@@ -14,44 +12,6 @@ pub data Meaning { stretches: List<Frozen<Stretch>> }
 
 // The failure of a list that has several meanings. `parse` shows them as interpretations.
 pub data Ambiguous { meanings: List<Meaning> }
-
-// The meaning of a list that's one stretch.
-pub fn Meaning.of(take written: Written, take fit: Fit?) -> Meaning {
-  Meaning { stretches: [Frozen.of(Stretch { written, fit })] }
-}
-
-// Returns each meaning that the terms have as a list of their own, or nothing if they have none.
-pub fn completions(list: Written, cycles: [Cycle], shares_first: Bool) -> List<Frozen<Stretch>> {
-  claim every stretch in result {
-    stretch.written == list
-      and stretch.shares_first == shares_first
-      and stretch.stands_alone(cycles)
-  }
-
-  claim if list.has_ellipsis() and all_fits(list, cycles) returns fits {
-    every fit in fits {
-      if is_simplest(fit, fits) {
-        any stretch in result {
-          stretch.fit is some(kept) and (identical(kept, fit) or same_terms(list, kept, fit))
-        }
-      }
-    }
-  }
-
-  if not list.has_ellipsis() {
-    return [Frozen.of(Stretch { written: list, fit: none, shares_first })]
-  }
-
-  fits = all_fits(list, cycles) catch _ { return [] }
-  different = distinct(list, simplest_of(fits))
-  prove every fit in different {
-    is_simplest(fit, fits)
-      and (any other in fits { identical(other, fit) })
-      and fit.length.value() >= list.head.size + list.tail.size
-  }
-
-  different.map(fit => Frozen.of(Stretch { written: list, fit, shares_first }))
-}
 
 // How many terms it has, counting any that it shares.
 pub fn Stretch.length(self) -> Integer { @fit?.length else Integer.from_int(@written.size()) }
@@ -110,18 +70,6 @@ pub spec fn Stretch.count(self) -> Int {
   if @fit is some(fit) { fit.length.value() } else { @written.head.size + @written.tail.size }
 }
 
-// Whether it's one of the meanings that its written terms have as a list of their own.
-pub spec fn Stretch.stands_alone(self, cycles: [Cycle]) -> Bool {
-  opaque
-
-  fit = @fit else return @written.tail.is_empty()
-  not @written.tail.is_empty()
-    and fit.length.value() >= @written.head.size + @written.tail.size
-    and all_fits(@written, cycles) returns fits
-    and is_simplest(fit, fits)
-    and any other in fits { identical(other, fit) }
-}
-
 // Whether the text is the written term at this index, or else the one that the fit infers there.
 pub spec fn Stretch.has_text(self, index: Int, text: Text) -> Bool {
   tail_start = @count() - @written.tail.size
@@ -129,13 +77,6 @@ pub spec fn Stretch.has_text(self, index: Int, text: Text) -> Bool {
   if index < @written.head.size { return text == @written.head[index] }
   if index >= tail_start { return text == @written.tail[index - tail_start] }
   @fit is some(fit) and any at: Integer { at.value() == index and fit.term_at(at) == text }
-}
-
-// Whether each stretch of each meaning stands alone.
-pub spec fn all_stand_alone(meanings: [Meaning], cycles: [Cycle]) -> Bool {
-  every meaning in meanings {
-    every stretch in meaning.stretches { stretch.stands_alone(cycles) }
-  }
 }
 
 // Whether it's one stretch, in which the fit completes the list.

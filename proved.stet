@@ -86,27 +86,32 @@ spec fn are_shown(meanings: [Meaning], ways: [Interpretation]) -> Bool {
 
 // A chain's stretches take in all of its written terms, and each two neighbors share one.
 pub proof fn chain_keeps_written_terms(text: Str, cycles: [Cycle]) {
-  claim if not text.has(';') and is_chain(text) and meaning_of(text, cycles) returns meaning {
+  claim if not text.has(';') and not is_single(text) and meaning_of(text, cycles) returns meaning {
     groups_of(text) returns groups and is_chain_of(meaning, groups, cycles)
   }
 
   claim if not text.has(';')
-      and is_chain(text)
+      and not is_single(text)
       and meaning_of(text, cycles) fails Ambiguous { meanings } {
     groups_of(text) returns groups
       and every meaning in meanings { is_chain_of(meaning, groups, cycles) }
   }
 }
 
-// Whether the list has no semicolon and at most one ellipsis.
-fn is_single(text: Str) -> Bool { not text.has(';') and not is_chain(text) }
+// Whether the list has no semicolon, and isn't split as a chain.
+fn is_single(text: Str) -> Bool {
+  not text.has(';') and not (is_chain(groups_of(text)) catch _ { false })
+}
+
+// The written terms of such a list.
+fn written_in(text: Str) -> Written fails Error { Written.of(groups_of(text)) }
 
 // Such a list is one stretch.
 proof fn single_is_one_stretch(text: Str, max_length: Size, cycles: [Cycle], at: Size) {
   claim if is_single(text) and parse(text, max_length, cycles) returns sequence {
     meaning_of(text, cycles) returns meaning
       and meaning.stretches is [stretch]
-      and Written.parse(text) returns list
+      and written_in(text) returns list
       and identical(stretch.written, list)
       and identical(stretch.fit, chosen(text, cycles))
       and stands_alone(stretch, cycles)
@@ -118,7 +123,7 @@ proof fn single_is_one_stretch(text: Str, max_length: Size, cycles: [Cycle], at:
 // The sequence begins with the text's terms before the ellipsis, and ends with those after it.
 pub proof fn keeps_written_terms(text: Str, max_length: Size, cycles: [Cycle], at: Size) {
   claim if is_single(text) and parse(text, max_length, cycles) returns sequence {
-    Written.parse(text) returns list
+    written_in(text) returns list
       and list.is_split_of(text)
       and sequence.size >= list.head.size + list.tail.size
       and (if at < list.head.size and sequence.get(at) returns term { term?.text == list.head[at] })
@@ -132,7 +137,7 @@ pub proof fn keeps_written_terms(text: Str, max_length: Size, cycles: [Cycle], a
 // The fit that `parse` chooses for a single list with an ellipsis.
 fn chosen(text: Str, cycles: [Cycle]) -> Fit? {
   if not is_single(text) { return none }
-  list = Written.parse(text) catch _ { return none }
+  list = written_in(text) catch _ { return none }
   if not list.has_ellipsis() { return none }
   fits = all_fits(list, cycles) catch _ { return none }
   [only] = different_simplest(list, fits) else return none
@@ -149,7 +154,7 @@ pub proof fn terms_follow_the_rule(text: Str, max_length: Size, cycles: [Cycle],
 
   claim if is_single(text)
       and parse(text, max_length, cycles) succeeds
-      and Written.parse(text) returns list
+      and written_in(text) returns list
       and list.has_ellipsis() {
     chosen(text, cycles) is not none
   }
@@ -205,7 +210,7 @@ pub proof fn follows_every_simplest_fit(
   at: Size,
 ) {
   claim if is_single(text)
-      and Written.parse(text) returns list
+      and written_in(text) returns list
       and list.has_ellipsis()
       and all_fits(list, cycles) returns fits
       and parse(text, max_length, cycles) returns sequence
@@ -240,7 +245,7 @@ pub proof fn no_rival_is_missed(
 ) {
   claim if parse(text, max_length, cycles) returns sequence
       and chosen(text, cycles) returns some(fit)
-      and Written.parse(text) returns list
+      and written_in(text) returns list
       and readings(list.terms(), cycles) returns ways
       and (any other in ways { identical(other, way) })
       and fits_list(candidate, way, list) {
@@ -255,7 +260,7 @@ pub proof fn no_rival_is_missed(
 
   if parse(text, max_length, cycles) returns sequence
       and chosen(text, cycles) returns some(fit)
-      and Written.parse(text) returns list
+      and written_in(text) returns list
       and readings(list.terms(), cycles) returns ways
       and (any other in ways { identical(other, way) })
       and fits_list(candidate, way, list)
@@ -291,7 +296,7 @@ pub proof fn no_completion_is_missed(
   candidate: Candidate,
 ) {
   claim if is_single(text)
-      and Written.parse(text) returns list
+      and written_in(text) returns list
       and list.has_ellipsis()
       and readings(list.terms(), cycles) returns ways
       and (any other in ways { identical(other, way) })
@@ -306,7 +311,7 @@ pub proof fn no_completion_is_missed(
 pub proof fn no_slip_is_a_pattern(text: Str, cycles: [Cycle], step: Int, slip: Int) {
   claim if chosen(text, cycles) returns some(fit)
       and fit.rule.complexity() > 1
-      and Written.parse(text) returns list
+      and written_in(text) returns list
       and readings(list.terms(), cycles) returns ways {
     list.head.size >= 2 * fit.rule.complexity() + 1 and any way in ways {
       identical(way.scale, fit.scale)
@@ -322,7 +327,7 @@ pub proof fn no_slip_is_a_pattern(text: Str, cycles: [Cycle], step: Int, slip: I
 
   if chosen(text, cycles) returns some(fit)
       and fit.rule.complexity() > 1
-      and Written.parse(text) returns list
+      and written_in(text) returns list
       and readings(list.terms(), cycles) returns ways {
     period = fit.rule.complexity()
     circle = circle_of(fit.scale)
@@ -339,7 +344,7 @@ pub proof fn no_slip_is_a_pattern(text: Str, cycles: [Cycle], step: Int, slip: I
 // Once a fit is chosen, the list is refused exactly when that's longer than the limit.
 pub proof fn accepts_what_fits(text: Str, max_length: Size, cycles: [Cycle]) {
   claim if is_single(text)
-      and Written.parse(text) returns list
+      and written_in(text) returns list
       and list.has_ellipsis()
       and all_fits(list, cycles) returns fits
       and different_simplest(list, fits) returns [fit] {
@@ -354,7 +359,7 @@ pub proof fn accepts_what_fits(text: Str, max_length: Size, cycles: [Cycle]) {
 // those. The claims of `different_simplest` say which they are.
 pub proof fn only_rivals_are_ambiguous(text: Str, max_length: Size, cycles: [Cycle]) {
   claim if is_single(text) and parse(text, max_length, cycles) fails :ambiguous(ways) {
-    Written.parse(text) returns list
+    written_in(text) returns list
       and all_fits(list, cycles) returns fits
       and meaning_of(text, cycles) fails Ambiguous { meanings }
       and meanings.size > 1
@@ -452,14 +457,14 @@ pub proof fn pick_has_its_preview(text: Str, max_length: Size, cycles: [Cycle], 
       and parse(text, max_length, cycles) fails :ambiguous(ways)
       and ways.get(choice) is some(way)
       and way.sequence() returns sequence {
-    Written.parse(text) returns list and is_preview_of(way.preview, sequence, list)
+    written_in(text) returns list and is_preview_of(way.preview, sequence, list)
   }
 
   if is_single(text)
       and parse(text, max_length, cycles) fails :ambiguous(ways)
       and ways.get(choice) is some(way)
       and way.sequence() returns sequence
-      and Written.parse(text) returns list
+      and written_in(text) returns list
       and meaning_of(text, cycles) fails Ambiguous { meanings } {
     meaning = meanings[choice]
     prove way.offers(meaning, max_length)

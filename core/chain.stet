@@ -1,26 +1,22 @@
 // Decides what a part with several ellipses means. Each ellipsis has a stretch, which shares a
 // written term with the next.
 import big { Integer }
-import ./choice { completions_or_none, stands_alone }
+import ./choice { completions, stands_alone }
 import ./cycle { Cycle }
 import ./error { Error }
 import ./search { Path, Search }
 import ./stretch { Ambiguous, Meaning, Stretch }
-import ./written { Written, groups_of }
+import ./written { Written, is_chain }
 
 // Returns the chain's one meaning, and fails if it has none or several.
-pub fn meaning_of_chain(text: Str, cycles: [Cycle]) -> Meaning fails Error | Ambiguous {
+pub fn meaning_of_chain(groups: [List<Text>], cycles: [Cycle]) -> Meaning fails Error | Ambiguous {
+  require is_chain(groups)
   claim succeeds or fails :bad_chain(_) or fails Ambiguous(_)
-  claim if succeeds {
-    groups_of(text) returns groups and is_chain_of(result, groups, cycles)
-  }
-
+  claim if succeeds { is_chain_of(result, groups, cycles) }
   claim if fails Ambiguous { meanings } {
-    groups_of(text) returns groups
-      and every meaning in meanings { is_chain_of(meaning, groups, cycles) }
+    every meaning in meanings { is_chain_of(meaning, groups, cycles) }
   }
 
-  groups = groups_of(text) catch _ { fail :bad_chain(:empty_term) }
   var search = Search()
   add_stretches(edit search, groups, cycles)
 
@@ -41,14 +37,20 @@ pub fn meaning_of_chain(text: Str, cycles: [Cycle]) -> Meaning fails Error | Amb
   only
 }
 
-// Adds a stretch for each ellipsis between the groups, and fails at one that no choice gets past.
+// Adds a stretch for each ellipsis between any part's groups, and fails at one that no choice gets
+// past. A part with no ellipsis is one stretch too.
 pub fn add_stretches(edit search: Search, groups: [List<Text>], cycles: [Cycle]) fails Error {
   spec was_new = (old search).layers is [[root]] and root.end == 0
   spec was_sound = (old search).is_sound(1, cycles)
   claim succeeds or fails :bad_chain(_)
   claim if succeeds and was_sound { search.is_sound(1, cycles) }
-  claim if succeeds and was_new and groups.size > 0 {
+  claim if succeeds and was_new and groups.size > 1 {
     search.layers.size == groups.size and follows(search, groups, cycles)
+  }
+
+  if groups is [terms] {
+    list = Written { head: terms, tail: [] }
+    return search.add(1, (_, _) => completions_or_none(list, cycles, shares_first: false))
   }
 
   for ellipsis in 1..groups.size {
@@ -76,6 +78,21 @@ pub fn add_stretches(edit search: Search, groups: [List<Text>], cycles: [Cycle])
 
     if search.is_stuck() { fail :bad_chain(:dead_end(ellipsis)) }
   }
+}
+
+// A search tries many stretches, and needs no reason why one has no meaning.
+fn completions_or_none(
+  take list: Written,
+  cycles: [Cycle],
+  shares_first: Bool,
+) -> List<Frozen<Stretch>> {
+  claim every stretch in result {
+    stretch.written == list
+      and stretch.shares_first == shares_first
+      and stands_alone(stretch, cycles)
+  }
+
+  completions(list, cycles, shares_first) catch _ { [] }
 }
 
 fn has_digit(term: Str) -> Bool { term.bytes.any(byte => byte.is_digit()) }

@@ -37,21 +37,6 @@ pub fn completions(take list: Written, cycles: [Cycle], shares_first: Bool) -> L
   different.map(fit => Frozen.of(Stretch { written: list, fit, shares_first }))
 }
 
-// The same, for a search that tries many stretches and needs no reason why one has no meaning.
-pub fn completions_or_none(
-  take list: Written,
-  cycles: [Cycle],
-  shares_first: Bool,
-) -> List<Frozen<Stretch>> {
-  claim every stretch in result {
-    stretch.written == list
-      and stretch.shares_first == shares_first
-      and stands_alone(stretch, cycles)
-  }
-
-  completions(list, cycles, shares_first) catch _ { [] }
-}
-
 // Returns the simplest fits. Of any that give the same terms, it keeps the first.
 pub fn different_simplest(list: Written, fits: [Fit]) -> List<Fit> {
   require not fits.is_empty()

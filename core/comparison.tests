@@ -1,8 +1,9 @@
 import ./choice { completions }
+import ./written { groups_of }
 
 // Returns the meaning of these lists as parts. None of them is ambiguous.
 fn joined(lists: List<Text>) -> Meaning {
-  Meaning { stretches: lists.flat_map(text => completions(Written.parse(text), [], false)) }
+  Meaning { stretches: lists.flat_map(text => completions(Written.of(groups_of(text)), [], false)) }
 }
 
 test "meanings agree if their terms do, wherever their stretches end" {

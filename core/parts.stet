@@ -2,7 +2,7 @@
 // length limit.
 import unicode
 import ./chain { add_stretches, meaning_of_chain }
-import ./choice { all_stand_alone, completions, completions_or_none, stands_alone }
+import ./choice { all_stand_alone, completions, stands_alone }
 import ./cycle { Cycle }
 import ./error { Error }
 import ./search { Search }
@@ -87,8 +87,9 @@ pub fn meaning_of_part(text: Str, cycles: [Cycle]) -> Meaning fails Error | Ambi
 
   claim if fails Ambiguous { meanings } { all_stand_alone(meanings, cycles) }
 
-  if is_chain(text) { return meaning_of_chain(text, cycles) }
-  stretches = completions(Written.parse(text), cycles, shares_first: false)
+  groups = groups_of(text)
+  if is_chain(groups) { return meaning_of_chain(groups, cycles) }
+  stretches = completions(Written.of(groups), cycles, shares_first: false)
   meanings = stretches.map(stretch => Meaning { stretches: [stretch] })
   [only] = meanings else fail Ambiguous { meanings }
   only
@@ -100,18 +101,10 @@ fn all_meanings(parts: [Str], cycles: [Cycle]) -> List<Meaning> {
 
   var search = Search()
   for part in parts {
-    add_part(edit search, part, cycles) catch _ { panic("each part has a meaning") }
+    add_stretches(edit search, groups_of(part), cycles) catch _ { panic("each part has a meaning") }
   }
 
   search.meanings()
-}
-
-fn add_part(edit search: Search, text: Str, cycles: [Cycle]) fails Error {
-  claim if succeeds and (old search).is_sound(1, cycles) { search.is_sound(1, cycles) }
-
-  if is_chain(text) { return add_stretches(edit search, groups_of(text), cycles) }
-  list = Written.parse(text)
-  search.add(1, (_, _) => completions_or_none(list, cycles, shares_first: false))
 }
 
 // Whether the part has a meaning, or several.

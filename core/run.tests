@@ -122,7 +122,7 @@ test "a long run of powers of ten isn't gone through" {
 
 test "one odd word in a cycle of numbers is found" {
   words = List.filled_by(100, at => if at == 57 { "x" } else { "{at}" })
-  fits = all_fits(Written.parse("0, 1, 2, ..., 99"), [Cycle("floors", words)])
+  fits = all_fits(Written { head: ["0", "1", "2"], tail: ["99"] }, [Cycle("floors", words)])
   check(fits[0], fits[1], [57, 58, 100])
 }
 

@@ -1,3 +1,5 @@
+fn split(text: Str) -> Written { Written.of(groups_of(text)) }
+
 test "an ellipsis has several spellings, and needs no commas" {
   text = each(
     "1, 2, ..., 9",
@@ -7,32 +9,31 @@ test "an ellipsis has several spellings, and needs no commas" {
     "1, 2, ... 9",
     " 1 ,\n2\u{a0},...9\n",
   )
-  expect Written.parse(text) == Written { head: ["1", "2"], tail: ["9"] }
+  expect split(text) == Written { head: ["1", "2"], tail: ["9"] }
 }
 
 test "a term keeps the spaces inside it" {
-  expect Written.parse("Row 1, ..., Row 8, Row 9")
-    == Written { head: ["Row 1"], tail: ["Row 8", "Row 9"] }
+  expect split("Row 1, ..., Row 8, Row 9") == Written { head: ["Row 1"], tail: ["Row 8", "Row 9"] }
 }
 
 test "a list with no ellipsis is all head" {
-  expect Written.parse("red, ../green") == Written { head: ["red", "../green"], tail: [] }
-  expect Written.parse(" ") == Written { head: [], tail: [] }
+  expect split("red, ../green") == Written { head: ["red", "../green"], tail: [] }
+  expect split(" ") == Written { head: [], tail: [] }
 }
 
 test "a malformed list is refused" {
-  expect Written.parse(each("1,,2", "1, 2,", ",", "1,, ..., 9", "1, ..., 9,")) fails :empty_term
-  expect Written.parse(each("...", "..., 9", ", ..., 9")) fails :no_start
-  expect Written.parse(each("1, 2, ...", "1, 2, ...,")) fails :no_end
-  expect Written.parse("1, 2, .., 9") fails :bad_ellipsis("..")
-  expect Written.parse("1, 2, . . ., 9") fails :bad_ellipsis(". . .")
-  expect Written.parse("1..9") fails :bad_ellipsis("1..9")
+  expect split(each("1,,2", "1, 2,", ",", "1,, ..., 9", "1, ..., 9,")) fails :empty_term
+  expect split(each("...", "..., 9", ", ..., 9")) fails :no_start
+  expect split(each("1, 2, ...", "1, 2, ...,")) fails :no_end
+  expect split("1, 2, .., 9") fails :bad_ellipsis("..")
+  expect split("1, 2, . . ., 9") fails :bad_ellipsis(". . .")
+  expect split("1..9") fails :bad_ellipsis("1..9")
 }
 
 test "a spaced ellipsis is noticed, whatever its spaces" {
   space = each("  ", "\t", "\u{a0}", "\u{2009}", "\u{202f}")
   dots = ".{space}.{space}."
-  expect Written.parse("1, 3, {dots}, 9") fails :bad_ellipsis(term) and term == dots
+  expect split("1, 3, {dots}, 9") fails :bad_ellipsis(term) and term == dots
 }
 
 const middle_dot_pairs: List<Text> = ["·@·", "·@・", "・@·", "・@・"]
@@ -42,26 +43,25 @@ test "typeset dots are noticed anywhere in a term, whatever their spaces" {
   place = each("#", "3#9", "#/a", "N·m # x")
   for dots in middle_dot_pairs + ["‥"] {
     written = place.replace("#", dots.replace("@", space))
-    expect Written.parse("1, {written}, 9") fails :bad_ellipsis(term) and term == written
-    expect Written.parse("{written}, ..., 9") == Written { head: [written], tail: ["9"] }
+    expect split("1, {written}, 9") fails :bad_ellipsis(term) and term == written
+    expect split("{written}, ..., 9") == Written { head: [written], tail: ["9"] }
   }
 }
 
 test "middle dots with more than spaces between them are no ellipsis" {
   between = each("m", " m ", "ン", "1", "-", ", ")
-  for dots in middle_dot_pairs { expect Written.parse(dots.replace("@", between)) succeeds }
+  for dots in middle_dot_pairs { expect split(dots.replace("@", between)) succeeds }
 }
 
 test "a term keeps a point that touches a one-character ellipsis" {
-  expect Written.parse(each("2., 3.…6.", "2., 3.⋯6."))
-    == Written { head: ["2.", "3."], tail: ["6."] }
-  expect Written.parse(".1….6") == Written { head: [".1"], tail: [".6"] }
+  expect split(each("2., 3.…6.", "2., 3.⋯6.")) == Written { head: ["2.", "3."], tail: ["6."] }
+  expect split(".1….6") == Written { head: [".1"], tail: [".6"] }
 }
 
 test "a second ellipsis is noticed on either side, in any spelling" {
   text = "1, {each("...", "…", "⋯")}, 5, {each("...", "…", "⋯")}, 9"
-  expect is_chain(text) and groups_of(text) == [["1"], ["5"], ["9"]]
-  expect not is_chain(each("", "1, 2", "1, …, 5", "1.....5"))
+  expect is_chain(groups_of(text)) and groups_of(text) == [["1"], ["5"], ["9"]]
+  expect not is_chain(groups_of(each("", "1, 2", "1, …, 5", "1.....5")))
 }
 
 test "a chain's ellipses need no commas, and no other comma may be spare" {
@@ -69,7 +69,7 @@ test "a chain's ellipses need no commas, and no other comma may be spare" {
   expect groups_of(each("1......9", "1, ..., ..., 9")) == [["1"], [], ["9"]]
   expect groups_of(
     each(",1...5...9", "1,,...5...9", "1...,,5...9", "1...5,,...9", "1...5...9,")
-  ) fails :empty_term
+  ) fails :bad_chain(:empty_term)
 }
 
 table Sample | text: Str {
@@ -89,8 +89,8 @@ test "terms that are joined come apart again" (before: Samples, after: Samples) 
   tail = after.map(sample => Text(sample.text))
   comma = each(",", " ,\u{a0}\n")
   gap = each(", ..., ", ",...,", " ... ", "…", ",⋯", "\t⋯ , ")
-  expect Written.parse(" {head.join(comma)}{gap}{tail.join(comma)} ") == Written { head, tail }
+  expect split(" {head.join(comma)}{gap}{tail.join(comma)} ") == Written { head, tail }
   groups: List<List<Text>> = [head, tail, head]
   expect groups_of(groups.map(group => group.join(comma)).join(gap)) == groups
-  expect Written.parse(head.join(comma)) == Written { head, tail: [] }
+  expect split(head.join(comma)) == Written { head, tail: [] }
 }

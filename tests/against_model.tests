@@ -1,14 +1,11 @@
 // Compares the parser with the slow model, on every short list and on generated longer ones.
 import decimal
 import ellipses { Cycle, parse }
+import ./helpers { cycle_of, texts, words }
 import ./model { Amount, Kind, check, walk_steps }
 
 const lower: Text = "abcdefghijklmnopqrstuvwxyz"
 const upper: Text = "ABCDEFGHIJKLMNOPQRSTUVWXYZ"
-
-fn words(text: Str) -> List<Text> { text.words().map(word => Text(word)) }
-
-fn cycle(name: Str, text: Str) -> Kind { :word(Cycle(name, words(text))) }
 
 // Returns every list of this size whose items are among the choices.
 fn all_lists<T: Copy>(choices: [T], size: Int) -> List<List<T>> {
@@ -36,14 +33,14 @@ fn amounts() -> List<Amount> {
   ]
 }
 
-fn spell(values: [Int], amount: Amount) -> List<Text> {
+fn terms_for(values: [Int], amount: Amount) -> List<Text> {
   values.map(value => "{amount.prefix}{decimal.text(value, amount.places)}{amount.suffix}")
 }
 
 test "every short list of numbers or labels agrees with the model" {
   set_time_limit(120s)
   amount = amounts()[each(0..4)]
-  check_all(spell([-2, -1, 0, 1, 2, 4, 8], amount), [:amount(amount)])
+  check_all(terms_for([-2, -1, 0, 1, 2, 4, 8], amount), [:amount(amount)])
 }
 
 test "every short list of decimals with different places agrees with the model" {
@@ -69,20 +66,20 @@ test "every short list that two cycles share agrees with the model" {
   other =
     each("ash elm fir oak", "ash box fir oak yew", "yew oak fir elm ash", "ash fir yew elm oak")
   check_all(words("ash elm fir oak yew"), [
-    cycle("trees", "ash elm fir oak yew"),
-    cycle("woods", other),
+    :word(cycle_of("trees", "ash elm fir oak yew")),
+    :word(cycle_of("woods", other)),
   ])
 }
 
 test "every short list that a cycle shares with the alphabet agrees with the model" {
   set_time_limit(120s)
-  check_all(words("A B C E G H"), [:letter(upper), cycle("notes", "C D E F G A B")])
+  check_all(words("A B C E G H"), [:letter(upper), :word(cycle_of("notes", "C D E F G A B"))])
 }
 
 test "every short list that a cycle shares with numbers or labels agrees with the model" {
   set_time_limit(120s)
   prefix = each("", "Q")
-  terms = spell([1, 2, 3, 4, 5], Amount { prefix })
+  terms = terms_for([1, 2, 3, 4, 5], Amount { prefix })
   check_all(terms, [:amount(Amount { prefix }), :word(Cycle("quarters", terms[..4]))])
 }
 
@@ -114,7 +111,7 @@ test "a walk with a gap in it agrees with the model" (
   head = walk[..head_size]
   tail = walk[head_size + gap..][..tail_size]
   for amount in amounts() {
-    check(spell(head, amount), spell(tail, amount), [:amount(amount)])
+    check(terms_for(head, amount), terms_for(tail, amount), [:amount(amount)])
   }
 }
 
@@ -145,7 +142,11 @@ test "a walk through letters and cycles agrees with the model" (
 ) {
   size = each(7, 26)
   walk = walk_steps(first % size, pattern[..1 + period % 3], size).map(at => "{Char(upper[at])}")
-  kinds = [:letter(upper), cycle("notes", "C D E F G A B"), cycle("fifths", "F C G D A E B")]
+  kinds: List<Kind> = [
+    :letter(upper),
+    :word(cycle_of("notes", "C D E F G A B")),
+    :word(cycle_of("fifths", "F C G D A E B")),
+  ]
   check(walk[..head_size], walk[head_size + gap..][..tail_size], kinds)
 }
 
@@ -154,5 +155,5 @@ test "powers with a gap in them are restored" (up: Step, down: Count, head_size:
   size = 3 + head_size % 3 + gap % 6 + 1
   terms = List.filled_by(size, at => "{up.pow(at) * down.pow(size - 1 - at)}")
   text = "{terms[..3 + head_size % 3].join(", ")}, ..., {terms[size - 1]}"
-  expect parse(text, size).terms().map(term => term.text) == terms
+  expect texts(parse(text, size)) == terms
 }

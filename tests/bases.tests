@@ -1,6 +1,6 @@
 // Only decimal numbers are counted, so a number that changes after 0x, 0b or 0o is refused.
 import ellipses { Cycle, parse }
-import ./helpers { expand, refusal }
+import ./helpers { expand, refusal, texts }
 
 fn is_refused_for_base(text: Str) -> Bool {
   refusal(text).contains("only decimal numbers are counted")
@@ -37,7 +37,7 @@ test "a label with a base isn't blamed for another term" {
 test "a cycle's words may be in another base, and then have no decimal rival" {
   words = List.filled_by(9, at => "0x{(8 + at).hex(2)}")
   sequence = parse("0x08, ..., 0x10", 1000, [Cycle("registers", words)])
-  expect sequence.terms().map(term => term.text) == words
+  expect texts(sequence) == words
 }
 
 // Whether a run of ASCII letters and digits begins with a base here, and goes on to the end.

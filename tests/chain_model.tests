@@ -1,6 +1,7 @@
 // A slow model of parts and chains, which writes out every result of every choice of shared terms.
 import ellipses { BadChain, Cycle, parse }
-import ./descriptions { leads_through }
+import ./description_reader { leads_through }
+import ./helpers { texts }
 import ./model { Amount, Kind, gives, meanings }
 
 // A part's terms before its first ellipsis, between each two, and after the last.
@@ -112,7 +113,7 @@ fn check(parts: [Groups], kinds: [Kind]) {
   if expected is [only] {
     terms = terms_of(only)
     sequence = parse(text, terms.size, cycles)
-    expect sequence.terms().map(term => term.text) == terms
+    expect texts(sequence) == terms
     expect describes(sequence.description(), only, cycles)
     expect parse(text, terms.size - 1, cycles) fails :too_long(it)
       and it.length.to_int() == terms.size

@@ -31,8 +31,7 @@ test "a chain may be one of several parts" {
 
 test "a chain may go around a cycle whose words have digits" {
   quarters = Cycle("quarters", ["Q1", "Q2", "Q3", "Q4"])
-  sequence = parse("Q3, Q4, ..., Q2, Q1, ..., Q3", 99, [quarters])
-  expect sequence.terms().map(term => term.text).join(" ") == "Q3 Q4 Q1 Q2 Q1 Q4 Q3"
+  expect expand("Q3, Q4, ..., Q2, Q1, ..., Q3", [quarters]) == "Q3 Q4 Q1 Q2 Q1 Q4 Q3"
 }
 
 test "of choices that give the same terms, the earliest is described" {

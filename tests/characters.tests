@@ -1,6 +1,7 @@
 // What comes before a label's number is read by its kind of character, in any script.
 import ellipses { parse }
 import unicode
+import ./helpers { outcome }
 
 // These lists tell a word, a closing bracket and a symbol apart, when one is put at the @.
 const shapes: List<Text> = [
@@ -9,12 +10,6 @@ const shapes: List<Text> = [
   "@1.8, @1.9, ..., @1.12",
   "@-1, ..., @-3",
 ]
-
-// Returns the terms and the description, or else the refusal.
-fn outcome(text: Str) -> Text {
-  sequence = parse(text, 99) catch error { return "{error}" }
-  "{sequence.terms().map(term => term.text).join(" ")}: {sequence.description()}"
-}
 
 fn expect_alike(written: Str, model: Str) {
   for shape in shapes {

@@ -1,7 +1,7 @@
 // In a label, a number such as 0.8 is only a fraction, unless a letter comes directly before it.
 import decimal
 import ellipses { parse }
-import ./helpers { expand }
+import ./helpers { expand, outcome }
 
 test "a labelled fraction isn't counted like a version" {
   text = each(
@@ -29,24 +29,17 @@ test "a letter, a whole part or a second point still makes a version" {
     == "build 1.0.8 build 1.0.9 build 1.0.10 build 1.0.11 build 1.0.12"
 }
 
-// Returns the terms and the description, or else the refusal, with the label left out of them.
-fn outcome(label: Str, head: [Text], tail: [Text]) -> Text {
+// Returns the outcome of the terms with a label before each, and the label left out of it.
+fn unlabelled(label: Str, head: [Text], tail: [Text]) -> Text {
   terms = head.map(term => label + term) + ["..."] + tail.map(term => label + term)
-  answer = {
-    sequence = parse(terms.join(", "), 1000)
-    "{sequence.terms().map(term => term.text).join(" ")}: {sequence.description()}"
-  } catch error {
-    "{error}"
-  }
-
-  answer.replace("in \"lr=#\", ", "").replace("lr=", "")
+  outcome(terms.join(", ")).replace("in \"lr=#\", ", "").replace("lr=", "")
 }
 
 // Tries the terms rising and falling, with the ellipsis in each place.
 fn expect_label_changes_nothing(rising: [Text]) {
   for terms in [copy rising, rising.reversed()] {
     for at in 1..terms.size {
-      expect outcome("lr=", terms[..at], terms[at..]) == outcome("", terms[..at], terms[at..])
+      expect unlabelled("lr=", terms[..at], terms[at..]) == unlabelled("", terms[..at], terms[at..])
     }
   }
 }

@@ -1,5 +1,5 @@
 import ellipses { parse }
-import ./helpers { describe, expand, lengths }
+import ./helpers { describe, expand, lengths, texts }
 import ./model { walk_steps }
 
 test "a label's number is continued, with its padding" {
@@ -148,8 +148,7 @@ test "any counter is continued in its label, with its padding" (
   label = each("#.", "img#.png", "row-#", "S2E#", "S#E2", "10.0.#.1", "1.2.#", "log.#", "第#章")
   rising = List.filled_by(12, at => label.replace("#", (Int(first) + at * step).zero_pad(width)))
   terms = if each(false, true) { rising.reversed() } else { rising }
-  expect parse("{terms[..3].join(", ")}, ..., {terms[11]}", 12).terms().map(term => term.text)
-    == terms
+  expect texts(parse("{terms[..3].join(", ")}, ..., {terms[11]}", 12)) == terms
 }
 
 type Step = Int where -3 <= it <= 3

@@ -1,7 +1,8 @@
 // A slow model of the parser, which walks each rule one term at a time and shares no code with it.
 import decimal
 import ellipses { Cycle, Interpretation, parse }
-import ./descriptions { leads_through }
+import ./description_reader { leads_through }
+import ./helpers { texts }
 
 // No list in these tests takes longer than this to end.
 const horizon = 200
@@ -178,7 +179,7 @@ pub fn gives(way: Interpretation, terms: [Text]) -> Bool {
   sequence = way.sequence()
   sequence.size == way.length.to_int()
     and sequence.description() == way.description
-    and sequence.terms().map(term => term.text) == terms
+    and texts(sequence) == terms
 }
 
 // Expects the parser to give the model's one meaning, or to show each of several and let it be
@@ -207,7 +208,7 @@ pub fn check(head: [Text], tail: [Text], kinds: [Kind]) {
         and tried.all(rule => leads_through(rule, head, cycles))
     [only] => {
       sequence = parse(text, only.size, cycles)
-      expect sequence.terms().map(term => term.text) == only
+      expect texts(sequence) == only
       expect leads_through(sequence.description(), only, cycles)
       expect parse(text, only.size - 1, cycles) fails :too_long(_)
     }

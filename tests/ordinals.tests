@@ -1,6 +1,6 @@
 // A label such as "21st" has an English ending, which changes with its number.
-import ellipses { Sequence, parse }
-import ./helpers { describe, expand }
+import ellipses { parse }
+import ./helpers { describe, expand, outcome }
 import ./model { walk_steps }
 
 test "each inferred ordinal gets its own ending" {
@@ -63,20 +63,15 @@ fn with_endings(text: Str, is_upper: Bool) -> Text {
   written
 }
 
-// Returns the terms of each of a list's meanings, or else why it has none.
-fn outcome(text: Str) -> Text {
-  sequence = parse(text, 1000) catch error {
-    return match error {
-      :ambiguous(ways) => ways.map(way => spelled_out(way.sequence())).join(" or ")
-      :misses_end(tried) => "{tried.size} rules miss"
-      else => "{error}"
-    }
+// Gives each frame in a description the ending "th", since its own depends on all of the terms.
+fn with_plain_frames(answer: Str) -> Text {
+  var plain = Text(answer)
+  for ending in ["st", "nd", "rd"] {
+    plain = plain.replace("#{ending}", "#th").replace("#{ending.upper_ascii()}", "#TH")
   }
 
-  spelled_out(sequence)
+  plain
 }
-
-fn spelled_out(sequence: Sequence) -> Text { sequence.terms().map(term => term.text).join(", ") }
 
 type Step = Int where -12 <= it <= 12
 type Few = Int where 1 <= it <= 5
@@ -100,7 +95,8 @@ test "ordinals are counted as other labels are, and each has its right ending" (
     "{start}, ..., {rest[..2].join(", ")}",
     "{start}, ..., {rest[..3].join(", ")}, ..., {rest[20]}",
   )
-  expect outcome(with_endings(text, is_upper)) == with_endings(outcome(text), is_upper)
+  expect with_plain_frames(outcome(with_endings(text, is_upper)))
+    == with_plain_frames(with_endings(outcome(text), is_upper))
 }
 
 test "a chain is ambiguous if only one choice of shared terms makes a stretch's labels ordinals" {

@@ -1,5 +1,5 @@
 import ellipses { Cycle, parse }
-import ./helpers { describe, expand, lengths, refusal }
+import ./helpers { describe, expand, lengths, refusal, weekdays }
 
 const sweep: Text = "0; 1, 2, 4, ..., 64; inf"
 
@@ -12,9 +12,8 @@ test "a list is its parts' terms in order" {
 }
 
 test "each part has its own kind of term and its own spelling" {
-  weekdays = Cycle("weekdays", ["Mon", "Tue", "Wed", "Thu", "Fri", "Sat", "Sun"])
-  sequence = parse("A08, ..., A10;B8, ..., B10; Sat, ..., Mon", 1000, [weekdays])
-  expect sequence.terms().map(term => term.text).join(" ") == "A08 A09 A10 B8 B9 B10 Sat Sun Mon"
+  expect expand("A08, ..., A10;B8, ..., B10; Sat, ..., Mon", [weekdays()])
+    == "A08 A09 A10 B8 B9 B10 Sat Sun Mon"
 }
 
 test "a semicolon separates parts even if a cycle has it in a word" {

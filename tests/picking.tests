@@ -1,16 +1,5 @@
-import ellipses { Cycle, Interpretation, Sequence, parse }
-
-// Returns an ambiguous list's interpretations, which outlive the cycle that it's parsed with.
-fn ways_of(text: Str, max_length: Size = 1000) -> List<Interpretation> {
-  weekdays = Cycle("weekdays", ["Mon", "Tue", "Wed", "Thu", "Fri", "Sat", "Sun"])
-  _ = parse(text, max_length, [weekdays]) catch :ambiguous(ways) { return ways }
-  panic("{text} isn't ambiguous")
-}
-
-fn spell(sequence: Sequence) -> Text { sequence.terms().map(term => term.text).join(" ") }
-
-// Returns the terms of each interpretation in turn.
-fn picks(text: Str) -> List<Text> { ways_of(text).map(way => spell(way.sequence())) }
+import ellipses { Cycle, Interpretation, parse }
+import ./helpers { picks, spell, ways_of, weekdays }
 
 test "each interpretation gives its own sequence, as often as it's asked" {
   ways = ways_of("10, 20, ..., 80")
@@ -27,6 +16,11 @@ test "an interpretation can be kept without the rest, while other lists are pars
   var kept = List<Interpretation>()
   for end in [8, 16, 32] { kept.push(ways_of("1, 2, ..., {end}")[1]) }
   expect kept.map(way => spell(way.sequence())) == ["1 2 4 8", "1 2 4 8 16", "1 2 4 8 16 32"]
+}
+
+test "an interpretation outlives the cycle that its list was parsed with" {
+  ways = ways_of("Mon, Mon, ..., Mon", cycles: [weekdays()])
+  expect spell(ways[1].sequence()) == "Mon Mon Mon Mon"
 }
 
 test "picked terms have their usual spellings and numbers" {
@@ -46,7 +40,7 @@ test "an interpretation keeps its own reading of the terms" {
 test "interpretations with the same description give their own lengths" {
   expect ways_of("1, 1, 2, 2, 3, ..., 4") is [short, long] and short.description == long.description
   expect picks("1, 1, 2, 2, 3, ..., 4") == ["1 1 2 2 3 3 4", "1 1 2 2 3 3 4 4"]
-  expect picks("Mon, Mon, ..., Mon") == ["Mon Mon Mon", "Mon Mon Mon Mon"]
+  expect picks("Mon, Mon, ..., Mon", [weekdays()]) == ["Mon Mon Mon", "Mon Mon Mon Mon"]
 }
 
 test "interpretations that look alike give their own terms" {

@@ -1,5 +1,5 @@
 import ellipses { parse }
-import ./helpers { describe, expand, refusal }
+import ./helpers { describe, expand, refusal, texts }
 
 test "a list with no ellipsis is taken as written" {
   expect expand("1, 5.0, auto") == "1 5.0 auto"
@@ -50,7 +50,7 @@ test "any mistyped ellipsis is quoted, and each way that's shown mends the list"
 test "typeset dots are a mistyped ellipsis, and a single middle dot isn't" {
   dots = each("···", "· · ·", "・・・", "‥")
   expect parse("1, 3, {dots}, 9", 1000) fails :bad_ellipsis(term) and term == dots
-  expect parse("1 N·m, 5 kg·m·s", 1000).terms().map(term => term.text) == ["1 N·m", "5 kg·m·s"]
+  expect texts(parse("1 N·m, 5 kg·m·s", 1000)) == ["1 N·m", "5 kg·m·s"]
 }
 
 test "a mistyped ellipsis is only another term in a list that has a true one" {

@@ -1,6 +1,6 @@
 import big { Integer }
 import ellipses { parse }
-import ./helpers { describe, expand, refusal }
+import ./helpers { describe, expand, refusal, texts }
 
 test "a constant ratio is continued" {
   expect expand("1, 2, 4, ..., 1024") == "1 2 4 8 16 32 64 128 256 512 1024"
@@ -76,6 +76,5 @@ test "a ratio is found among large terms with a large common factor" (
     12,
     at => "{factor.mul(Integer.from_int(up).pow(at)).mul(Integer.from_int(down).pow(11 - at))}",
   )
-  expect parse("{terms[..3].join(", ")}, ..., {terms[11]}", 12).terms().map(term => term.text)
-    == terms
+  expect texts(parse("{terms[..3].join(", ")}, ..., {terms[11]}", 12)) == terms
 }

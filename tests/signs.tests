@@ -1,6 +1,6 @@
 // A dash or a plus before a label's number may be its sign, or part of the label.
 import ellipses { Cycle, parse }
-import ./helpers { expand, refusal }
+import ./helpers { expand, refusal, texts }
 
 test "an end that has lost its hyphen after a digit is of another kind" {
   text = each(
@@ -16,13 +16,13 @@ test "an end that has lost its hyphen after a digit is of another kind" {
 }
 
 test "a hyphen after a digit is copied" {
-  expect parse("Room 1-01, ..., Room 1-12", 1000).terms().map(term => term.text)
+  expect texts(parse("Room 1-01, ..., Room 1-12", 1000))
     == List.filled_by(12, at => "Room 1-{(at + 1).zero_pad(2)}")
 }
 
 test "a cycle of ranges has no label for a rival" {
   sizes = Cycle("sizes", ["1-9", "10-49", "50-99", "100"])
-  expect parse("1-9, ..., 100", 1000, [sizes]).terms().map(term => term.text) == sizes.words
+  expect texts(parse("1-9, ..., 100", 1000, [sizes])) == sizes.words
 }
 
 test "two ends need a step if one may have lost its hyphen after a letter" {

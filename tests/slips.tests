@@ -1,9 +1,6 @@
 // A term that's dropped or mistyped mustn't pass as part of a pattern.
 import ellipses { Cycle, parse }
-
-fn weekdays() -> Cycle {
-  Cycle("weekdays", ["Mon", "Tue", "Wed", "Thu", "Fri", "Sat", "Sun"])
-}
+import ./helpers { weekdays }
 
 test "a pattern that isn't written out twice is no rule" {
   text = each(

@@ -1,6 +1,21 @@
-// A dash or a plus before a label's number may be its sign, or part of the label.
+// A dash or a plus before a label's number may be its sign, or part of the label. A label only gets
+// a negative number if a written one has one.
 import ellipses { Cycle, parse }
-import ./helpers { expand, refusal, texts }
+import ./helpers { describe, expand, lengths, refusal, texts }
+
+test "a dash is a hyphen or a minus sign, as the terms show" {
+  expect expand("row-1, ..., row-3") == "row-1 row-2 row-3"
+  expect describe("row-1, ..., row-3") == "in \"row-#\", add 1 each time"
+  expect describe("-1°C, ..., -3°C") == "in \"#°C\", subtract 1 each time"
+  expect expand("-10°C, -5°C, ..., 10°C") == "-10°C -5°C 0°C 5°C 10°C"
+  expect expand("UTC-2, ..., UTC+2") == "UTC-2 UTC-1 UTC0 UTC+1 UTC+2"
+}
+
+test "a true minus sign makes a label" {
+  expect describe("−2, ..., −5") == "in \"−#\", add 1 each time"
+  expect parse("−2, ..., −5", 99).terms().all(term => term.number is none)
+  expect parse("−2, ..., 2", 99) fails :mixed_terms
+}
 
 test "an end that has lost its hyphen after a digit is of another kind" {
   text = each(
@@ -52,6 +67,16 @@ test "a sign after a point doesn't make a decimal count by one" {
   expect parse(".-2, ..., .223", 1000) fails :no_step
   expect parse(".223, ..., .-2", 1000) fails :mixed_terms
   expect expand("log.-1, ..., log.1") == "log.-1 log.0 log.1"
+}
+
+test "a pattern can't take a label below zero" {
+  expect expand("6, 3, 4, 1, 2, ..., 0") == "6 3 4 1 2 -1 0"
+  expect parse("row-6, row-3, row-4, row-1, row-2, ..., row-0", 99) fails :misses_end(_)
+}
+
+test "a label that can't go below zero may have one meaning where its number has two" {
+  expect lengths("5, 3, 4, 2, 3, ..., 0") == [8, 11]
+  expect expand("x=5, x=3, x=4, x=2, x=3, ..., x=0") == "x=5 x=3 x=4 x=2 x=3 x=1 x=2 x=0"
 }
 
 // Returns pairs of labels that are alike but for a number, and whatever touches it.

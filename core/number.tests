@@ -13,7 +13,7 @@ test "a number is read exactly" {
   expect plain("0.1000000000000000000000000000001") == "0.1000000000000000000000000000001"
 }
 
-test "other text isn't a number" {
+test "text that only looks like a number isn't one" {
   text = each("", "-", ".", "5.", "1.2.3", "--1", "-+1", "+-1", "1.-2", "e3", "1e", "1e1.5", "1 0")
   expect Numeral.parse(text) is none
 }

@@ -18,7 +18,7 @@ test "a number in another base isn't counted in decimal" {
   expect is_refused_for_base(text) and parse(text, 1000) fails :not_decimal
 }
 
-test "a run that doesn't begin with a base is counted" {
+test "a label whose letters and digits don't begin with a base is counted" {
   expect expand("10x8, ..., 10x11") == "10x8 10x9 10x10 10x11"
   expect expand("0x8, ..., 2x8") == "0x8 1x8 2x8"
 }

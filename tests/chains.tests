@@ -78,7 +78,7 @@ test "a chain that may hide a jump is refused, and a semicolon is suggested" {
   expect refusal(text).contains("semicolon")
 }
 
-test "those refusals come before ambiguity" {
+test "a chain that may hide a jump is refused for that, even if it's ambiguous" {
   expect parse("1, ..., 10, 20, ..., 80", 1000) fails :bad_chain(:short_start)
   expect parse("A, A, ..., A, B, ..., E", 1000) fails :bad_chain(:no_digit("A"))
 }

@@ -35,7 +35,7 @@ test "any closing bracket is read as ] is" {
   for bracket in samples(["Pe"]) { expect_alike(bracket, "]") }
 }
 
-test "any other symbol or punctuation is read as $ is" {
+test "any symbol or punctuation with no rule of its own is read as $ is" {
   for symbol in samples(["Sc", "Sk", "Sm", "So", "Pc", "Pd", "Pf", "Pi", "Po", "Ps"]) {
     if not "+-.,;…⋯§¶№".contains(symbol) { expect_alike(symbol, "$") }
   }

@@ -16,7 +16,7 @@ test "two choices of two billion terms are found to agree" {
   expect sequence.size == 2_000_000_000 and sequence.get(1_999_999_998)?.text == "1999999999"
 }
 
-test "so are choices that read or pad the same terms differently" {
+test "long choices that read or pad the same terms differently are found to agree" {
   versions = ["100000000001", "100000000002", "999999999999", "1000000000000", "1000000000001"].map(
     digits => "v1.{digits}"
   )
@@ -47,7 +47,7 @@ test "200 stretches are found to be ambiguous, in a few ways or in many" {
   expect lengths("7, 7, 7, ..., ".repeat(200) + "7").size == 8
 }
 
-test "any of their interpretations is picked at once" {
+test "any interpretation of 200 long stretches is picked at once" {
   expect parse("2, 4, ..., 16, 15, ..., {long_chain()}", 1 << 50) fails :ambiguous(ways)
     and ways.all(way => {
       sequence = way.sequence()
@@ -75,7 +75,7 @@ test "a short chain with a far end is refused at once, though its spelling chang
   expect parse(text, 1000) fails :too_long(it) and "{it.length}" == length
 }
 
-test "the same chain is accepted with a near end" {
+test "a chain whose spelling changes on the way is accepted with a near end" {
   expect parse(".5, .6, ..., .9, 1.0, 1.1, 1.2, 1.3, ..., 2", 1000).size == 16
 }
 
@@ -113,7 +113,10 @@ test "a chain of a few steps is answered in a second, however it's spelled" (
   expect_quick(near + [(end * step.sign(), 9999)], spellings, mix)
 }
 
-test "so is a chain of a few ratios" (spellings: [Spelling; 2], mix: [Bool; 7]) {
+test "a chain of a few ratios is answered in a second, however it's spelled" (
+  spellings: [Spelling; 2],
+  mix: [Bool; 7],
+) {
   (way, sign) = each((1, 1), (-1, 1), (1, -1))
   powers = [-9999, -9998, -9996, -9995, -9994, -9993, 9999]
   expect_quick(powers.map(it => (if it % 2 == 0 { sign } else { 1 }, it * way)), spellings, mix)

@@ -27,12 +27,12 @@ test "a cycle wraps, and stops the first time that it gets to its end" {
   expect expand("Jul, ..., Jan, Apr", cycles()) == "Jul Oct Jan Apr"
 }
 
-test "a pattern of steps goes around a cycle too" {
+test "a pattern of steps goes around a cycle" {
   expect expand("Sat, Sun, Sat, Sun, Sat, ..., Sun", cycles()) == "Sat Sun Sat Sun Sat Sun"
   expect expand("Oct, Nov, Jan, Feb, Apr, ..., Aug", cycles()) == "Oct Nov Jan Feb Apr May Jul Aug"
 }
 
-test "a pattern stops at its first arrival too" {
+test "a pattern in a cycle stops at its first arrival" {
   expect expand("Mon, Mon, Tue, Tue, Wed, ..., Thu", cycles()) == "Mon Mon Tue Tue Wed Wed Thu"
 }
 
@@ -41,17 +41,17 @@ test "a cycle doesn't settle two ends that are decimals" {
   expect parse("f/1.4, ..., f/8", 99, [stops]) fails :no_step
 }
 
-test "a step that never gets to the end is refused" {
+test "a step around a cycle that never gets to the end is refused" {
   expect parse("Jan, Apr, ..., Dec", 99, cycles()) fails :misses_end([
     "in months, go forward 3 each time",
   ])
 }
 
-test "a step that goes nowhere is ambiguous" {
+test "a step that goes nowhere in a cycle is ambiguous" {
   expect parse("Jan, Jan, ..., Jan", 99, cycles()) fails :ambiguous([_, _])
 }
 
-test "the terms may be all in lower case or all in upper case" {
+test "a cycle's words may be written all in lower case or all in upper case" {
   expect expand("nov, ..., feb", cycles()) == "nov dec jan feb"
   expect expand("NOV, ..., FEB", cycles()) == "NOV DEC JAN FEB"
   expect parse("nov, ..., Feb", 99, cycles()) fails :mixed_terms

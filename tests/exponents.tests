@@ -13,7 +13,7 @@ test "an exponent is padded to the fewest digits that a written one has" {
   expect expand("1e-12, 1e-11, 1e-10, ..., 1e-7") == "1e-12 1e-11 1e-10 1e-9 1e-8 1e-7"
 }
 
-test "a written term with no exponent doesn't count" {
+test "a written term with no exponent doesn't change how exponents are padded" {
   expect expand("1e-05, 1e-04, 1e-03, ..., 0.1") == "1e-05 1e-04 1e-03 1e-02 0.1"
   expect expand("1e-4, 1e-3, 1e-2, ..., 1") == "1e-4 1e-3 1e-2 1e-1 1"
 }

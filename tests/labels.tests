@@ -15,7 +15,7 @@ test "a label isn't a number" {
   expect parse("5%, ..., 9%", 5).terms().all(term => term.number is none)
 }
 
-test "the number that changes is found among others" {
+test "the number that changes is found among a label's other numbers" {
   expect expand("S1E8, ..., S1E10") == "S1E8 S1E9 S1E10"
   expect expand("S1E8, ..., S3E8") == "S1E8 S2E8 S3E8"
   expect expand("10.0.8.1, ..., 10.0.10.1") == "10.0.8.1 10.0.9.1 10.0.10.1"
@@ -71,7 +71,9 @@ test "a currency sign is no word, even outside ASCII" {
   expect parse("€1.8, €1.9, ..., €1.12", 99) fails :misses_end(_)
 }
 
-test "a brace is a bracket" { expect expand(`{a}.9, ..., {a}.11`) == `{a}.9 {a}.10 {a}.11` }
+test "a point after a closing brace isn't the number's" {
+  expect expand(`{a}.9, ..., {a}.11`) == `{a}.9 {a}.10 {a}.11`
+}
 
 type Width = Int where 0 <= it <= 6
 

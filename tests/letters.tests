@@ -25,7 +25,7 @@ test "a pattern can't pass through what isn't a letter" {
   expect parse(each("t, w, v, y, x, ..., z", "g, d, e, b, c, ..., a"), 99) fails :misses_end(_)
 }
 
-test "the terms have to be of one kind" {
+test "letters can't be mixed with another case or another kind of term" {
   expect refusal(each("a, b, ..., Z", "a, b, ..., 9"))
     == "the terms aren't all of one kind, or differ in more than one number"
   expect parse("a, b, ..., zz", 99) fails :unknown_term("zz")

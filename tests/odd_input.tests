@@ -44,11 +44,11 @@ fn read_ends(sequence: Sequence, max_length: Size) {
 
 test "no text crashes the parser" (text: Text, max_length: Size) { read_some(text, max_length) }
 
-test "no terms crash it" (head: List<List<Piece>>, end: List<Piece>, max_length: Size) {
+test "no odd terms crash the parser" (head: List<List<Piece>>, end: List<Piece>, max_length: Size) {
   read_some("{head.map(term => spell(term)).join(",")},...,{spell(end)}", max_length)
 }
 
-test "no label crashes it" (
+test "no label crashes the parser" (
   prefix: List<Piece>,
   suffix: List<Piece>,
   first: i8,
@@ -60,7 +60,7 @@ test "no label crashes it" (
   read_some("{terms[0]}, {terms[1]}, ..., {terms[2]}", 1 << 56)
 }
 
-test "no parts or chains crash it" (terms: List<(List<Piece>, u8)>, max_length: Size) {
+test "no parts or chains crash the parser" (terms: List<(List<Piece>, u8)>, max_length: Size) {
   separators: List<Text> = [",", "...", ",", "…", ",", ";"]
   text = terms.map(((term, choice)) => spell(term.first_items(2)) + separators[choice % 6]).join("")
   read_some("{text}9", max_length)

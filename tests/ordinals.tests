@@ -12,14 +12,14 @@ test "each inferred ordinal gets its own ending" {
   expect parse("5th Ave, ..., 25th Ave", 1000).get(16)?.text == "21st Ave"
 }
 
-test "the written endings may differ" {
+test "written ordinals may have different endings" {
   expect expand("1st, 2nd, 3rd, ..., 10th") == "1st 2nd 3rd 4th 5th 6th 7th 8th 9th 10th"
   expect parse("1st, 2nd, ..., 8th", 1000) fails :ambiguous([adding, doubling])
     and adding.sequence().size == 8
     and doubling.preview == "1st, 2nd, 4th, 8th"
 }
 
-test "any other ending is copied" {
+test "an ending that doesn't make every term an ordinal is copied" {
   expect expand("20threads, ..., 24threads") == "20threads 21threads 22threads 23threads 24threads"
   expect expand("18th, ..., 22th") == "18th 19th 20th 21th 22th"
   expect expand("20Th, ..., 24Th") == "20Th 21Th 22Th 23Th 24Th"

@@ -59,7 +59,7 @@ test "a chain's interpretation can be picked" {
     == "from 1 to 10, add 1 each time; from 10 to 80, multiply by 2 each time"
 }
 
-test "so can one in which an ellipsis stands for nothing" {
+test "a chain's interpretation in which an ellipsis stands for nothing can be picked" {
   expect picks("1, 2, ..., 4, 8, 16, ..., 64").has("1 2 4 8 16 32 64")
 }
 
@@ -68,7 +68,7 @@ test "a pick may have a jump that a chain with one meaning is refused for" {
   expect parse("1, 2, ..., 9, 20, ..., 31", 1000) fails :bad_chain(:empty_ellipsis(2))
 }
 
-test "so can one of a list with parts" {
+test "an interpretation of a list with parts can be picked" {
   text = "0; 2, 4, ..., 16; 3, 9, ..., 81"
   expect ways_of(text).map(way => way.sequence().size) == [23, 13, 19, 9]
   expect picks(text)[1] == "0 2 4 6 8 10 12 14 16 3 9 27 81"

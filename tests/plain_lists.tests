@@ -15,7 +15,7 @@ test "there's no term outside the list" {
   expect parse("a, b", 2).get(each(-1, 2, Int.min_value(), Int.max_value())) is none
 }
 
-test "the limit covers written terms too" {
+test "the limit covers a list with no ellipsis" {
   expect parse("a, b, c", 2) fails :too_long(_)
   expect refusal("a,".repeat(1000) + "a") == "the list has 1001 terms, and the limit is 1000"
 }

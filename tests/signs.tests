@@ -55,7 +55,7 @@ test "ends that may have lost a hyphen need a step even if they're a cycle's wor
   expect parse("UTC-2, ..., UTC2", 1000, [zones]) fails :no_step
 }
 
-test "a step, a second sign or a gap before the dash settles what it is" {
+test "a step, a second sign or a gap before a dash settles whether it's a sign" {
   expect expand("UTC-2, UTC-1, ..., UTC2") == "UTC-2 UTC-1 UTC0 UTC1 UTC2"
   expect expand("UTC-2, ..., UTC+2") == "UTC-2 UTC-1 UTC0 UTC+1 UTC+2"
   expect expand("x=-2, ..., x=2") == "x=-2 x=-1 x=0 x=1 x=2"

@@ -14,7 +14,7 @@ test "the part after a point may be a fraction or a counter" {
   expect parse("lr=0.1, ..., lr=0.25", 99) fails :no_step
 }
 
-test "it may be a counter even if the written terms have one width" {
+test "the part after a point may be a counter even if the written terms have one width" {
   expect expand("v1.1, v1.2, v1.4, ..., v1.8") == "v1.1 v1.2 v1.4 v1.8"
   expect parse("v1.1, v1.2, ..., v1.8", 99) fails :ambiguous([adding, doubling])
     and adding.description == "in \"v#\", add 0.1 each time"
@@ -24,7 +24,7 @@ test "it may be a counter even if the written terms have one width" {
     and counter.preview == "v1.3, v1.6, v1.5, v1.8, v1.7, v1.10, v1.9"
 }
 
-test "a letter, a whole part or a second point still makes a version" {
+test "a letter, a whole part or a second point makes a version" {
   stem = each("v0.", "β0.", "e\u{301}0.", "python=3.", "os 10.", "build 1.0.", "build 0.0.")
   expected = [8, 9, 10, 11, 12].map(count => "{stem}{count}").join(" ")
   expect expand("{stem}8, {stem}9, ..., {stem}12") == expected
@@ -109,7 +109,7 @@ test "a fraction and a counter that agree aren't compared term by term" {
   ).size == 666_666_666_666_666
 }
 
-test "nor are a fraction and a counter that only differ at the end" {
+test "a fraction and a counter that only differ at the end aren't compared term by term" {
   set_time_limit(10s)
   start = [3, 6, 5, 8, 7].map(digit => "v1.00000000000000{digit}").join(", ")
   expect parse("{start}, ..., v1.999999999999999", each(99, 1 << 50)) fails :ambiguous([_, _])

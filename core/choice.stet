@@ -56,10 +56,6 @@ pub fn different_simplest(list: Written, fits: [Fit]) -> List<Fit> {
   least = fits.map(fit => fit.rule.complexity()).min() else never
   var firsts = List<Fit>()
   for at, fit in fits {
-    invariant every kept in firsts {
-      kept.rule.complexity() == least and any other in fits { identical(other, kept) }
-    }
-
     invariant every done in fits[..at] {
       if done.rule.complexity() == least { is_among(firsts, list, done) }
     }

@@ -59,7 +59,6 @@ pub fn all_fits(list: Written, cycles: [Cycle]) -> List<Fit> fails Error {
     tail = reading.values[list.head.size..]
     rules = rules_for(reading.scale, head, tail)
     for at, rule in rules {
-      invariant every fit in fits { completes(fit, list, ways) }
       invariant fits.is_empty() or not tried.is_empty()
       invariant every way in ways[..done] {
         every candidate: Candidate {

@@ -40,7 +40,6 @@ pub fn readings(terms: [Text], cycles: [Cycle]) -> List<Reading> {
   }
 
   numerals = terms.filter_map(term => Numeral.parse(term))
-  prove if numerals.size == terms.size { Labels { frame: Frame {}, numerals }.are(terms) }
   var found: List<Reading> = if numerals.size == terms.size {
     [as_numbers(Labels { frame: Frame {}, numerals })]
   } else {
@@ -48,7 +47,6 @@ pub fn readings(terms: [Text], cycles: [Cycle]) -> List<Reading> {
     if is_in_other_base(ways) { [] } else { ways.map(labels => as_numbers(labels)) }
   }
 
-  prove every reading in found { reading.is_of(terms) and reading.scale is :numbers(_) }
   for case in Case.all {
     if as_letters(terms, case) is some(reading) { found.push(reading) }
   }

@@ -94,13 +94,9 @@ fn terms_of(section: Str, follows_ellipsis: Bool, precedes_ellipsis: Bool) -> Li
   prove pieces == all.filter(piece => piece.size > 0) by {
     start = Int(follows_ellipsis and all is ["", ..])
     end = start + pieces.size
-    prove pieces == all[start..end]
-    prove every piece in all[end..] { piece.size == 0 }
     filter_none(all[..start], piece => piece.size > 0)
     filter_all(pieces, piece => piece.size > 0)
     filter_none(all[end..], piece => piece.size > 0)
-    filter_join(all[..start], pieces, piece => piece.size > 0)
-    filter_join(all[..start] + pieces, all[end..], piece => piece.size > 0)
   }
 
   pieces
